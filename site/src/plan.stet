@@ -1,0 +1,71 @@
+// A floor plan. The real room is one, and so are the marks that the player has made so far.
+import ./geometry { Cell }
+
+pub table Mark | symbol: Char {
+  undecided    | '?'
+  floor        | '.'
+  furniture    | '#'
+}
+
+pub type Plan { pub readonly width: Size, rows: List<List<Mark>> }
+  claim every row in @rows { row.size == @width }
+
+pub fn Plan.new(width: Size, height: Size, mark: Mark) -> Plan {
+  Plan { width, rows: List.filled(height, List.filled(width, mark)) }
+}
+
+pub fn Plan.height(self) -> Size { @rows.size }
+
+pub fn Plan.has(self, cell: Cell) -> Bool { 0 <= cell.x < @width and 0 <= cell.y < @rows.size }
+
+// Returns none for a cell outside the room, which is wall.
+pub fn Plan.at(self, cell: Cell) -> Mark? {
+  if @has(cell) { @rows[cell.y][cell.x] } else { none }
+}
+
+pub fn Plan.is_floor(self, cell: Cell) -> Bool { @at(cell) == some(:floor) }
+pub fn Plan.is_furniture(self, cell: Cell) -> Bool { @at(cell) == some(:furniture) }
+pub fn Plan.is_undecided(self, cell: Cell) -> Bool { @at(cell) == some(:undecided) }
+
+// Whether a vacuum is sure to bump into this cell.
+pub fn Plan.is_solid(self, cell: Cell) -> Bool { not @has(cell) or @is_furniture(cell) }
+
+pub fn Plan.set(edit self, cell: Cell, mark: Mark) {
+  require @has(cell)
+  claim @at(cell) == some(mark)
+  claim every other: Cell { other == cell or @at(other) == (old self).at(other) }
+
+  @rows[cell.y][cell.x] = mark
+}
+
+// Lists the cells in reading order.
+pub fn Plan.cells(self) -> List<Cell> {
+  var cells = List<Cell>()
+  for y in 0..@rows.size {
+    for x in 0..@width { cells.push(Cell { x, y }) }
+  }
+
+  cells
+}
+
+// Draws the plan with a symbol for each cell, and a space between its rows.
+pub fn Plan.drawing(self) -> Text {
+  @rows.map(row => row.map(mark => "{mark.symbol}").join("")).join(" ")
+}
+
+// Reads a drawing, whose rows may be set apart by any whitespace.
+pub fn Plan.read(drawing: Str) -> Plan? {
+  var rows = List<List<Mark>>()
+  for word in drawing.words() {
+    var row = List<Mark>()
+    for symbol in word.chars {
+      row.push(try Mark.all.first_where(mark => mark.symbol == symbol))
+    }
+
+    rows.push(row)
+  }
+
+  width = (try rows.first()).size
+  if rows.any(row => row.size != width) { return none }
+  Plan { width, rows }
+}
