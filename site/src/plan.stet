@@ -69,3 +69,10 @@ pub fn Plan.read(drawing: Str) -> Plan? {
   if rows.any(row => row.size != width) { return none }
   Plan { width, rows }
 }
+
+// Every cell that this plan has decided is the same in the other one.
+pub spec fn Plan.agrees_with(self, other: Plan) -> Bool {
+  @width == other.width and @rows.size == other.rows.size and every y, row in @rows {
+    every x, mark in row { mark == :undecided or mark == other.rows[y][x] }
+  }
+}

@@ -13,8 +13,13 @@ pub fn Run.beyond(self) -> Cell { @from.ahead(@length + 1) }
 // Where the next run starts.
 pub fn Run.turned(self) -> Pose { Pose { cell: @end(), heading: @from.heading.turned_right() } }
 
+pub spec fn has_floor_at(plan: Plan, from: Pose, step: Size) -> Bool {
+  opaque
+  plan.is_floor(from.ahead(step))
+}
+
 pub spec fn is_over_floor(plan: Plan, run: Run) -> Bool {
-  every step in 1..=run.length { plan.is_floor(run.from.ahead(step)) }
+  every step in 1..=run.length { has_floor_at(plan, run.from, step) }
 }
 
 // The run crosses nothing but floor, and there's no more floor ahead of it.

@@ -1,0 +1,42 @@
+// A cleaning log, which lists the length of each run that the vacuum made from one dock.
+import ./geometry { Pose }
+import ./plan { Plan }
+import ./vacuum { Run, drive, is_exact, is_joined }
+
+// An entry that's under the cat's tail holds no number, so nothing can let one slip.
+pub type Entry = readable(Size) | hidden
+
+pub data Logbook { dock: Pose, entries: List<Entry> }
+
+pub fn Entry.allows(self, length: Size) -> Bool {
+  claim result == (self == :hidden or self == :readable(length))
+
+  match self {
+    :readable(distance) => distance == length
+    :hidden => true
+  }
+}
+
+// The runs are the ones that the vacuum makes in this room, and every readable entry is the length
+// of its run.
+pub spec fn tells_of(log: Logbook, room: Plan, runs: [Run]) -> Bool {
+  runs.size == log.entries.size and is_joined(log.dock, runs) and every i in 0..runs.size {
+    is_exact(room, runs[i]) and log.entries[i].allows(runs[i].length)
+  }
+}
+
+// Where a log starts, and for each of its runs, whether the tail lies over that entry.
+pub data Outing { dock: Pose, tail: List<Bool> }
+
+pub fn record(room: Plan, outing: Outing) -> Logbook {
+  claim result.dock == outing.dock
+  claim tells_of(result, room, drive(room, outing.dock, outing.tail.size))
+  claim every i in 0..outing.tail.size { (result.entries[i] is :hidden) == outing.tail[i] }
+
+  var entries = List<Entry>()
+  for i, run in drive(room, outing.dock, outing.tail.size) {
+    entries.push(if outing.tail[i] { :hidden } else { :readable(run.length) })
+  }
+
+  Logbook { dock: outing.dock, entries }
+}
