@@ -34,3 +34,41 @@ pub fn Cell.moved(self, heading: Heading, steps: Int) -> Cell {
 pub data Pose { cell: Cell, heading: Heading }
 
 pub fn Pose.ahead(self, steps: Int) -> Cell { @cell.moved(@heading, steps) }
+
+// A rectangle of cells.
+pub data Area { left: Int, top: Int, width: Int, height: Int }
+
+// Returns the smallest area that holds all of the cells.
+pub fn Area.around(cells: [Cell]) -> Area {
+  require not cells.is_empty()
+
+  var (left, right, top, bottom) = (cells[0].x, cells[0].x, cells[0].y, cells[0].y)
+  for cell in cells {
+    (left, right) = (min(left, cell.x), max(right, cell.x))
+    (top, bottom) = (min(top, cell.y), max(bottom, cell.y))
+  }
+
+  Area { left, top, width: right - left + 1, height: bottom - top + 1 }
+}
+
+pub fn Area.has(self, cell: Cell) -> Bool {
+  @left <= cell.x < @left + @width and @top <= cell.y < @top + @height
+}
+
+// Adds a cell on every side, corners included.
+pub fn Area.grown(self) -> Area {
+  Area { left: @left - 1, top: @top - 1, width: @width + 2, height: @height + 2 }
+}
+
+// Lists the cells in reading order.
+pub fn Area.cells(self) -> List<Cell> {
+  var cells = List<Cell>()
+  for y in @top..@top + @height {
+    for x in @left..@left + @width { cells.push(Cell { x, y }) }
+  }
+
+  cells
+}
+
+// Lists the cells that touch the area, at a side or at a corner.
+pub fn Area.border(self) -> List<Cell> { @grown().cells().filter(cell => not @has(cell)) }

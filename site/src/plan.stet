@@ -1,5 +1,5 @@
 // A floor plan. The real room is one, and so are the marks that the player has made so far.
-import ./geometry { Cell }
+import ./geometry { Area, Cell }
 
 pub table Mark | symbol: Char {
   undecided    | '?'
@@ -38,14 +38,8 @@ pub fn Plan.set(edit self, cell: Cell, mark: Mark) {
   @rows[cell.y][cell.x] = mark
 }
 
-// Lists the cells in reading order.
 pub fn Plan.cells(self) -> List<Cell> {
-  var cells = List<Cell>()
-  for y in 0..@rows.size {
-    for x in 0..@width { cells.push(Cell { x, y }) }
-  }
-
-  cells
+  Area { left: 0, top: 0, width: @width, height: @rows.size }.cells()
 }
 
 // Draws the plan with a symbol for each cell, and a space between its rows.
