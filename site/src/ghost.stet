@@ -70,6 +70,8 @@ pub fn follow(marks: Plan, log: Logbook) -> List<Leg> {
 
 // Whether the ghost gets to the end of the log.
 pub fn completes(marks: Plan, log: Logbook) -> Bool {
+  claim if result { tells_of(log, marks, follow(marks, log).map(leg => leg.run)) }
+
   follow(marks, log).all(leg => leg.outcome == :bumped)
 }
 

@@ -42,6 +42,23 @@ pub fn Plan.cells(self) -> List<Cell> {
   Area { left: 0, top: 0, width: @width, height: @rows.size }.cells()
 }
 
+pub fn Plan.with_rest_as_floor(self) -> Plan {
+  rows = @rows.map(row => row.map(mark => if mark == :undecided { Mark.floor } else { mark }))
+  Plan { width: @width, rows }
+}
+
+// Leaves every other cell undecided.
+pub fn Plan.showing_only(self, cells: [Cell]) -> Plan {
+  claim result.agrees_with(self)
+
+  var shown = Plan(@width, @rows.size, :undecided)
+  for cell in cells {
+    if @at(cell) is some(mark) { shown.set(cell, mark) }
+  }
+
+  shown
+}
+
 // Draws the plan with a symbol for each cell, and a space between its rows.
 pub fn Plan.drawing(self) -> Text {
   @rows.map(row => row.map(mark => "{mark.symbol}").join("")).join(" ")

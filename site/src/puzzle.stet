@@ -1,0 +1,56 @@
+// A puzzle is a room that's kept secret, and the clues that the player gets to it.
+import ./furniture { Kind, finished_pieces, survey }
+import ./geometry { Cell }
+import ./ghost
+import ./logbook { Logbook, Outing, record, tells_of }
+import ./plan { Plan }
+import ./vacuum { drive }
+
+// All that the player is told. The givens are the docks' floor, and sometimes a little furniture.
+pub data Clues { givens: Plan, logs: List<Logbook>, inventory: List<Kind> }
+
+// No other file can read `room`, so the page can't draw it.
+pub type Puzzle { room: Plan, pub readonly clues: Clues }
+
+// The logs are recorded here, by driving round the room, so that no distance is ever typed in.
+pub fn Puzzle.new(take room: Plan, outings: [Outing], given: [Cell]) -> Puzzle {
+  require outings.all(outing => room.is_floor(outing.dock.cell))
+  require room.cells().all(cell => not room.is_undecided(cell))
+  claim identical(result.room, old room) and result.clues.logs.size == outings.size
+  claim every log in result.clues.logs {
+    tells_of(log, result.room, drive(result.room, log.dock, log.entries.size))
+  }
+
+  claim result.clues.givens.agrees_with(result.room)
+
+  var logs = List<Logbook>()
+  for outing in outings { logs.push(record(room, outing)) }
+
+  givens = room.showing_only(outings.map(outing => outing.dock.cell) + given)
+  inventory = finished_pieces(room).map(piece => piece.kind).sorted_by(kind => Int(kind))
+  Puzzle { room, clues: Clues { givens, logs, inventory } }
+}
+
+// Finds a cell that's marked wrongly. This is the only use of the room, and only a hint calls it.
+pub fn Puzzle.first_mistake(self, marks: Plan) -> Cell? {
+  claim if result is some(cell) {
+    not marks.is_undecided(cell) and marks.at(cell) != @room.at(cell)
+  }
+
+  marks.cells()
+    .first_where(cell => not marks.is_undecided(cell) and marks.at(cell) != @room.at(cell))
+}
+
+// The marks solve the puzzle once their furniture does, so nobody has to fill in the last of the
+// floor.
+pub fn Clues.are_met_by(self, marks: Plan) -> Bool {
+  claim if result {
+    every log in @logs { ghost.completes(marks.with_rest_as_floor(), log) }
+  }
+
+  room = marks.with_rest_as_floor()
+  seen = survey(room, @inventory)
+  seen.missing.is_empty()
+    and seen.misfits.is_empty()
+    and @logs.all(log => ghost.completes(room, log))
+}
