@@ -1,0 +1,21 @@
+import ./exhaustive { all_answers }
+import ./furniture { survey }
+import ./solver { solve }
+
+test "every room of the house can be solved without guessing a cell" {
+  draft = rooms[each(0..12)].draft
+  clues = draft.puzzle().clues
+  expect solve(clues).marks == draft.room
+  expect clues.are_met_by(draft.room) and survey(draft.room, clues.inventory).misfits.is_empty()
+}
+
+test "a plain search finds just one answer to each of the smaller rooms" {
+  draft = rooms[each(0..6)].draft
+  expect all_answers(draft.puzzle().clues) == [draft.room.drawing()]
+}
+
+test "two guesses at once are first needed in the library, as its greeting says" {
+  needs_two =
+    rooms.filter(room => not solve(room.draft.puzzle().clues, hardest: :leftovers).is_complete())
+  expect needs_two.map(room => room.slug) == ["library", "attic", "ballroom"]
+}
