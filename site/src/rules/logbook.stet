@@ -1,5 +1,5 @@
 // A cleaning log, which lists the length of each run that the vacuum made from one dock.
-import ./geometry { Pose }
+import ./geometry { Heading, Pose }
 import ./plan { Plan }
 import ./vacuum { Run, drive, is_exact, is_joined }
 
@@ -7,6 +7,17 @@ import ./vacuum { Run, drive, is_exact, is_joined }
 pub type Entry = readable(Size) | hidden
 
 pub data Logbook { dock: Pose, entries: List<Entry> }
+
+// Pairs each entry with the way that the vacuum faced during its run.
+pub fn Logbook.headed_entries(self) -> List<(Heading, Entry)> {
+  var pairs = List<(Heading, Entry)>(), heading = @dock.heading
+  for entry in @entries {
+    pairs.push((heading, entry))
+    heading = heading.turned_right()
+  }
+
+  pairs
+}
 
 pub fn Entry.allows(self, length: Size) -> Bool {
   claim result == (self == :hidden or self == :readable(length))

@@ -1,0 +1,39 @@
+.page {
+  display: grid;
+  grid-template-rows: auto 1fr;
+  min-height: 100dvh;
+  max-width: 78rem;
+  margin-inline: auto;
+  padding: 0 1.5rem 1rem;
+  background: none;
+}
+
+header { display: flex; align-items: center; gap: 0.25rem; height: 3.75rem }
+h1 { display: flex; align-items: center; gap: 0.6rem; margin: 0 auto 0 0; font-size: 1.35rem; white-space: nowrap }
+h1 :global(svg) { width: 2.25rem }
+
+main {
+  display: grid;
+  grid-template-columns: minmax(0, 1fr) 27rem;
+  gap: 2.5rem;
+  align-content: start;
+  align-items: start;
+}
+
+.room { display: grid; grid-template-columns: minmax(0, 1fr); justify-items: center; gap: 0.85rem }
+hgroup { display: flex; align-items: baseline; gap: 0.75rem; margin: 0 }
+h2 { margin: 0; font-family: var(--font-heading); font-size: 1.6rem }
+hgroup p { margin: 0; color: var(--muted-foreground); font-size: 0.9rem }
+
+.desk { display: flex; flex-direction: column; gap: 1rem }
+
+@media (max-width: 56rem) {
+  .page { max-width: 36rem; padding-inline: 0.6rem }
+  header { height: 3rem }
+  h1 { font-size: 1.05rem; gap: 0.4rem }
+  h1 :global(svg) { width: 1.75rem }
+  main { grid-template-columns: minmax(0, 1fr); gap: 0.75rem }
+  .room { gap: 0.5rem }
+  h2 { font-size: 1.2rem }
+  .desk { gap: 0.75rem }
+}

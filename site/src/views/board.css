@@ -1,0 +1,17 @@
+/* The room is as large as the window allows, with space left for the title and the tools. */
+.walls {
+  --thickness: 0.8rem;
+  --cell: clamp(2.2rem, (100dvh - 14.5rem) / var(--rows), 7.5rem);
+  position: relative;
+  width: min(100%, var(--cell) * var(--columns) + 2 * var(--thickness));
+  padding: var(--thickness);
+  border-radius: 0.9rem;
+  background: #8478b8;
+  box-shadow: inset 0 0 0 3px #a79cd6, 0 1.2rem 2.5rem #0b091acc;
+}
+
+svg { display: block; width: 100%; overflow: visible; outline: 2px solid #241f45 }
+
+@media (max-width: 56rem) {
+  .walls { --thickness: 0.45rem; --cell: 4.5rem; border-radius: 0.6rem }
+}

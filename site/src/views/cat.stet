@@ -1,0 +1,54 @@
+// Biscuit, the cat.
+
+pub type Mood = content | curious | cross | asleep
+
+pub view CatFace(mood: Mood = :content) {
+  <svg viewBox="-34 -36 68 62" aria-hidden="true"><Head mood={mood}/></svg>
+}
+
+// The head is about 60 units wide, with its nose near the origin.
+view Head(mood: Mood) {
+  <path class="fur" d="M-27-4Q-31-24-25-33Q-14-30-8-21H8Q14-30 25-33Q31-24 27-4Z"/>
+  <path class="pink" d="M-23-14Q-25-22-23-27Q-17-24-14-20ZM23-14Q25-22 23-27Q17-24 14-20Z"/>
+  <ellipse class="fur" cy="0" rx="29" ry="23"/>
+  <path class="stripes" d="M0-21v8M-8-20l1 6M8-20l-1 6M-27-1h5M27-1h-5"/>
+  <ellipse class="cream" cy="11" rx="13" ry="10"/>
+  <Eyes mood={mood}/>
+  <path class="pink" d="M-3.5 4h7l-3.5 4.5Z"/>
+  <path
+    class="line"
+    d={if mood == :cross { "M0 8v3M-5 15q5-6 10 0" } else { "M-7 11q4 5 7-2q3 7 7 2" }}
+  />
+  <path class="whiskers" d="M-17 8l-15-2M-17 12l-14 3M17 8l15-2M17 12l14 3"/>
+}
+
+view Eyes(mood: Mood) {
+  if mood == :asleep {
+    <path class="line" d="M-18-2q6 6 12 0M6-2q6 6 12 0"/>
+    return
+  }
+
+  <g class="eyes">
+    for x in [-12, 12] {
+      <ellipse class="pupil" cx={x} cy="-2" rx={if mood == :curious { 5 } else { 4 }} ry="5.5"/>
+      <circle class="cream" cx={x + 1} cy="-4" r="1.6"/>
+    }
+  </g>
+  if mood == :cross {
+    <path class="fur" d="M-19-11h14v7l-14-4ZM19-11h-14v7l14-4Z"/>
+    <path class="line" d="M-18-8l12 4M18-8l-12 4"/>
+  }
+}
+
+// The tail curls into a question mark over a log's entry.
+pub view Tail() {
+  curl = "M19 62C17 50 19 44 25 39C35 31 30 20 20 20C14 20 11 24 11 28"
+
+  <svg class="tail" viewBox="0 0 40 56" aria-hidden="true">
+    <g class="swish">
+      <path class="tail-fur" d={curl}/>
+      <path class="tail-stripes" d={curl}/>
+      <circle class="cream" cx="11" cy="28" r="4.5"/>
+    </g>
+  </svg>
+}

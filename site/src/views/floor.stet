@@ -1,0 +1,58 @@
+// The bottom layers of the room's picture.
+import ../rules/geometry { Cell }
+import ../rules/logbook { Logbook }
+import ../rules/plan { Plan }
+import ../rules/wording { log_letter }
+
+// The picture's units to a cell. The shapes in these views are drawn to this scale.
+pub const cell_size = 100
+
+// Moves a shape's origin to the middle of a cell.
+pub fn centered_on(cell: Cell) -> Text {
+  "translate({cell.x * cell_size + cell_size / 2} {cell.y * cell_size + cell_size / 2})"
+}
+
+// Boards run under the whole room, and darkness lies over each cell that's still undecided.
+pub view Floor(marks: Plan) {
+  <Patterns/>
+  <rect width="100%" height="100%" fill="url(#boards)"/>
+  for cell in marks.cells() key (cell.x, cell.y) {
+    <rect
+      class="darkness"
+      class.lifted={not marks.is_undecided(cell)}
+      x={cell.x * cell_size}
+      y={cell.y * cell_size}
+      width={cell_size}
+      height={cell_size}
+    />
+  }
+  <rect width="100%" height="100%" fill="url(#grid)"/>
+}
+
+view Patterns() {
+  <defs>
+    <pattern id="boards" width="300" height="100" patternUnits="userSpaceOnUse">
+      <rect class="board" width="300" height="100"/>
+      <path class="dark-board" d="M0 25h170v25H0ZM130 75h170v25H130ZM230 0h70v25h-70Z"/>
+      <path class="seams" d="M0 25h300M0 50h300M0 75h300M230 0v25M170 25v25M60 50v25M130 75v25"/>
+    </pattern>
+    <pattern id="grid" width="100" height="100" patternUnits="userSpaceOnUse">
+      <rect class="grid-line" width="100" height="100"/>
+    </pattern>
+  </defs>
+}
+
+pub view Docks(logs: [Logbook]) {
+  for index, log in logs key index {
+    <g class="dock log-{index}" transform={centered_on(log.dock.cell)}>
+      <rect class="pad" x="-42" y="-42" width="84" height="84" rx="16"/>
+      <path
+        class="way"
+        d="M-16 0H20M6-15L21 0L6 15"
+        transform="rotate({log.dock.heading.degrees})"
+      />
+      <circle class="tag" cx="-30" cy="-30" r="17"/>
+      <text x="-30" y="-30">{log_letter(index)}</text>
+    </g>
+  }
+}

@@ -1,0 +1,49 @@
+.logs { display: grid; grid-template-columns: minmax(0, 1fr); gap: 0.45rem }
+
+.strip {
+  display: flex;
+  align-items: stretch;
+  justify-content: start;
+  gap: 0;
+  width: 100%;
+  height: 3.4rem;
+  padding: 0 0.5rem 0 0;
+  overflow: hidden;
+  border-radius: 0.6rem;
+  background: #d9d0c6;
+  color: var(--pen);
+  transition: background-color 0.15s, box-shadow 0.15s;
+}
+
+.strip:hover, .strip[aria-pressed="true"] { background: var(--paper); color: var(--pen) }
+.strip[aria-pressed="true"] { box-shadow: 0 0 0 2px var(--background), 0 0 0 4px color-mix(in srgb, var(--ink) 60%, white) }
+
+.letter {
+  display: grid;
+  flex: none;
+  place-content: center;
+  width: 2.4rem;
+  background: var(--ink);
+  color: white;
+  font-size: 1.15rem;
+  font-weight: 700;
+}
+
+.entry {
+  position: relative;
+  display: grid;
+  flex: 0 1 2.9rem;
+  grid-template-rows: 1.15rem 1fr;
+  place-items: center;
+  border-right: 1px dashed #352a4533;
+}
+
+.arrow { width: 0.8rem; margin-top: 0.3rem; fill: none; stroke: #352a45b0; stroke-width: 1.8; stroke-linecap: round; stroke-linejoin: round }
+.distance { font: 700 1.45rem/1 var(--font-log) }
+
+@media (max-width: 56rem) {
+  .logs { gap: 0.35rem }
+  .strip { height: 2.9rem }
+  .entry { grid-template-rows: 1rem 1fr }
+  .distance { font-size: 1.25rem }
+}

@@ -1,0 +1,36 @@
+.speech { display: grid; grid-template-columns: 4rem 1fr; gap: 0.85rem; align-items: center }
+
+.bubble {
+  --edge: var(--border);
+  position: relative;
+  display: grid;
+  align-content: center;
+  justify-items: start;
+  gap: 0.5rem;
+  min-height: 6rem;
+  padding: 0.7rem 1rem;
+  border: 1px solid var(--edge);
+  border-radius: 1.1rem;
+  background: var(--card);
+}
+
+.bubble::before {
+  content: "";
+  position: absolute;
+  top: calc(50% - 0.4rem);
+  left: calc(-0.4rem - 1px);
+  width: 0.8rem;
+  height: 0.8rem;
+  rotate: 45deg;
+  border: solid var(--edge);
+  border-width: 0 0 1px 1px;
+  background: inherit;
+}
+
+p { margin: 0; font-size: 0.95rem; line-height: 1.4 }
+
+/* On a phone the logs have to be right under the room, so the cat waits below them. */
+@media (max-width: 56rem) {
+  .speech { order: 1; grid-template-columns: 3rem 1fr }
+  .bubble { min-height: 0 }
+}
