@@ -20,6 +20,7 @@
 
   --dusk: #3c3768;
   --wood: #ecc894;
+  --sheet: #3f9fa6;
   --paper: #fbf3e0;
   --pen: #352a45;
   --fur: #f4a24c;

@@ -1,8 +1,10 @@
+import widgets/tooltips
 import ./game
 import ./views/board { Board }
 import ./views/cat { CatFace }
 import ./views/logs { Logs }
 import ./views/speech { Speech }
+import ./views/toolbar { Toolbar }
 
 view Page() {
   <div class="page dark">
@@ -16,11 +18,13 @@ view Page() {
           <p>{game.room.subtitle()}</p>
         </hgroup>
         <Board/>
+        <Toolbar/>
       </section>
       <div class="desk">
         <Speech/>
         <Logs/>
       </div>
     </main>
+    <tooltips.Tooltips/>
   </div>
 }

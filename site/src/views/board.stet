@@ -1,14 +1,20 @@
 // The room, as far as the player has worked it out.
 import ../game
+import ./cell_grid { CellGrid }
+import ./dust_sheets { DustSheets, Pins }
 import ./floor { Docks, Floor, cell_size }
 
 pub view Board() {
-  live (columns, rows) = (game.sheet.marks.width, game.sheet.marks.height())
+  live marks = game.sheet.marks
+  live (columns, rows) = (@marks.width, @marks.height())
 
   <div class="walls" style.--columns="{@columns}" style.--rows="{@rows}">
     <svg viewBox="0 0 {@columns * cell_size} {@rows * cell_size}" aria-hidden="true">
-      <Floor marks={game.sheet.marks}/>
+      <Floor marks={@marks}/>
+      <DustSheets marks={@marks} cells={@marks.cells().filter(cell => @marks.is_furniture(cell))}/>
+      <Pins givens={game.clues.givens}/>
       <Docks logs={game.clues.logs}/>
     </svg>
+    <CellGrid/>
   </div>
 }

@@ -1,0 +1,100 @@
+// A clear grid of buttons that lies over the room's picture, and takes the pointer and the keys.
+import ../game
+import ../rules/geometry { Cell, Heading }
+import ../rules/plan { Mark }
+import ../rules/wording { cell_aloud }
+
+const main_button = 0
+const right_button = 2
+
+// The one cell that Tab stops at.
+var cursor = Cell { x: 0, y: 0 }
+
+// The pointer that's making a stroke. Any other finger is ignored meanwhile.
+var pointer_id: Int? = none
+
+pub view CellGrid() {
+  live marks = game.sheet.marks
+  live tab_stop = if @marks.has(@cursor) { @cursor } else { Cell { x: 0, y: 0 } }
+
+  <div
+    class="cells"
+    role="grid"
+    aria-label="The room"
+    on.pointerdown={}
+    on.pointermove={if @pointer_id == event.id { game.drag_to(cell_under(event)) }}
+    on.pointerup={if lifts_pointer(event) { game.release() }}
+    on.pointercancel={if lifts_pointer(event) { game.end_stroke() }}
+    on.contextmenu.prevent={}
+  >
+    for y in 0..@marks.height() {
+      <div role="row">
+        for x in 0..@marks.width {
+          cell = Cell { x, y }
+          <button
+            id="cell-{x}-{y}"
+            class="plain"
+            role="gridcell"
+            aria-label={cell_aloud(game.clues, @marks, cell)}
+            tabindex={if cell == @tab_stop { 0 } else { -1 }}
+            on.focus={@cursor = cell}
+            on.pointerdown={press(event, cell)}
+            // A click that no pointer made comes from Space, Enter or a screen reader.
+            on.click={if event.click_count == 0 { game.tap(cell, game.brush) }}
+            on.keydown={hear_key(event, cell)}
+          ></button>
+        }
+      </div>
+    }
+  </div>
+}
+
+fn press(event: PointerEvent, cell: Cell) {
+  if event.touch and @pointer_id is not none { return }
+  if event.button != main_button and event.button != right_button { return }
+  @pointer_id = event.id
+  game.press(cell, if event.button == right_button { other_brush(game.brush) } else { game.brush })
+}
+
+fn other_brush(brush: Mark) -> Mark {
+  if brush == :furniture { :floor } else { :furniture }
+}
+
+fn lifts_pointer(event: PointerEvent) -> Bool {
+  if @pointer_id != event.id { return false }
+  @pointer_id = none
+  true
+}
+
+// Past the edge of the room, this is a cell of the wall.
+fn cell_under(event: PointerEvent) -> Cell {
+  Cell {
+    x: index_along(event.x / event.width, game.sheet.marks.width),
+    y: index_along(event.y / event.height, game.sheet.marks.height()),
+  }
+}
+
+fn index_along(fraction: F64, count: Size) -> Int {
+  (fraction * F64(count)).floor().to_int_clamped(-1, count)
+}
+
+fn hear_key(event: KeyEvent, cell: Cell) {
+  if event.ctrl or event.meta or event.alt { return }
+  match event.key {
+    "ArrowUp" => move_focus(cell, :north)
+    "ArrowRight" => move_focus(cell, :east)
+    "ArrowDown" => move_focus(cell, :south)
+    "ArrowLeft" => move_focus(cell, :west)
+    "f" | "F" => if not event.repeat { game.tap(cell, :floor) }
+    "x" | "X" => if not event.repeat { game.tap(cell, :furniture) }
+    "Delete" | "Backspace" => game.tap(cell, :undecided)
+    else => return
+  }
+
+  event.prevent_default()
+}
+
+fn move_focus(from: Cell, heading: Heading) {
+  to = from.moved(heading, 1)
+  if game.sheet.marks.has(to) { Window.focus("cell-{to.x}-{to.y}") }
+}

@@ -1,0 +1,89 @@
+import test_tabs { BrowserTab, css, open_blank_tab, open_tab }
+import ../playing { cell, mark, shown_marks }
+
+with test_tabs
+
+const blank = "????? ????? ????? ???.?"
+
+test "a click marks a cell with the brush, and a second click clears it" {
+  tab = open_tab("/")
+  mark(tab, "?.??? ????#")
+  expect shown_marks(tab) == "?.??? ????# ????? ???.?"
+  expect tab.count(css(".darkness.lifted")) == 3
+  expect tab.attribute(css(".sheet"), "transform") == "translate(450 150)"
+  tab.click(cell(4, 1))
+  tab.click("Erase")
+  tab.click(cell(1, 0))
+  expect shown_marks(tab) == blank
+}
+
+test "a right click uses the other brush" {
+  tab = open_tab("/")
+  tab.right_click(cell(0, 0))
+  tab.click("Furniture")
+  tab.right_click(cell(1, 0))
+  expect shown_marks(tab) == "#.??? ????? ????? ???.?"
+}
+
+test "a dock can't be marked, and trying leaves nothing to undo" {
+  tab = open_tab("/")
+  for brush in ["Floor", "Furniture", "Erase"] {
+    tab.click(brush)
+    tab.click(cell(3, 3))
+    expect shown_marks(tab) == blank and tab.is_disabled("Undo")
+  }
+}
+
+test "the keys move round the room, stop at its walls and mark it" {
+  tab = open_tab("/")
+  tab.focus(cell(0, 0))
+  for key in ["up", "left", "f", "right", "x", "down", "space", "right", "enter", "backspace"] {
+    tab.press(key)
+  }
+
+  expect shown_marks(tab) == ".#??? ?.??? ????? ???.?"
+  expect tab.is_focused(cell(2, 1)) and tab.count(css("[role=gridcell][tabindex='0']")) == 1
+}
+
+test "undo, redo and starting over go a step at a time" {
+  tab = open_tab("/")
+  expect tab.is_disabled("Start over") and tab.is_disabled("Redo")
+  mark(tab, ".#")
+  tab.click("Start over")
+  expect shown_marks(tab) == blank
+  tab.click("Undo")
+  tab.click("Undo")
+  expect shown_marks(tab) == ".???? ????? ????? ???.?"
+  tab.click("Redo")
+  expect shown_marks(tab) == ".#??? ????? ????? ???.?"
+}
+
+fn point_at(tab: BrowserTab, x: Int, y: Int) { tab.point_at(cell(x, y), 10.0, 10.0) }
+
+test "a drag is one step, and ends when it's let go outside the room" {
+  tab = open_tab("/")
+  point_at(tab, 3, 3)
+  tab.pointer_down()
+  point_at(tab, 3, 0)
+  tab.point_at(cell(0, 0), -40.0, 10.0)
+  tab.pointer_up()
+  point_at(tab, 0, 2)
+  expect shown_marks(tab) == "....? ???.? ???.? ???.?"
+  tab.click("Undo")
+  expect shown_marks(tab) == blank
+}
+
+test "a second finger is ignored, and a touch that's canceled keeps its marks" {
+  tab = open_blank_tab()
+  tab.add_touch_screen()
+  tab.visit("/")
+  tab.finger_down(cell(0, 0), 10.0, 10.0)
+  tab.finger_down(cell(4, 2), 10.0, 10.0, finger: 2)
+  tab.finger_move(cell(4, 1), 10.0, 10.0, finger: 2)
+  tab.finger_up(finger: 2)
+  tab.finger_move(cell(2, 0), 10.0, 10.0)
+  tab.cancel_touch()
+  expect shown_marks(tab) == "...?? ????? ????? ???.?"
+  tab.tap(cell(1, 0))
+  expect shown_marks(tab) == ".?.?? ????? ????? ???.?"
+}

@@ -1,0 +1,10 @@
+.toolbar { display: flex; flex-wrap: wrap; align-items: center; justify-content: center; gap: 0.4rem 1rem; min-height: 2.9rem }
+.actions { display: flex; gap: 0.15rem }
+
+.segmented button { height: 2.5rem; gap: 0.5rem }
+.segmented button[aria-pressed="true"] { background: var(--paper); color: var(--pen) }
+
+.swatch { width: 1.15rem; height: 1.15rem; border: 1px solid #0005; border-radius: 0.25rem }
+.swatch-floor { background: var(--wood) }
+.swatch-furniture { background: var(--sheet) }
+.swatch-undecided { background: var(--dusk); border-color: #a79cd6 }

@@ -1,0 +1,50 @@
+// The brushes, and the buttons that act on the marks.
+import icons { Icon }
+import ../game
+import ../rules/plan { Mark }
+
+pub view Toolbar() {
+  <div class="toolbar">
+    <div class="segmented" role="group" aria-label="Brush">
+      <Brush mark={:floor} label="Floor"/>
+      <Brush mark={:furniture} label="Furniture"/>
+      <Brush mark={:undecided} label="Erase"/>
+    </div>
+    <div class="actions">
+      <button
+        class="ghost icon"
+        aria-label="Undo"
+        data-tip="Undo"
+        disabled={not game.history.can_undo()}
+        on.click={game.undo_step()}
+      >
+        <Icon name={icons.undo_2}/>
+      </button>
+      <button
+        class="ghost icon"
+        aria-label="Redo"
+        data-tip="Redo"
+        disabled={not game.history.can_redo()}
+        on.click={game.redo_step()}
+      >
+        <Icon name={icons.redo_2}/>
+      </button>
+      <button
+        class="ghost icon"
+        aria-label="Start over"
+        data-tip="Start over"
+        disabled={game.is_blank}
+        on.click={game.start_over()}
+      >
+        <Icon name={icons.trash_2}/>
+      </button>
+    </div>
+  </div>
+}
+
+view Brush(mark: Mark, label: Str) {
+  <button aria-pressed={game.brush == mark} on.click={game.choose_brush(mark)}>
+    <span class="swatch swatch-{mark.name}"></span>
+    {label}
+  </button>
+}
