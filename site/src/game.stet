@@ -2,6 +2,7 @@
 import extra/undo
 import ./rules/catalog { RoomId }
 import ./rules/geometry { Cell }
+import ./rules/ghost
 import ./rules/plan { Mark }
 import ./rules/stroke { Stroke }
 import ./rules/worksheet { Worksheet }
@@ -14,6 +15,7 @@ pub var brush = Mark.floor
 pub var history = undo.History<Worksheet>.new()
 var stroke: Stroke? = none
 
+pub live trails = @clues.logs.map(log => ghost.follow(@sheet.marks, log))
 pub live is_blank = @sheet.marks == @clues.givens
 
 pub fn choose_log(log: Size) { @chosen_log = log }

@@ -3,6 +3,7 @@ import ../game
 import ./cell_grid { CellGrid }
 import ./dust_sheets { DustSheets, Pins }
 import ./floor { Docks, Floor, cell_size }
+import ./ghosts { Ghosts }
 
 pub view Board() {
   live marks = game.sheet.marks
@@ -14,6 +15,7 @@ pub view Board() {
       <DustSheets marks={@marks} cells={@marks.cells().filter(cell => @marks.is_furniture(cell))}/>
       <Pins givens={game.clues.givens}/>
       <Docks logs={game.clues.logs}/>
+      <Ghosts/>
     </svg>
     <CellGrid/>
   </div>

@@ -22,6 +22,8 @@
   display: grid;
   flex: none;
   place-content: center;
+  justify-items: center;
+  line-height: 1.1;
   width: 2.4rem;
   background: var(--ink);
   color: white;
@@ -38,8 +40,17 @@
   border-right: 1px dashed #352a4533;
 }
 
-.arrow { width: 0.8rem; margin-top: 0.3rem; fill: none; stroke: #352a45b0; stroke-width: 1.8; stroke-linecap: round; stroke-linejoin: round }
+.entry[data-outcome="bumped"] { background: color-mix(in srgb, var(--ink) 17%, transparent); color: color-mix(in srgb, var(--ink) 75%, black) }
+.entry[data-outcome="waiting"] { box-shadow: inset 0 -4px var(--ink) }
+.entry[data-outcome="bumped_early"], .entry[data-outcome="missed_bump"] { background: var(--alarm); color: white }
+
+.arrow { width: 0.8rem; margin-top: 0.3rem; fill: none; stroke: currentColor; opacity: 0.75; stroke-width: 1.8; stroke-linecap: round; stroke-linejoin: round }
 .distance { font: 700 1.45rem/1 var(--font-log) }
+
+.pencilled { position: absolute; right: 0.2rem; bottom: 0.1rem; font: italic 700 1.05rem/1 var(--font-heading) }
+
+.ghost-status { min-height: 1.4em; margin: 0.1rem 0 0; color: var(--muted-foreground); font-size: 0.85rem }
+.ghost-status.clashing { color: #ff9daa }
 
 @media (max-width: 56rem) {
   .logs { gap: 0.35rem }

@@ -1,0 +1,65 @@
+import test_tabs { BrowserTab, css, open_tab, wait }
+import ../playing { cell, mark }
+
+with test_tabs
+
+fn ghost_place(tab: BrowserTab) -> Text? { tab.attribute(css(".chosen .figure"), "transform") }
+
+fn status(tab: BrowserTab) -> Text { tab.texts(css(".ghost-status")).join("") }
+
+test "the ghost waits at the first undecided cell, though the log says what's there" {
+  tab = open_tab("/")
+  expect ghost_place(tab) == "translate(350,350)"
+  expect status(tab) == "Ghost A has gone 0 of 2 left, and needs more floor."
+
+  mark(tab, "????? ????? ?.??? ?..??")
+  wait(1s)
+  expect ghost_place(tab) == "translate(150,350)"
+  expect tab.attribute(css(".question"), "transform") == "translate(50 350)"
+  expect tab.texts(css(".count")) == ["1", "2"] and tab.count(css(".sheet")) == 0
+  expect status(tab) == "Ghost A has gone 2 left, and needs something to bump."
+
+  mark(tab, "????? ????? ????? #????")
+  wait(1s)
+  expect tab.attribute(css(".trail"), "points") == "350,350 150,350 150,350 150,250 150,250"
+  expect status(tab) == "Ghost A has gone 1 of 3 up, and needs more floor."
+  expect tab.texts(css("[data-outcome=bumped]")) == ["2"]
+  expect tab.texts(css("[data-outcome=waiting]")) == ["3"]
+}
+
+test "when a mark is taken back, the ghost is off that cell at once" {
+  tab = open_tab("/")
+  mark(tab, "?.??? ?.??? ?.??? #..??")
+  wait(1s)
+  expect ghost_place(tab) == "translate(150,50)"
+  tab.click("Erase")
+  tab.click(cell(2, 3))
+  expect ghost_place(tab) == "translate(350,350)"
+}
+
+test "a bump that comes too soon, or not at all, is pointed out" {
+  tab = open_tab("/")
+  mark(tab, "????? ????? ????? ?#.??")
+  wait(1s)
+  expect status(tab) == "Ghost A bumped after 1 left, but its log says 2."
+  expect tab.attribute(css(".clash"), "transform")
+    == "translate(250 350) rotate(180) translate(50 0)"
+
+  mark(tab, "????? ????? ????? ..???")
+  wait(1s)
+  expect status(tab) == "Ghost A should bump after 2 left, but there's floor ahead."
+  expect ghost_place(tab) == "translate(150,350)"
+    and tab.texts(css("[data-outcome=missed_bump]")) == ["2"]
+
+  tab.click("Erase")
+  tab.click(cell(0, 3))
+  wait(1s)
+  expect tab.count(css(".clash")) == 0
+}
+
+test "for someone who prefers less motion, the ghost is simply there" {
+  tab = open_tab("/")
+  tab.set_reduced_motion(true)
+  mark(tab, "?.??? ?.??? ?.??? #..??")
+  expect ghost_place(tab) == "translate(150,50)"
+}
