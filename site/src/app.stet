@@ -2,6 +2,7 @@ import widgets/tooltips
 import ./game
 import ./views/board { Board }
 import ./views/cat { CatFace }
+import ./views/inventory { Inventory }
 import ./views/logs { Logs }
 import ./views/speech { Speech }
 import ./views/toolbar { Toolbar }
@@ -23,6 +24,7 @@ view Page() {
       <div class="desk">
         <Speech/>
         <Logs/>
+        <Inventory/>
       </div>
     </main>
     <tooltips.Tooltips/>

@@ -1,6 +1,7 @@
 // The state of the room that's being played.
 import extra/undo
 import ./rules/catalog { RoomId }
+import ./rules/furniture
 import ./rules/geometry { Cell }
 import ./rules/ghost
 import ./rules/plan { Mark }
@@ -16,6 +17,7 @@ pub var history = undo.History<Worksheet>.new()
 var stroke: Stroke? = none
 
 pub live trails = @clues.logs.map(log => ghost.follow(@sheet.marks, log))
+pub live survey = furniture.survey(@sheet.marks, @clues.inventory)
 pub live is_blank = @sheet.marks == @clues.givens
 
 pub fn choose_log(log: Size) { @chosen_log = log }

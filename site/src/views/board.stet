@@ -4,6 +4,7 @@ import ./cell_grid { CellGrid }
 import ./dust_sheets { DustSheets, Pins }
 import ./floor { Docks, Floor, cell_size }
 import ./ghosts { Ghosts }
+import ./pieces { Pieces }
 
 pub view Board() {
   live marks = game.sheet.marks
@@ -12,7 +13,8 @@ pub view Board() {
   <div class="walls" style.--columns="{@columns}" style.--rows="{@rows}">
     <svg viewBox="0 0 {@columns * cell_size} {@rows * cell_size}" aria-hidden="true">
       <Floor marks={@marks}/>
-      <DustSheets marks={@marks} cells={@marks.cells().filter(cell => @marks.is_furniture(cell))}/>
+      <DustSheets marks={@marks} survey={game.survey}/>
+      <Pieces pieces={game.survey.found} room={@marks}/>
       <Pins givens={game.clues.givens}/>
       <Docks logs={game.clues.logs}/>
       <Ghosts/>

@@ -1,15 +1,24 @@
-// Shaded cells are drawn as shapes under a dust sheet.
+// Shaded cells are drawn as shapes under a dust sheet, until they make a finished piece.
+import ../rules/furniture { Survey }
 import ../rules/geometry { Cell, Heading }
 import ../rules/plan { Plan }
 import ./floor { centered_on }
 
-pub view DustSheets(marks: Plan, cells: [Cell]) {
+pub view DustSheets(marks: Plan, survey: Survey) {
+  live covered = marks.cells().filter(
+    cell => marks.is_furniture(cell) and not survey.found.any(piece => piece.area.has(cell))
+  )
+
   <g class="sheets">
-    for cell in cells key (cell.x, cell.y) {
-      <g class="sheet" transform={centered_on(cell)}>
+    for cell in @covered key (cell.x, cell.y) {
+      <g class="sheet" class.misfit={survey.misfits.has(cell)} transform={centered_on(cell)}>
         <rect x="-43" y="-43" width="86" height="86" rx="14"/>
         <Joins marks={marks} cell={cell}/>
-        <path class="folds" d="M-28 2Q-10-8-4-28M-14 26Q14 14 24-16"/>
+        if survey.misfits.has(cell) {
+          <path class="cross" d="M-14-14L14 14M14-14L-14 14"/>
+        } else {
+          <path class="folds" d="M-28 2Q-10-8-4-28M-14 26Q14 14 24-16"/>
+        }
       </g>
     }
   </g>
