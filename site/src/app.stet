@@ -1,16 +1,25 @@
+import icons { Icon }
+import widgets/toasts
 import widgets/tooltips
 import ./game
 import ./views/board { Board }
 import ./views/cat { CatFace }
 import ./views/inventory { Inventory }
 import ./views/logs { Logs }
+import ./views/room_picker { RoomPicker }
 import ./views/speech { Speech }
-import ./views/toolbar { Toolbar }
+import ./views/toolbar { SolvedBar, Toolbar }
 
 view Page() {
+  var is_picking_room = false
+
+  <title>"{game.room.title()} · The Cat's Cleaning Log"</title>
   <div class="page dark">
     <header>
       <h1><CatFace/>"The Cat's Cleaning Log"</h1>
+      <button class="ghost" on.click={@is_picking_room = true}>
+        <Icon name={icons.door_open}/>"Rooms"
+      </button>
     </header>
     <main>
       <section class="room" aria-labelledby="room-title">
@@ -19,7 +28,7 @@ view Page() {
           <p>{game.room.subtitle()}</p>
         </hgroup>
         <Board/>
-        <Toolbar/>
+        if game.is_solved { <SolvedBar/> } else { <Toolbar/> }
       </section>
       <div class="desk">
         <Speech/>
@@ -27,6 +36,8 @@ view Page() {
         <Inventory/>
       </div>
     </main>
+    if @is_picking_room { <RoomPicker on.close={@is_picking_room = false}/> }
+    <toasts.ToastList/>
     <tooltips.Tooltips/>
   </div>
 }

@@ -1,5 +1,7 @@
 // The state of the room that's being played.
 import extra/undo
+import ./address
+import ./progress
 import ./rules/catalog { RoomId }
 import ./rules/furniture
 import ./rules/geometry { Cell }
@@ -8,9 +10,9 @@ import ./rules/plan { Mark }
 import ./rules/stroke { Stroke }
 import ./rules/worksheet { Worksheet }
 
-pub var room = RoomId.house(0)
+pub var room = address.first_room()
 pub live clues = @room.puzzle().clues
-pub var sheet = Worksheet(@clues.givens)
+pub var sheet = saved_sheet()
 pub var chosen_log: Size = 0
 pub var brush = Mark.floor
 pub var history = undo.History<Worksheet>.new()
@@ -20,13 +22,48 @@ pub live trails = @clues.logs.map(log => ghost.follow(@sheet.marks, log))
 pub live survey = furniture.survey(@sheet.marks, @clues.inventory)
 pub live is_blank = @sheet.marks == @clues.givens
 
+// A stroke may pass through the answer on its way, so it's only judged once it has ended.
+pub live is_solved = @stroke is none and @clues.are_met_by(@sheet.marks)
+
+fn saved_sheet() -> Worksheet {
+  var restored = Worksheet(@clues.givens)
+  if progress.marks_of(@room) is some(marks) { restored.copy_from(marks) }
+  restored
+}
+
+pub fn enter(next: RoomId) {
+  if next == @room { return }
+  end_stroke()
+  @room = next
+  @chosen_log = 0
+  @brush = :floor
+  load_marks()
+}
+
+// Another tab has saved something, which may be marks for this room.
+pub fn take_saved_marks() {
+  if saved_sheet() != @sheet { load_marks() }
+}
+
+fn load_marks() {
+  @stroke = none
+  @sheet = saved_sheet()
+  @history.clear()
+}
+
+// Every change to the marks ends here.
+fn settle() {
+  if @is_solved { @sheet.copy_from(@sheet.marks.with_rest_as_floor()) }
+  progress.save(@room, @sheet.marks, @is_solved)
+}
+
 pub fn choose_log(log: Size) { @chosen_log = log }
 pub fn choose_brush(mark: Mark) { @brush = mark }
 
 pub fn press(cell: Cell, mark: Mark) {
   end_stroke()
-  @stroke = Stroke.begin(edit @sheet, cell, mark)
   if @clues.logs.find_where(log => log.dock.cell == cell) is some(log) { choose_log(log) }
+  if not @is_solved { @stroke = Stroke.begin(edit @sheet, cell, mark) }
 }
 
 pub fn drag_to(cell: Cell) {
@@ -46,21 +83,24 @@ pub fn tap(cell: Cell, mark: Mark) {
 // Keeps what the stroke has marked so far, as one step to undo.
 pub fn end_stroke() {
   ended = @stroke.take() else return
-  if ended.before != @sheet { @history.record(ended.before) }
+  if ended.before == @sheet { return }
+  @history.record(ended.before)
+  settle()
 }
 
 pub fn undo_step() {
   end_stroke()
-  @history.undo(edit @sheet)
+  if not @is_solved and @history.undo(edit @sheet) { settle() }
 }
 
 pub fn redo_step() {
   end_stroke()
-  @history.redo(edit @sheet)
+  if not @is_solved and @history.redo(edit @sheet) { settle() }
 }
 
 pub fn start_over() {
   end_stroke()
   blank = Worksheet(@clues.givens)
   @history.change(edit @sheet, (edit sheet) => sheet = blank)
+  settle()
 }

@@ -26,3 +26,5 @@ pub fn mark(tab: BrowserTab, drawing: Str) {
     }
   }
 }
+
+pub fn solve_hallway(tab: BrowserTab) { mark(tab, "????? ????? #???? #???#") }

@@ -17,7 +17,7 @@ pub view Board() {
       <Pieces pieces={game.survey.found} room={@marks}/>
       <Pins givens={game.clues.givens}/>
       <Docks logs={game.clues.logs}/>
-      <Ghosts/>
+      <Ghosts key={game.room.slug()}/>
     </svg>
     <CellGrid/>
   </div>

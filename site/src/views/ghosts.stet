@@ -27,8 +27,11 @@ view Ghost(log: Size, legs: [Leg]) {
   task catch_up {
     run while @time != @track.duration()
 
-    if prefers_stillness() { @time = @track.duration() }
-    await each_frame(seconds => @time = min(@time + seconds, @track.duration()))
+    if prefers_stillness() {
+      @time = @track.duration()
+    } else {
+      await each_frame(seconds => @time = min(@time + seconds, @track.duration()))
+    }
   }
 
   <g class="ghost log-{log}" class.chosen={@is_chosen}>

@@ -1,5 +1,6 @@
 // The brushes, and the buttons that act on the marks.
 import icons { Icon }
+import ../address
 import ../game
 import ../rules/plan { Mark }
 
@@ -47,4 +48,17 @@ view Brush(mark: Mark, label: Str) {
     <span class="swatch swatch-{mark.name}"></span>
     {label}
   </button>
+}
+
+pub view SolvedBar() {
+  <div class="toolbar">
+    <div class="actions">
+      <button class="ghost" on.click={game.start_over()}>
+        <Icon name={icons.rotate_ccw}/>"Start over"
+      </button>
+    </div>
+    <button class="primary" on.click={address.go_to_next()}>
+      "Next room"<Icon name={icons.arrow_right}/>
+    </button>
+  </div>
 }

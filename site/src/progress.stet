@@ -1,0 +1,32 @@
+// What the browser remembers between visits. Rooms are known by their slugs.
+import json { Json }
+import storage
+import ./game
+import ./rules/catalog { RoomId }
+import ./rules/plan { Plan }
+
+data Progress {
+  // Each room's marks, as a plan's drawing.
+  marks: Map<Text, Text> = Map(),
+  // A room stays solved even if it's started over.
+  solved: List<Text> = [],
+  last_marked: Text? = none,
+}
+
+Progress is Json
+
+live saved =
+  storage.slot("cats-cleaning-log", Progress {}, on.outside_change: game.take_saved_marks())
+
+pub fn marks_of(room: RoomId) -> Plan? { Plan.read(try @saved.value.marks.get(room.slug())) }
+pub fn is_solved(room: RoomId) -> Bool { @saved.value.solved.has(room.slug()) }
+pub fn last_marked() -> RoomId? { RoomId.read(try @saved.value.last_marked) }
+
+pub fn save(room: RoomId, marks: Plan, is_solved_now: Bool) {
+  slug = room.slug()
+  @saved.change((edit progress) => {
+    progress.marks[slug] = marks.drawing()
+    progress.last_marked = slug
+    if is_solved_now and not progress.solved.has(slug) { progress.solved.push(slug) }
+  })
+}

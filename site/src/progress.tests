@@ -1,0 +1,81 @@
+import test_tabs { css, open_tab }
+import ./playing { cell, mark, shown_marks, solve_hallway }
+
+with test_tabs
+
+test "each room keeps its own marks, and a visit starts in the room that was last marked" {
+  tab = open_tab("/")
+  mark(tab, ".#")
+  tab.visit("/?room=boot-room")
+  mark(tab, "??#")
+  tab.visit("/")
+  expect shown_marks(tab) == "??#?? .???? ?.??? ????? ?????"
+  tab.visit("/?room=hallway")
+  expect shown_marks(tab) == ".#??? ????? ????? ???.?"
+}
+
+test "an undo is saved too" {
+  tab = open_tab("/")
+  mark(tab, ".#")
+  tab.click("Undo")
+  tab.reload()
+  expect shown_marks(tab) == ".???? ????? ????? ???.?"
+}
+
+test "the right furniture solves the room, fills in its floor and locks it" {
+  tab = open_tab("/")
+  solve_hallway(tab)
+  tab.click(cell(2, 0))
+  tab.reload()
+  expect shown_marks(tab) == "..... ..... #.... #...#"
+  expect tab.is_visible("Next room") and tab.is_visible("2 of 2 found")
+}
+
+test "the whole inventory in the wrong place doesn't solve it" {
+  tab = open_tab("/")
+  mark(tab, "????? ????? #???# #????")
+  expect not tab.is_visible("Next room") and tab.is_visible("Furniture")
+}
+
+test "a solved room can be started over, and still counts as clean" {
+  tab = open_tab("/")
+  solve_hallway(tab)
+  tab.click("Start over")
+  expect shown_marks(tab) == "????? ????? ????? ???.?"
+  tab.click("Rooms")
+  expect tab.is_visible("1 of 12 rooms clean")
+    and tab.count(css("a[href='?room=hallway'] .clean")) == 1
+}
+
+test "two tabs share a room's marks, and one can't undo the other's" {
+  (first, second) = (open_tab("/"), open_tab("/"))
+  mark(first, ".")
+  mark(second, "?#")
+  expect shown_marks(first) == ".#??? ????? ????? ???.?" and first.is_disabled("Undo")
+}
+
+test "play in another room's tab leaves this one's undo alone" {
+  (first, second) = (open_tab("/"), open_tab("/?room=attic"))
+  mark(first, ".")
+  mark(second, "#")
+  expect shown_marks(first) == ".???? ????? ????? ???.?" and first.is_enabled("Undo")
+}
+
+test "saved marks that are damaged, or that cover a dock, do no harm" {
+  tab = open_tab("/")
+  text = each(
+    "nonsense",
+    `{"marks":{"hallway":"## ##"}}`,
+    `{"marks":{"hallway":"????? ????? ????? ???#?"}}`,
+  )
+  tab.store(:local, "cats-cleaning-log", text)
+  tab.reload()
+  expect shown_marks(tab) == "????? ????? ????? ???.?" and tab.count(css(".sheet")) == 0
+}
+
+test "the room can still be solved when nothing can be saved" {
+  tab = open_tab("/")
+  tab.set_storage_full(true)
+  solve_hallway(tab)
+  expect tab.is_visible("Next room")
+}
