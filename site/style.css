@@ -3,7 +3,7 @@
 @palette { color: #f4a24c }
 
 /* It's always three in the morning in this house, so the page has no light theme. */
-:root {
+:root, .dark {
   --radius: 12px;
   --font-sans: ui-rounded, "SF Pro Rounded", "Nunito", "Segoe UI", system-ui, sans-serif;
   --font-heading: "Iowan Old Style", "Palatino Linotype", Palatino, Georgia, "Liberation Serif", serif;
@@ -39,4 +39,4 @@ body {
 .log-1 { --ink: #b8308f }
 .log-2 { --ink: #0f7f5a }
 .log-3 { --ink: #7446d8 }
-.log-4 { --ink: #a3560a }
+.log-4 { --ink: #80450a }

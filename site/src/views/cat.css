@@ -7,7 +7,7 @@
 .line { stroke: var(--pen); stroke-width: 1.8 }
 .whiskers { stroke: var(--cream); stroke-width: 1.2 }
 
-.tail { position: absolute; inset: 0; width: 100%; height: 100%; overflow: hidden }
+.tail { position: absolute; inset: auto 0 0; width: 100%; height: 68%; overflow: hidden }
 .tail-fur, .tail-stripes { fill: none; stroke-width: 11 }
 .tail-fur { stroke: var(--fur); stroke-linecap: round }
 .tail-stripes { stroke: var(--stripe); stroke-dasharray: 4 7 }

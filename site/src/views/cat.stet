@@ -44,7 +44,7 @@ view Eyes(mood: Mood) {
 pub view Tail() {
   curl = "M19 62C17 50 19 44 25 39C35 31 30 20 20 20C14 20 11 24 11 28"
 
-  <svg class="tail" viewBox="0 0 40 56" aria-hidden="true">
+  <svg class="tail" viewBox="0 13 40 43" aria-hidden="true">
     <g class="swish">
       <path class="tail-fur" d={curl}/>
       <path class="tail-stripes" d={curl}/>

@@ -51,8 +51,13 @@ pub view Docks(logs: [Logbook]) {
         d="M-16 0H20M6-15L21 0L6 15"
         transform="rotate({log.dock.heading.degrees})"
       />
-      <circle class="tag" cx="-30" cy="-30" r="17"/>
-      <text x="-30" y="-30">{log_letter(index)}</text>
+      <Tag log={index}/>
     </g>
   }
+}
+
+// A log's letter, in the corner of the cell, for anyone who can't go by its color.
+pub view Tag(log: Size) {
+  <circle class="tag" cx="-31" cy="-31" r="16"/>
+  <text x="-31" y="-31">{log_letter(log)}</text>
 }

@@ -4,14 +4,14 @@
   stroke-width: 5;
   stroke-linecap: round;
   stroke-linejoin: round;
-  opacity: 0.22;
+  opacity: 0.3;
   transition: opacity 0.2s, stroke-width 0.2s;
 }
 
 .chosen .trail { stroke-width: 10; opacity: 0.8 }
 
-.figure { opacity: 0.62; transition: opacity 0.2s }
-.chosen .figure { opacity: 0.96; filter: drop-shadow(0 0 9px white) }
+.hover { opacity: 0.65; transition: opacity 0.2s }
+.chosen .hover { opacity: 0.96; filter: drop-shadow(0 0 9px white) }
 .body { fill: #f7fbff; stroke: var(--ink); stroke-width: 4; stroke-linejoin: round }
 .bumper { fill: none; stroke: var(--ink); stroke-width: 6; stroke-linecap: round }
 .eye { fill: var(--pen) }

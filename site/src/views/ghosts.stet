@@ -2,7 +2,7 @@
 import ../game
 import ../rules/ghost { Leg }
 import ../rules/track { Pace, Spot, Track }
-import ./floor { centered_on }
+import ./floor { Tag, centered_on }
 import ./motion { each_frame, line_through, prefers_stillness, standing_at }
 
 const pace = Pace { per_cell: 0.08, per_turn: 0.1 }
@@ -36,13 +36,13 @@ view Ghost(log: Size, legs: [Leg]) {
 
   <g class="ghost log-{log}" class.chosen={@is_chosen}>
     <polyline class="trail" points={line_through(@track.way_until(@time))}/>
-    <Figure spot={@track.spot_at(@time)}/>
+    <Figure log={log} spot={@track.spot_at(@time)}/>
     if @has_arrived and legs.last() is some(leg) { <Ending leg={leg} is_chosen={@is_chosen}/> }
   </g>
 }
 
 // It's drawn facing east, with its hem trailing behind.
-view Figure(spot: Spot) {
+view Figure(log: Size, spot: Spot) {
   <g class="figure" transform={standing_at(spot)}>
     <g transform="rotate({spot.degrees.to_fixed(0)})">
       <g class="hover">
@@ -55,6 +55,7 @@ view Figure(spot: Spot) {
         <ellipse class="eye" cx="12" cy="10" rx="6" ry="4.5"/>
       </g>
     </g>
+    <Tag log={log}/>
   </g>
 }
 

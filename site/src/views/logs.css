@@ -47,7 +47,7 @@
 .arrow { width: 0.8rem; margin-top: 0.3rem; fill: none; stroke: currentColor; opacity: 0.75; stroke-width: 1.8; stroke-linecap: round; stroke-linejoin: round }
 .distance { font: 700 1.45rem/1 var(--font-log) }
 
-.pencilled { position: absolute; right: 0.2rem; bottom: 0.1rem; font: italic 700 1.05rem/1 var(--font-heading) }
+.pencilled { position: absolute; right: 0.15rem; bottom: 0.05rem; font: italic 700 1.05rem/1 var(--font-heading) }
 
 .ghost-status { min-height: 1.4em; margin: 0.1rem 0 0; color: var(--muted-foreground); font-size: 0.85rem }
 .ghost-status.clashing { color: #ff9daa }

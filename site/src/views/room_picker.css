@@ -3,7 +3,7 @@
 header { display: flex; align-items: center; gap: 0.75rem }
 h2, h3 { margin: 0; font-family: var(--font-heading) }
 h2 { font-size: 1.5rem }
-h3 { font-size: 1.15rem }
+h3 { margin: 1.25rem 0 0.6rem; font-size: 1.15rem }
 header p { margin: 0 auto 0 0; color: var(--muted-foreground); font-size: 0.9rem }
 
 .house, .others { display: grid; gap: 0.6rem }

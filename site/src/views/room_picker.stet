@@ -6,9 +6,9 @@ import ../address
 import ../game
 import ../progress
 import ../rules/catalog { RoomId, house_rooms }
-import ../rules/furniture { finished_pieces }
+import ../rules/furniture { survey }
 import ../rules/levels { Level }
-import ../rules/plan { Plan }
+import ./dust_sheets { DustSheets }
 import ./floor { cell_size }
 import ./pieces { Pieces }
 
@@ -27,7 +27,7 @@ pub view RoomPicker(on.close) {
     <nav class="house" aria-label="Rooms of the house">
       for room in @rooms key room.slug() {
         <RoomLink room={room} on.click={on.close()}>
-          <Thumbnail marks={progress.marks_of(room) else room.puzzle().clues.givens}/>
+          <Thumbnail room={room}/>
         </RoomLink>
       }
     </nav>
@@ -67,7 +67,11 @@ view RoomLink(room: RoomId, on.click, children: view()) {
 }
 
 // It shows only what the player has marked.
-view Thumbnail(marks: Plan) {
+view Thumbnail(room: RoomId) {
+  clues = room.puzzle().clues
+  marks = progress.marks_of(room) else clues.givens
+  seen = survey(marks, clues.inventory)
+
   <svg
     class="thumbnail"
     viewBox="0 0 {marks.width * cell_size} {marks.height() * cell_size}"
@@ -83,6 +87,7 @@ view Thumbnail(marks: Plan) {
         height={cell_size}
       />
     }
-    <Pieces pieces={finished_pieces(marks)} room={marks}/>
+    <DustSheets marks={marks} survey={seen}/>
+    <Pieces pieces={seen.found} room={marks}/>
   </svg>
 }

@@ -1,4 +1,4 @@
-.toolbar { display: flex; flex-wrap: wrap; align-items: center; justify-content: center; gap: 0.4rem 1rem; min-height: 2.9rem }
+.toolbar { position: relative; display: flex; flex-wrap: wrap; align-items: center; justify-content: center; gap: 0.4rem 1rem; min-height: 2.9rem }
 .actions { display: flex; gap: 0.15rem }
 
 .segmented button { height: 2.5rem; gap: 0.5rem }
@@ -8,3 +8,9 @@
 .swatch-floor { background: var(--wood) }
 .swatch-furniture { background: var(--sheet) }
 .swatch-undecided { background: var(--dusk); border-color: #a79cd6 }
+
+@media (max-width: 30rem) {
+  .toolbar { justify-content: space-between; column-gap: 0; width: 100% }
+  .segmented button { flex-direction: column; justify-content: center; gap: 0.1rem; min-width: 3.5rem; height: 2.7rem; padding: 0 0.45rem; font-size: 0.72rem; line-height: 1.1 }
+  .actions { gap: 0 }
+}
