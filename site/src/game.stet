@@ -1,7 +1,9 @@
 // The state of the room that's being played.
 import extra/undo
 import ./address
+import ./frames { prefers_stillness }
 import ./progress
+import ./ride
 import ./rules/catalog { RoomId }
 import ./rules/furniture
 import ./rules/geometry { Cell }
@@ -49,11 +51,17 @@ fn load_marks() {
   @stroke = none
   @sheet = saved_sheet()
   @history.clear()
+  ride.stop()
 }
 
 // Every change to the marks ends here.
 fn settle() {
-  if @is_solved { @sheet.copy_from(@sheet.marks.with_rest_as_floor()) }
+  ride.stop()
+  if @is_solved {
+    @sheet.copy_from(@sheet.marks.with_rest_as_floor())
+    if not prefers_stillness() { ride.start() }
+  }
+
   progress.save(@room, @sheet.marks, @is_solved)
 }
 

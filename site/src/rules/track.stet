@@ -66,3 +66,5 @@ pub fn Track.way_until(self, time: F64) -> List<Spot> {
 
 // Counts the runs that have come to their end.
 pub fn Track.runs_done(self, time: F64) -> Size { @passed(time) / 2 }
+
+pub fn Track.start_of_run(self, run: Size) -> F64 { @waypoints[2 * run].time }

@@ -8,9 +8,15 @@
   border-radius: 0.9rem;
   background: #8478b8;
   box-shadow: inset 0 0 0 3px #a79cd6, 0 1.2rem 2.5rem #0b091acc;
+  transition: background-color 0.8s, box-shadow 0.8s;
 }
 
-svg { display: block; width: 100%; overflow: visible; outline: 2px solid #241f45 }
+svg { display: block; width: 100%; overflow: visible }
+.still { outline: 2px solid #241f45 }
+.moving { position: absolute; inset: var(--thickness); width: calc(100% - 2 * var(--thickness)); will-change: transform }
+
+/* The lights come on. */
+.solved { background: #d99a5b; box-shadow: inset 0 0 0 3px #f6c98f, 0 0 5rem #ffc46b55 }
 
 @media (max-width: 56rem) {
   .walls { --thickness: 0.45rem; --cell: 4.5rem; border-radius: 0.6rem }

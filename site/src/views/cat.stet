@@ -6,6 +6,34 @@ pub view CatFace(mood: Mood = :content) {
   <svg viewBox="-34 -36 68 62" aria-hidden="true"><Head mood={mood}/></svg>
 }
 
+// She sits upright on the origin, whichever way the vacuum is facing.
+pub view SittingCat() {
+  curl = "M-14 14C-40 18-44-2-38-14C-34-24-42-32-48-28"
+
+  <g class="wag">
+    <path class="tail-fur" d={curl}/>
+    <path class="tail-stripes" d={curl}/>
+  </g>
+  <path class="fur" d="M-15-24C-30-4-30 24-12 24H12C30 24 30-4 15-24Z"/>
+  <path class="stripes" d="M-24 2h7M-25 11h7M24 2h-7M25 11h-7"/>
+  <ellipse class="cream" cy="0" rx="10" ry="15"/>
+  for x in [-9, 9] { <ellipse class="cream" cx={x} cy="22" rx="7.5" ry="5"/> }
+  <g transform="translate(0 -30) scale(0.9)"><Head mood={:curious}/></g>
+}
+
+pub view SleepingCat() {
+  curl = "M36 6C44 32 10 36-12 31"
+
+  <g class="breathe">
+    <ellipse class="fur" cx="5" cy="2" rx="38" ry="28"/>
+    <path class="stripes" d="M12-24l-2 11M23-20l-4 10M33-13l-7 8"/>
+  </g>
+  <path class="tail-fur" d={curl}/>
+  <path class="tail-stripes" d={curl}/>
+  <g transform="translate(-17 4) rotate(-14) scale(0.85)"><Head mood={:asleep}/></g>
+  <text class="snore" x="8" y="-34">"z Z"</text>
+}
+
 // The head is about 60 units wide, with its nose near the origin.
 view Head(mood: Mood) {
   <path class="fur" d="M-27-4Q-31-24-25-33Q-14-30-8-21H8Q14-30 25-33Q31-24 27-4Z"/>

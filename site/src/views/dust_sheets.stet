@@ -2,7 +2,7 @@
 import ../rules/furniture { Survey }
 import ../rules/geometry { Cell, Heading }
 import ../rules/plan { Plan }
-import ./floor { centered_on }
+import ./placing { centered_on }
 
 pub view DustSheets(marks: Plan, survey: Survey) {
   live covered = marks.cells().filter(

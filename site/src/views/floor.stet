@@ -1,16 +1,8 @@
 // The bottom layers of the room's picture.
-import ../rules/geometry { Cell }
 import ../rules/logbook { Logbook }
 import ../rules/plan { Plan }
 import ../rules/wording { log_letter }
-
-// The picture's units to a cell. The shapes in these views are drawn to this scale.
-pub const cell_size = 100
-
-// Moves a shape's origin to the middle of a cell.
-pub fn centered_on(cell: Cell) -> Text {
-  "translate({cell.x * cell_size + cell_size / 2} {cell.y * cell_size + cell_size / 2})"
-}
+import ./placing { cell_size, centered_on }
 
 // Boards run under the whole room, and darkness lies over each cell that's still undecided.
 pub view Floor(marks: Plan) {

@@ -1,9 +1,10 @@
 // The ghost vacuums. They're drawn from their legs alone, which never leave the marked floor.
+import ../frames { each_frame, prefers_stillness }
 import ../game
 import ../rules/ghost { Leg }
 import ../rules/track { Pace, Spot, Track }
-import ./floor { Tag, centered_on }
-import ./motion { each_frame, line_through, prefers_stillness, standing_at }
+import ./floor { Tag }
+import ./placing { at_bump, centered_on, line_through, standing_at }
 
 const pace = Pace { per_cell: 0.08, per_turn: 0.1 }
 
@@ -61,10 +62,7 @@ view Figure(log: Size, spot: Spot) {
 
 view Ending(leg: Leg, is_chosen: Bool) {
   if leg.is_conflict() {
-    <g
-      class="clash"
-      transform="{centered_on(leg.run.end())} rotate({leg.run.from.heading.degrees}) translate(50 0)"
-    >
+    <g class="clash" transform={at_bump(leg.run)}>
       <path
         class="burst"
         d="M0-27L7-15L20-19L16-6L28 1L16 8L19 21L6 16L0 28L-7 16L-20 20L-16 7L-28 0L-16-7L-19-20L-6-15Z"

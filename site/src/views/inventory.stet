@@ -2,7 +2,7 @@
 import icons { Icon }
 import ../game
 import ../rules/furniture { Kind, count_of }
-import ./floor { cell_size }
+import ./placing { cell_size }
 import ./pieces { Picture }
 
 pub view Inventory() {

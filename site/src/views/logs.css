@@ -46,6 +46,7 @@
 
 .arrow { width: 0.8rem; margin-top: 0.3rem; fill: none; stroke: currentColor; opacity: 0.75; stroke-width: 1.8; stroke-linecap: round; stroke-linejoin: round }
 .distance { font: 700 1.45rem/1 var(--font-log) }
+.revealed { padding: 0.1rem 0.4rem; border-radius: 0.5rem; background: var(--fur); color: var(--pen) }
 
 .pencilled { position: absolute; right: 0.15rem; bottom: 0.05rem; font: italic 700 1.05rem/1 var(--font-heading) }
 
@@ -58,3 +59,9 @@
   .entry { grid-template-rows: 1rem 1fr }
   .distance { font-size: 1.25rem }
 }
+
+@media (prefers-reduced-motion: no-preference) {
+  .revealed { animation: reveal 0.45s cubic-bezier(0.3, 1.8, 0.6, 1) }
+}
+
+@keyframes reveal { from { scale: 0.3 } }

@@ -1,6 +1,7 @@
 // The logs, as strips of the vacuum's paper tape.
 import icons { Icon }
 import ../game
+import ../ride
 import ../rules/commentary { ghost_status }
 import ../rules/geometry { Heading }
 import ../rules/ghost { Leg }
@@ -11,10 +12,16 @@ import ./cat { Tail }
 pub view Logs() {
   <section class="logs" aria-label="Cleaning logs">
     for index, log in game.clues.logs key index {
-      <Strip index={index} log={log} legs={game.trails[index]}/>
+      <Strip index={index} log={log} legs={shown_legs(index)}/>
     }
-    <Status/>
+    if not game.is_solved { <Status/> }
   </section>
+}
+
+// In a solved room the logs keep pace with the ride, and not with the ghosts.
+fn shown_legs(log: Size) -> List<Leg> {
+  legs = game.trails[log]
+  if game.is_solved { legs[..ride.runs_done[log]].list() } else { legs }
 }
 
 view Status() {
@@ -59,13 +66,15 @@ view Arrow(heading: Heading) {
   </svg>
 }
 
-// Beside the tail goes the length that the player's own marks give that run, right or wrong.
+// Beside the tail goes the length that the player's own marks give that run, right or wrong. The
+// tail only lifts in a solved room.
 view Distance(entry: Entry, leg: Leg?) {
-  match entry {
-    :readable(distance) => <span class="distance">{distance}</span>
-    :hidden => {
-      <Tail/>
-      if leg is some(Leg { run, outcome: :bumped }) { <span class="pencilled">{run.length}</span> }
-    }
+  measured = if leg is some(Leg { run, outcome: :bumped }) { some(run.length) } else { none }
+
+  match (entry, measured) {
+    (:readable(distance), _) => <span class="distance">{distance}</span>
+    (:hidden, some(length)) if game.is_solved => <span class="distance revealed">{length}</span>
+    (:hidden, some(length)) => { <Tail/> <span class="pencilled">{length}</span> }
+    (:hidden, none) => <Tail/>
   }
 }

@@ -1,7 +1,7 @@
 // Pictures of the furniture, seen from above. Each is drawn lying east to west, round its middle.
 import ../rules/furniture { Kind, Piece }
 import ../rules/plan { Plan }
-import ./floor { cell_size }
+import ./placing { cell_size }
 
 pub view Pieces(pieces: [Piece], room: Plan) {
   for piece in pieces key (piece.area.left, piece.area.top, piece.kind) {

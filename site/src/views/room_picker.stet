@@ -9,7 +9,7 @@ import ../rules/catalog { RoomId, house_rooms }
 import ../rules/furniture { survey }
 import ../rules/levels { Level }
 import ./dust_sheets { DustSheets }
-import ./floor { cell_size }
+import ./placing { cell_size }
 import ./pieces { Pieces }
 
 pub view RoomPicker(on.close) {

@@ -2,6 +2,7 @@
 import icons { Icon }
 import ../address
 import ../game
+import ../ride
 import ../rules/plan { Mark }
 
 pub view Toolbar() {
@@ -53,6 +54,13 @@ view Brush(mark: Mark, label: Str) {
 pub view SolvedBar() {
   <div class="toolbar">
     <div class="actions">
+      if ride.is_under_way {
+        <button class="ghost" on.click={ride.stop()}>
+          <Icon name={icons.skip_forward}/>"Skip ride"
+        </button>
+      } else {
+        <button class="ghost" on.click={ride.start()}><Icon name={icons.play}/>"Ride again"</button>
+      }
       <button class="ghost" on.click={game.start_over()}>
         <Icon name={icons.rotate_ccw}/>"Start over"
       </button>

@@ -1,6 +1,4 @@
-// What the moving pictures have in common.
-import ../rules/track { Spot }
-import ./floor { cell_size }
+// The clock that the ghosts and the ride move by.
 
 const longest_frame_ms = 100.0
 
@@ -16,12 +14,3 @@ pub fn each_frame(step: fn(F64)) {
     last = now
   }
 }
-
-fn coordinates(spot: Spot) -> Text {
-  scale = F64(cell_size)
-  "{((spot.x + 0.5) * scale).to_fixed(0)},{((spot.y + 0.5) * scale).to_fixed(0)}"
-}
-
-pub fn standing_at(spot: Spot) -> Text { "translate({coordinates(spot)})" }
-
-pub fn line_through(spots: [Spot]) -> Text { spots.map(coordinates).join(" ") }
