@@ -2,6 +2,7 @@
 import extra/undo
 import ./address
 import ./frames { prefers_stillness }
+import ./hinting
 import ./progress
 import ./ride
 import ./rules/catalog { RoomId }
@@ -13,7 +14,8 @@ import ./rules/stroke { Stroke }
 import ./rules/worksheet { Worksheet }
 
 pub var room = address.first_room()
-pub live clues = @room.puzzle().clues
+pub live puzzle = @room.puzzle()
+pub live clues = @puzzle.clues
 pub var sheet = saved_sheet()
 pub var chosen_log: Size = 0
 pub var brush = Mark.floor
@@ -51,11 +53,13 @@ fn load_marks() {
   @stroke = none
   @sheet = saved_sheet()
   @history.clear()
+  hinting.dismiss()
   ride.stop()
 }
 
 // Every change to the marks ends here.
 fn settle() {
+  hinting.drop_if_done()
   ride.stop()
   if @is_solved {
     @sheet.copy_from(@sheet.marks.with_rest_as_floor())
@@ -98,17 +102,21 @@ pub fn end_stroke() {
 
 pub fn undo_step() {
   end_stroke()
+  hinting.dismiss()
   if not @is_solved and @history.undo(edit @sheet) { settle() }
 }
 
 pub fn redo_step() {
   end_stroke()
+  hinting.dismiss()
   if not @is_solved and @history.redo(edit @sheet) { settle() }
 }
 
-pub fn start_over() {
+pub fn replace_marks(next: Worksheet) {
   end_stroke()
-  blank = Worksheet(@clues.givens)
-  @history.change(edit @sheet, (edit sheet) => sheet = blank)
+  @history.change(edit @sheet, (edit sheet) => sheet = next)
+  hinting.dismiss()
   settle()
 }
+
+pub fn start_over() { replace_marks(Worksheet(@clues.givens)) }

@@ -1,21 +1,41 @@
-// Says in a sentence how far a ghost has got.
-import ./ghost { Leg }
+// Remarks on how the player is getting on. They go by the clues and the marks, and nothing else.
+import ./furniture { survey }
+import ./ghost { Leg, completes, follow }
 import ./logbook { Logbook }
+import ./plan { Plan }
+import ./puzzle { Clues }
 import ./wording { direction, log_letter }
 
 pub fn ghost_status(index: Size, log: Logbook, legs: [Leg]) -> Text {
-  ghost = "Ghost {log_letter(index)}"
-  leg = legs.last() else return "{ghost} has nothing to follow."
+  name = "Ghost {log_letter(index)}"
+  leg = legs.last() else return "{name} has nothing to follow."
   (gone, way) = (leg.run.length, direction(leg.run.from.heading))
   match (leg.outcome, log.entries[legs.size - 1]) {
-    (:bumped, _) => "{ghost} has reached the end of its log."
-    (:waiting, :hidden) => "{ghost} has gone {gone} {way}, and the tail hides how far it should."
+    (:bumped, _) => "{name} has reached the end of its log."
+    (:waiting, :hidden) => "{name} has gone {gone} {way}, and the tail hides how far it should."
     (:waiting, :readable(distance)) if gone == distance =>
-      "{ghost} has gone {gone} {way}, and needs something to bump."
+      "{name} has gone {gone} {way}, and needs something to bump."
     (:waiting, :readable(distance)) =>
-      "{ghost} has gone {gone} of {distance} {way}, and needs more floor."
+      "{name} has gone {gone} of {distance} {way}, and needs more floor."
     (:bumped_early, :readable(distance)) =>
-      "{ghost} bumped after {gone} {way}, but its log says {distance}."
-    else => "{ghost} should bump after {gone} {way}, but there's floor ahead."
+      "{name} bumped after {gone} {way}, but its log says {distance}."
+    else => "{name} should bump after {gone} {way}, but there's floor ahead."
   }
+}
+
+// Says what's plainly wrong with the marks, if anything is.
+pub fn objection(clues: Clues, marks: Plan) -> Text? {
+  if clues.logs.find_where(log => follow(marks, log).any(leg => leg.is_conflict())) is some(log) {
+    return "That can't be right. Ghost {log_letter(log)} is at odds with its log."
+  }
+
+  if not survey(marks, clues.inventory).misfits.is_empty() {
+    return "We have no spare furniture of that shape. And remember that pieces never touch."
+  }
+
+  // No ghost gets far enough to object if the player marks the furniture and none of the floor.
+  room = marks.with_rest_as_floor()
+  if not survey(room, clues.inventory).missing.is_empty() { return none }
+  log = try clues.logs.find_where(log => not completes(room, log))
+  "That looks like all of the furniture, but log {log_letter(log)} doesn't fit it. Mark its floor to see why."
 }

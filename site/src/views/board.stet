@@ -4,6 +4,7 @@ import ./cell_grid { CellGrid }
 import ./dust_sheets { DustSheets, Pins }
 import ./floor { Docks, Floor }
 import ./ghosts { Ghosts }
+import ./hint_lights { HintLights }
 import ./joyride { Joyride }
 import ./pieces { Pieces }
 import ./placing { cell_size }
@@ -29,6 +30,7 @@ pub view Board() {
     // What moves has a layer of its own, so that the room isn't painted again at every frame.
     <svg class="moving" viewBox={@view_box} aria-hidden="true">
       if game.is_solved { <Joyride/> } else { <Ghosts key={game.room.slug()}/> }
+      <HintLights/>
     </svg>
     <CellGrid/>
   </div>

@@ -28,9 +28,13 @@
 }
 
 p { margin: 0; font-size: 0.95rem; line-height: 1.4 }
+.answers { display: flex; gap: 0.4rem }
+.mood-cross .bubble { --edge: #ff7d90 }
+.hinting .bubble { --edge: #ffd23f }
 
-/* On a phone the logs have to be right under the room, so the cat waits below them. */
+/* On a phone the logs have to be right under the room, so the cat waits below them until she has a hint. */
 @media (max-width: 56rem) {
   .speech { order: 1; grid-template-columns: 3rem 1fr }
   .bubble { min-height: 0 }
+  .hinting { position: sticky; bottom: 0; margin: -0.5rem; padding: 0.5rem; border-radius: 1.3rem; background: var(--background) }
 }

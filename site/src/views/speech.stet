@@ -1,10 +1,39 @@
 // What the cat has to say.
 import ../game
-import ./cat { CatFace }
+import ../hinting
+import ../ride
+import ../rules/commentary { objection }
+import ./cat { CatFace, Mood }
+
+fn remark() -> (Mood, Text) {
+  if ride.is_under_way {
+    return (:curious, "That's the room! Hold on to your whiskers.")
+  }
+
+  if game.is_solved {
+    return (:asleep, "Spotless, and every number checks out. Wake me for the next room.")
+  }
+
+  if hinting.shown is some(hint) { return (:curious, hint.explanation()) }
+  if objection(game.clues, game.sheet.marks) is some(words) { return (:cross, words) }
+  (:content, game.room.greeting())
+}
 
 pub view Speech() {
-  <div class="speech">
-    <CatFace/>
-    <div class="bubble"><p role="status">{game.room.greeting()}</p></div>
+  live (mood, words) = remark()
+
+  <div class="speech mood-{@mood.name}" class.hinting={hinting.shown is not none}>
+    <CatFace mood={@mood}/>
+    <div class="bubble" tabindex="-1">
+      <p role="status">{@words}</p>
+      if hinting.shown is some(hint) {
+        <div class="answers">
+          <button class="primary small" on.click={hinting.accept()}>
+            if hint is :mistake(_) { "Erase it" } else { "Mark it for me" }
+          </button>
+          <button class="ghost small" on.click={hinting.dismiss()}>"Got it"</button>
+        </div>
+      }
+    </div>
   </div>
 }

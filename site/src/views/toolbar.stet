@@ -2,6 +2,7 @@
 import icons { Icon }
 import ../address
 import ../game
+import ../hinting
 import ../ride
 import ../rules/plan { Mark }
 
@@ -41,6 +42,7 @@ pub view Toolbar() {
         <Icon name={icons.trash_2}/>
       </button>
     </div>
+    <button on.click={hinting.ask()}><Icon name={icons.lightbulb}/>"Hint"</button>
   </div>
 }
 

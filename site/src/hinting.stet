@@ -1,0 +1,27 @@
+// The hint that's on show, if the player has asked for one.
+import ./game
+import ./rules/hints { Hint, hint_for }
+
+pub var shown: Hint? = none
+pub live lit_cells = @shown?.open_cells(game.sheet.marks) else []
+
+pub fn ask() {
+  game.end_stroke()
+  if game.is_solved { return }
+  @shown = hint_for(game.puzzle, game.sheet.marks, game.chosen_log)
+  if @shown?.log() is some(log) { game.choose_log(log) }
+}
+
+pub fn accept() {
+  hint = @shown.take() else return
+  var hinted = copy game.sheet
+  hint.apply(edit hinted)
+  game.replace_marks(hinted)
+}
+
+pub fn dismiss() { @shown = none }
+
+// A step stays up while the player marks its cells, one by one.
+pub fn drop_if_done() {
+  if @shown is some(:mistake(_)) or @lit_cells.is_empty() or game.is_solved { dismiss() }
+}

@@ -1,0 +1,70 @@
+import test_tabs { BrowserTab, css, open_tab }
+import ./playing { cell, mark, shown_marks }
+
+with test_tabs
+
+fn said(tab: BrowserTab) -> Text { tab.texts(css(".bubble p")).join("") }
+
+test "a hint lights its cells and marks nothing, and goes once they've been marked by hand" {
+  tab = open_tab("/")
+  tab.click("Hint")
+  expect said(tab) == "Run 1 of log A is 2: that much floor, and then a bump."
+  expect tab.count(css(".light")) == 3 and shown_marks(tab) == "????? ????? ????? ???.?"
+  mark(tab, "????? ????? ????? ?..??")
+  expect tab.attribute(css(".light"), "transform") == "translate(50 350)"
+  tab.click(cell(0, 3))
+  expect tab.count(css(".light")) == 0 and said(tab).starts_with("Each number")
+}
+
+test "a hint that's accepted is one step to undo" {
+  tab = open_tab("/")
+  tab.click("Hint")
+  tab.click("Hint")
+  tab.click("Mark it for me")
+  expect shown_marks(tab) == "????? ????? ????? #...?" and not tab.is_visible("Mark it for me")
+  tab.click("Undo")
+  expect shown_marks(tab) == "????? ????? ????? ???.?" and tab.is_disabled("Undo")
+}
+
+test "a wrong mark is pointed out before anything else" {
+  tab = open_tab("/")
+  mark(tab, "????? ??#??")
+  tab.click("Hint")
+  expect said(tab).starts_with("I'd look again at row 2, column 3.")
+  tab.click("Erase it")
+  expect shown_marks(tab) == "????? ????? ????? ???.?"
+}
+
+test "a hint doesn't outlive an undo, or follow the player to another room" {
+  tab = open_tab("/")
+  mark(tab, ".")
+  tab.click("Hint")
+  tab.click("Undo")
+  expect tab.count(css(".light")) == 0
+  tab.click("Hint")
+  tab.click("Rooms")
+  tab.click("The Den")
+  expect tab.count(css(".light")) == 0 and said(tab).starts_with("Seven pieces")
+}
+
+test "hints alone lead to the ride" {
+  tab = open_tab("/?room=nook")
+  while tab.is_visible("Hint") {
+    tab.click("Hint")
+    tab.click("Mark it for me")
+  }
+
+  expect shown_marks(tab) == "..###. ...... .##... .##..# ......" and tab.is_visible("Skip ride")
+}
+
+test "the cat objects to marks that are plainly wrong" {
+  (marks, words) = each(
+    ("????? ????? ????? ??#??", "That can't be right. Ghost A"),
+    ("###", "We have no spare furniture"),
+    ("##??#", "That looks like all of the furniture, but log A"),
+  )
+
+  tab = open_tab("/")
+  mark(tab, marks)
+  expect said(tab).starts_with(words)
+}

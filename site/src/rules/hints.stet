@@ -1,0 +1,75 @@
+// A hint is the easiest next step from the player's own marks, unless one of those is wrong.
+import ./deduction { Deduction, Reason }
+import ./geometry { Cell }
+import ./plan { Plan }
+import ./puzzle { Puzzle }
+import ./solver { next_round }
+import ./wording { log_letter, place }
+import ./worksheet { Worksheet }
+
+pub type Hint = mistake(Cell) | step(Deduction)
+
+// Among steps that are equally easy, it prefers one from the log that the player is looking at.
+pub fn hint_for(puzzle: Puzzle, marks: Plan, chosen_log: Size) -> Hint? {
+  if puzzle.first_mistake(marks) is some(cell) { return :mistake(cell) }
+  steps = (try next_round(puzzle.clues, marks)).deductions
+  :step(steps.first_where(step => log_of(step.reason) == chosen_log) else steps[0])
+}
+
+fn log_of(reason: Reason) -> Size? {
+  match reason {
+    :readable_run(log, _, _) | :hidden_run(log, _, _) => log
+    else => none
+  }
+}
+
+pub fn Hint.log(self) -> Size? {
+  if self is :step(step) { log_of(step.reason) } else { none }
+}
+
+// Lists the cells that the player still has to deal with.
+pub fn Hint.open_cells(self, marks: Plan) -> List<Cell> {
+  match self {
+    :mistake(cell) => [cell]
+    :step(step) => step.marking.cells().filter(cell => marks.is_undecided(cell))
+  }
+}
+
+pub fn Hint.apply(self, edit sheet: Worksheet) {
+  match self {
+    :mistake(cell) => sheet.mark(cell, :undecided)
+    :step(step) => {
+      for cell in step.marking.floor { sheet.mark(cell, :floor) }
+      for cell in step.marking.furniture { sheet.mark(cell, :furniture) }
+    }
+  }
+}
+
+pub fn Hint.explanation(self) -> Text {
+  match self {
+    :mistake(cell) => "I'd look again at {place(cell)}. That's not how I remember it."
+    :step(step) => explain(step.reason)
+  }
+}
+
+fn explain(reason: Reason) -> Text {
+  match reason {
+    :readable_run(log, run, 0) => "{entry_name(log, run)} is 0, so there's a bump straight ahead."
+    :readable_run(log, run, distance) =>
+      "{entry_name(log, run)} is {distance}: that much floor, and then a bump."
+    :hidden_run(log, run, [length]) => "{entry_name(log, run)} has to be {length}. No other length fits your marks and the runs after it."
+    :hidden_run(log, run, lengths) => "{entry_name(log, run)} could be {choices(lengths)}. Whichever it is, the lit cells come out the same."
+    :must_grow => "Every piece that could fit that dust sheet covers the lit cells too."
+    :must_not_touch => "Pieces never touch, and the lit cells would touch that one however it lies."
+    :nothing_fits => "None of the pieces that are still missing could cover the lit cells."
+    :last_place(kind) => "Where could a {kind.label.lower_ascii()} still go? In each of those places, the lit cells come out the same."
+  }
+}
+
+fn entry_name(log: Size, run: Size) -> Text { "Run {run + 1} of log {log_letter(log)}" }
+
+// There are always at least two.
+fn choices(lengths: [Size]) -> Text {
+  words = lengths.map(length => "{length}")
+  "{words[..words.size - 1].join(", ")} or {words[words.size - 1]}"
+}

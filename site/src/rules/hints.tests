@@ -1,0 +1,44 @@
+import random
+import ./generator { Draft, generate }
+import ./house
+import ./levels { Level }
+
+// Starts from some marks, a few of them wrong, and then does just what the hints say.
+fn follow_hints(draft: Draft, seed: u32) {
+  puzzle = draft.puzzle()
+  var sheet = Worksheet(puzzle.clues.givens), rng = random.new(seed)
+  share = rng.float() * 0.6
+  for cell in draft.room.cells() {
+    if not rng.chance(share) { continue }
+    is_shaded = draft.room.is_furniture(cell) != rng.chance(0.1)
+    sheet.mark(cell, if is_shaded { :furniture } else { :floor })
+  }
+
+  while hint_for(puzzle, sheet.marks, 0) is some(hint) {
+    expect not hint.open_cells(sheet.marks).is_empty() and not hint.explanation().is_empty()
+    hint.apply(edit sheet)
+    if hint is :step(_) { expect puzzle.first_mistake(sheet.marks) is none }
+  }
+
+  expect sheet.marks == draft.room
+}
+
+test "from any marks, hints alone finish a room of the house" (seed: u32) {
+  follow_hints(house.rooms[Int(seed) % house.rooms.size].draft, seed)
+}
+
+test "and a generated room" {
+  seed = each(0..15)
+  follow_hints(generate(each(Level.cozy, Level.roomy, Level.grand).recipe(), seed), u32(seed))
+}
+
+test "a hint about a tail lists the lengths that are left" {
+  expect explain(:hidden_run(1, 2, [0, 2, 5])).starts_with("Run 3 of log B could be 0, 2 or 5.")
+  expect explain(:hidden_run(0, 0, [4])).starts_with("Run 1 of log A has to be 4.")
+}
+
+test "a hint stays with the chosen log if it can" {
+  puzzle = house.rooms[2].draft.puzzle()
+  marks = puzzle.clues.givens
+  expect [0, 1].map(log => hint_for(puzzle, marks, Size(log))?.log()) == [some(0), some(1)]
+}
