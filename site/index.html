@@ -6,6 +6,7 @@
   <meta name="description" content="Work out where the furniture is from a robot vacuum's log, while the cat's tail hides some of the numbers.">
   <meta name="theme-color" content="#1b1733">
   <title>The Cat's Cleaning Log</title>
+  <link rel="icon" href="/icon.svg">
   %SCRIPTS%
   %STYLES%
 </head>

@@ -29,7 +29,8 @@ hgroup p { margin: 0; color: var(--muted-foreground); font-size: 0.9rem }
 
 @media (max-width: 56rem) {
   .page { max-width: 36rem; padding-inline: 0.6rem }
-  header { height: 3rem }
+  header { height: 3rem; gap: 0 }
+  header button { padding-inline: 0.65rem }
   h1 { font-size: 1.05rem; gap: 0.4rem }
   h1 :global(svg) { width: 1.75rem }
   main { grid-template-columns: minmax(0, 1fr); gap: 0.75rem }

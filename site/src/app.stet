@@ -1,9 +1,11 @@
 import icons { Icon }
 import widgets/toasts
 import widgets/tooltips
+import ./commands
 import ./game
 import ./views/board { Board }
 import ./views/cat { CatFace }
+import ./views/help { Help }
 import ./views/inventory { Inventory }
 import ./views/logs { Logs }
 import ./views/room_picker { RoomPicker }
@@ -12,13 +14,17 @@ import ./views/toolbar { SolvedBar, Toolbar }
 
 view Page() {
   var is_picking_room = false
+  var is_reading_help = false
 
   <title>"{game.room.title()} · The Cat's Cleaning Log"</title>
-  <div class="page dark">
+  <div class="page dark" on.keydown={commands.hear(event)}>
     <header>
       <h1><CatFace/>"The Cat's Cleaning Log"</h1>
-      <button class="ghost" on.click={@is_picking_room = true}>
-        <Icon name={icons.door_open}/>"Rooms"
+      <button class="ghost" aria-label="Rooms" on.click={@is_picking_room = true}>
+        <Icon name={icons.door_open}/><span class="wide-only">"Rooms"</span>
+      </button>
+      <button class="ghost" aria-label="How to play" on.click={@is_reading_help = true}>
+        <Icon name={icons.circle_question_mark}/><span class="wide-only">"How to play"</span>
       </button>
     </header>
     <main>
@@ -37,6 +43,7 @@ view Page() {
       </div>
     </main>
     if @is_picking_room { <RoomPicker on.close={@is_picking_room = false}/> }
+    if @is_reading_help { <Help on.close={@is_reading_help = false}/> }
     <toasts.ToastList/>
     <tooltips.Tooltips/>
   </div>

@@ -1,4 +1,5 @@
 import test_tabs { css, open_tab }
+import ./playing { cell, shown_marks, solve_hallway }
 
 with test_tabs
 
@@ -8,4 +9,38 @@ test "the first room shows its log and its dock" {
   expect tab.texts(css(".distance")) == ["2", "3", "3", "2", "3"]
   expect tab.is_visible("Log A, from row 4, column 4: left 2, up 3, right 3, down 2, left 3")
   expect tab.attribute(css(".dock"), "transform") == "translate(350 350)"
+}
+
+test "the shortcuts pick brushes and logs, and undo and redo" {
+  tab = open_tab("/?room=boot-room")
+  tab.press("2")
+  tab.click(cell(4, 0))
+  tab.press("ctrl+z")
+  expect shown_marks(tab).starts_with("????? ")
+  tab.press("ctrl+shift+z")
+  expect shown_marks(tab).starts_with("????# ")
+
+  for letter in ["B", "A"] {
+    tab.press("l")
+    expect tab.texts(css(".strip[aria-pressed=true] .letter")) == [letter]
+  }
+
+  tab.press("h")
+  expect tab.is_visible("Mark it for me")
+}
+
+test "the shortcuts can't disturb a solved room" {
+  tab = open_tab("/")
+  solve_hallway(tab)
+  tab.press(each("ctrl+z", "h", "x", "backspace"))
+  expect shown_marks(tab) == "..... ..... #.... #...#" and tab.is_visible("Skip ride")
+}
+
+test "the help opens and closes, and the shortcuts wait meanwhile" {
+  tab = open_tab("/")
+  tab.click("How to play")
+  expect tab.has_text(css("dialog"), "turns right")
+  tab.press("h")
+  tab.press("escape")
+  expect tab.count(css("dialog")) == 0 and tab.count(css(".light")) == 0
 }

@@ -1,0 +1,30 @@
+// The keyboard shortcuts that work anywhere on the page. The room's own keys are in its grid.
+import widgets/shortcuts { Command }
+import ./game
+import ./hinting
+import ./rules/plan { Mark }
+
+pub type Action = brush(Mark) | next_log | undo | redo | hint
+
+pub const all: List<Command<Action>> = [
+  Command { id: :brush(:floor), label: "Floor brush", keys: "1" },
+  Command { id: :brush(:furniture), label: "Furniture brush", keys: "2" },
+  Command { id: :brush(:undecided), label: "Eraser", keys: "3" },
+  Command { id: :next_log, label: "Next log", keys: "l" },
+  Command { id: :hint, label: "Hint", keys: "h" },
+  Command { id: :undo, label: "Undo", keys: "mod+z" },
+  Command { id: :redo, label: "Redo", keys: "mod+shift+z" },
+]
+
+var listener = shortcuts.Listener()
+
+pub fn hear(event: KeyEvent) {
+  pressed = @listener.press(event, all) else return
+  match pressed {
+    :brush(mark) => game.choose_brush(mark)
+    :next_log => game.choose_log((game.chosen_log + 1) % game.clues.logs.size)
+    :undo => game.undo_step()
+    :redo => game.redo_step()
+    :hint => hinting.ask()
+  }
+}
