@@ -14,6 +14,7 @@
   --card: #272247;
   --popover: #272247;
   --muted: #322c58;
+  --secondary: #352e5e;
   --accent: #3a3365;
   --muted-foreground: #b9b2d6;
   --border: #433b73;

@@ -1,4 +1,4 @@
-import test_tabs { css, open_tab }
+import test_tabs { css, open_blank_tab, open_tab }
 import ./playing { cell, shown_marks, solve_hallway }
 
 with test_tabs
@@ -43,4 +43,14 @@ test "the help opens and closes, and the shortcuts wait meanwhile" {
   tab.press("h")
   tab.press("escape")
   expect tab.count(css("dialog")) == 0 and tab.count(css(".light")) == 0
+}
+
+test "the largest room fits a small phone, with its tools in one row" {
+  tab = open_blank_tab()
+  tab.add_touch_screen()
+  tab.resize(360, 700)
+  tab.visit("/?room=ballroom")
+  expect not tab.overflows_horizontally(css("html"))
+  expect (tab.bounding_box("Hint").y - tab.bounding_box("Floor").y).abs() < 10.0
+  expect tab.bounding_box(cell(9, 8)).width > 32.0
 }

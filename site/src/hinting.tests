@@ -13,7 +13,7 @@ test "a hint lights its cells and marks nothing, and goes once they've been mark
   mark(tab, "????? ????? ????? ?..??")
   expect tab.attribute(css(".light"), "transform") == "translate(50 350)"
   tab.click(cell(0, 3))
-  expect tab.count(css(".light")) == 0 and said(tab).starts_with("Each number")
+  expect tab.count(css(".light")) == 0 and said(tab).starts_with("Where's the furniture?")
 }
 
 test "a hint that's accepted is one step to undo" {

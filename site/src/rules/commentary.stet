@@ -9,19 +9,20 @@ import ./wording { direction, log_letter }
 pub fn ghost_status(index: Size, log: Logbook, legs: [Leg]) -> Text {
   name = "Ghost {log_letter(index)}"
   leg = legs.last() else return "{name} has nothing to follow."
-  (gone, way) = (leg.run.length, direction(leg.run.from.heading))
+  gone = leg.run.length
+  heading = "{name} is heading {direction(leg.run.from.heading)}"
   match (leg.outcome, log.entries[legs.size - 1]) {
     (:bumped, _) => "{name} has reached the end of its log."
-    (:waiting, :hidden) => "{name} has gone {gone} {way}, and the tail hides how far it should."
-    (:waiting, :readable(distance)) if gone == distance =>
-      "{name} has gone {gone} {way}, and needs something to bump."
-    (:waiting, :readable(distance)) =>
-      "{name} has gone {gone} of {distance} {way}, and needs more floor."
+    (:waiting, :hidden) => "{heading}, and the tail hides how far."
+    (:waiting, :readable(distance)) if gone == distance => "{heading}, and needs something to bump."
+    (:waiting, :readable(distance)) => "{heading}, with {cells(distance - gone)} to go."
     (:bumped_early, :readable(distance)) =>
-      "{name} bumped after {gone} {way}, but its log says {distance}."
-    else => "{name} should bump after {gone} {way}, but there's floor ahead."
+      "{name} bumped after {cells(gone)}, but its log says {distance}."
+    else => "{name} should bump after {cells(gone)}, but there's floor ahead."
   }
 }
+
+fn cells(count: Int) -> Text { count.with_noun("cell", "cells") }
 
 // Says what's plainly wrong with the marks, if anything is.
 pub fn objection(clues: Clues, marks: Plan) -> Text? {

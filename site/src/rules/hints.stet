@@ -58,11 +58,12 @@ fn explain(reason: Reason) -> Text {
     :readable_run(log, run, distance) =>
       "{entry_name(log, run)} is {distance}: that much floor, and then a bump."
     :hidden_run(log, run, [length]) => "{entry_name(log, run)} has to be {length}. No other length fits your marks and the runs after it."
-    :hidden_run(log, run, lengths) => "{entry_name(log, run)} could be {choices(lengths)}. Whichever it is, the lit cells come out the same."
-    :must_grow => "Every piece that could fit that dust sheet covers the lit cells too."
-    :must_not_touch => "Pieces never touch, and the lit cells would touch that one however it lies."
-    :nothing_fits => "None of the pieces that are still missing could cover the lit cells."
-    :last_place(kind) => "Where could a {kind.label.lower_ascii()} still go? In each of those places, the lit cells come out the same."
+    :hidden_run(log, run, lengths) => "{entry_name(log, run)} could be {choices(lengths)}. Whichever it is, what I've ringed comes out the same."
+    :must_grow => "Every piece that could fit that dust sheet covers what I've ringed too."
+    :must_not_touch =>
+      "Pieces never touch, and what I've ringed would touch that one however it lies."
+    :nothing_fits => "None of the pieces that are still missing could cover what I've ringed."
+    :last_place(kind) => "Where could a {kind.label.lower_ascii()} still go? In each of those places, what I've ringed comes out the same."
   }
 }
 

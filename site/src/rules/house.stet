@@ -24,7 +24,7 @@ pub const rooms: List<HouseRoom> = [
   HouseRoom {
     slug: "hallway",
     title: "The Hallway",
-    greeting: "Each number is how many cells I rolled before a bump and a right turn. Log A starts with 2, so mark two cells of floor along the arrow, and furniture just past them.",
+    greeting: "Where's the furniture? Each number is how far I rolled before a bump and a right turn. Start with that 2: mark two cells of floor ahead of the ghost, and then furniture.",
     draft: draft(
       """
         .....
@@ -143,7 +143,7 @@ pub const rooms: List<HouseRoom> = [
   HouseRoom {
     slug: "dining-room",
     title: "The Dining Room",
-    greeting: "I'm not allowed on the table. Nobody said anything about under it.",
+    greeting: "There's a fish on the dining table. All I need from you is the table.",
     draft: draft(
       """
         ##..#.#.

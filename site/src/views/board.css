@@ -11,6 +11,19 @@
   transition: background-color 0.8s, box-shadow 0.8s;
 }
 
+/* This is the window. */
+.walls::before {
+  content: "";
+  position: absolute;
+  top: calc(var(--thickness) * 0.2);
+  left: 53.5%;
+  width: 30%;
+  height: calc(var(--thickness) * 0.6);
+  border-radius: 2px;
+  background: linear-gradient(90deg, #e6ecff 47%, transparent 0 53%, #e6ecff 0);
+  filter: drop-shadow(0 0 0.4rem #cdd8ff);
+}
+
 svg { display: block; width: 100%; overflow: visible }
 .still { outline: 2px solid #241f45 }
 .moving { position: absolute; inset: var(--thickness); width: calc(100% - 2 * var(--thickness)); will-change: transform }

@@ -7,6 +7,11 @@
 .line { stroke: var(--pen); stroke-width: 1.8 }
 .whiskers { stroke: var(--cream); stroke-width: 1.2 }
 
+.vacuum-side { fill: #4a5164 }
+.vacuum-top { fill: #737d95 }
+.vacuum-bumper { fill: none; stroke: #d9deea; stroke-width: 5; stroke-linecap: round }
+.vacuum-lamp { fill: #7dffb0 }
+
 .tail { position: absolute; inset: auto 0 0; width: 100%; height: 68%; overflow: hidden }
 .tail-fur, .tail-stripes { fill: none; stroke-width: 11 }
 .tail-fur { stroke: var(--fur); stroke-linecap: round }
@@ -17,7 +22,7 @@
 
 @media (prefers-reduced-motion: no-preference) {
   .eyes { animation: blink 5s infinite }
-  .wag { animation: swish 0.4s ease-in-out infinite alternate }
+  .wag { animation: swish 1.2s ease-in-out infinite alternate }
   .breathe { animation: breathe 1.8s ease-in-out infinite alternate }
   .snore { animation: snore 3.6s ease-out infinite }
   .swish { animation: swish 2.6s var(--swish-delay, 0s) ease-in-out infinite alternate }

@@ -2,12 +2,23 @@
 
 pub type Mood = content | curious | cross | asleep
 
-pub view CatFace(mood: Mood = :content) {
-  <svg viewBox="-34 -36 68 62" aria-hidden="true"><Head mood={mood}/></svg>
+pub view CatFace() {
+  <svg viewBox="-34 -36 68 62" aria-hidden="true"><Head mood={:content}/></svg>
+}
+
+// She's on her vacuum, which is seen from the side for once.
+pub view Portrait(mood: Mood) {
+  <svg viewBox="-56 -64 104 118" aria-hidden="true">
+    <path class="vacuum-side" d="M-44 22v15a44 15 0 0 0 88 0v-15Z"/>
+    <path class="vacuum-bumper" d="M-4 45a44 15 0 0 0 45-10"/>
+    <ellipse class="vacuum-top" cy="22" rx="44" ry="15"/>
+    <circle class="vacuum-lamp" cx="31" cy="25" r="3"/>
+    <SittingCat mood={mood}/>
+  </svg>
 }
 
 // She sits upright on the origin, whichever way the vacuum is facing.
-pub view SittingCat() {
+pub view SittingCat(mood: Mood = :curious) {
   curl = "M-14 14C-40 18-44-2-38-14C-34-24-42-32-48-28"
 
   <g class="wag">
@@ -18,7 +29,7 @@ pub view SittingCat() {
   <path class="stripes" d="M-24 2h7M-25 11h7M24 2h-7M25 11h-7"/>
   <ellipse class="cream" cy="0" rx="10" ry="15"/>
   for x in [-9, 9] { <ellipse class="cream" cx={x} cy="22" rx="7.5" ry="5"/> }
-  <g transform="translate(0 -30) scale(0.9)"><Head mood={:curious}/></g>
+  <g transform="translate(0 -30) scale(0.9)"><Head mood={mood}/></g>
 }
 
 pub view SleepingCat() {

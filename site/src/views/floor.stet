@@ -18,7 +18,16 @@ pub view Floor(marks: Plan) {
       height={cell_size}
     />
   }
+  <Moonlight width={marks.width * cell_size} height={marks.height() * cell_size}/>
   <rect width="100%" height="100%" fill="url(#grid)"/>
+}
+
+// It slants in from the window in the top wall. Its edges are soft, so that it isn't taken for a
+// mark.
+view Moonlight(width: Int, height: Int) {
+  <svg width={width} height={height} viewBox="0 0 100 100" preserveAspectRatio="none">
+    <path class="moonlight" d="M54 0h14L34 95H8ZM70 0h14L64 95H38Z" fill="url(#fading)"/>
+  </svg>
 }
 
 view Patterns() {
@@ -31,6 +40,10 @@ view Patterns() {
     <pattern id="grid" width="100" height="100" patternUnits="userSpaceOnUse">
       <rect class="grid-line" width="100" height="100"/>
     </pattern>
+    <linearGradient id="fading" x2="0" y2="1">
+      <stop stop-color="#dfe6ff" stop-opacity="0.3"/>
+      <stop offset="1" stop-color="#dfe6ff" stop-opacity="0"/>
+    </linearGradient>
   </defs>
 }
 

@@ -10,19 +10,19 @@ fn status(tab: BrowserTab) -> Text { tab.texts(css(".ghost-status")).join("") }
 test "the ghost waits at the first undecided cell, though the log says what's there" {
   tab = open_tab("/")
   expect ghost_place(tab) == "translate(350,350)"
-  expect status(tab) == "Ghost A has gone 0 of 2 left, and needs more floor."
+  expect status(tab) == "Ghost A is heading left, with 2 cells to go."
 
   mark(tab, "????? ????? ?.??? ?..??")
   wait(1s)
   expect ghost_place(tab) == "translate(150,350)"
   expect tab.attribute(css(".question"), "transform") == "translate(50 350)"
   expect tab.texts(css(".count")) == ["1", "2"] and tab.count(css(".sheet")) == 0
-  expect status(tab) == "Ghost A has gone 2 left, and needs something to bump."
+  expect status(tab) == "Ghost A is heading left, and needs something to bump."
 
   mark(tab, "????? ????? ????? #????")
   wait(1s)
   expect tab.attribute(css(".trail"), "points") == "350,350 150,350 150,350 150,250 150,250"
-  expect status(tab) == "Ghost A has gone 1 of 3 up, and needs more floor."
+  expect status(tab) == "Ghost A is heading up, with 2 cells to go."
   expect tab.texts(css("[data-outcome=bumped]")) == ["2"]
   expect tab.texts(css("[data-outcome=waiting]")) == ["3"]
 }
@@ -41,13 +41,13 @@ test "a bump that comes too soon, or not at all, is pointed out" {
   tab = open_tab("/")
   mark(tab, "????? ????? ????? ?#.??")
   wait(1s)
-  expect status(tab) == "Ghost A bumped after 1 left, but its log says 2."
+  expect status(tab) == "Ghost A bumped after 1 cell, but its log says 2."
   expect tab.attribute(css(".clash"), "transform")
     == "translate(250 350) rotate(180) translate(50 0)"
 
   mark(tab, "????? ????? ????? ..???")
   wait(1s)
-  expect status(tab) == "Ghost A should bump after 2 left, but there's floor ahead."
+  expect status(tab) == "Ghost A should bump after 2 cells, but there's floor ahead."
   expect ghost_place(tab) == "translate(150,350)"
     and tab.texts(css("[data-outcome=missed_bump]")) == ["2"]
 

@@ -4,6 +4,7 @@ header { display: flex; align-items: center; justify-content: space-between }
 h2 { margin: 0; font-family: var(--font-heading); font-size: 1.5rem }
 b { color: var(--fur) }
 p { margin: 0 }
+li { text-wrap: pretty }
 ul { display: grid; gap: 0.4rem; margin: 1rem 0; padding-left: 1.2rem }
 details { margin-top: 1rem }
 

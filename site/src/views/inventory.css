@@ -3,7 +3,7 @@ section { padding: 0.7rem 1rem; border: 1px solid var(--border); border-radius: 
 h3 { display: flex; align-items: baseline; justify-content: space-between; margin: 0 0 0.5rem; font-size: 0.95rem }
 small { color: var(--muted-foreground); font-size: 0.85rem; font-weight: 400 }
 
-ul { --unit: 1.55rem; display: flex; flex-wrap: wrap; align-items: end; gap: 0.4rem 0.9rem; margin: 0; padding: 0; list-style: none }
+ul { --unit: 1.7rem; display: flex; flex-wrap: wrap; align-items: end; gap: 0.4rem 0.9rem; margin: 0; padding: 0; list-style: none }
 li { position: relative; display: grid; justify-items: center; gap: 0.1rem; margin: 0 }
 
 .picture { width: calc(var(--length) * var(--unit)); transition: opacity 0.3s }
@@ -24,5 +24,6 @@ li { position: relative; display: grid; justify-items: center; gap: 0.1rem; marg
 }
 
 @media (max-width: 56rem) {
+  section { order: 2 }
   ul { --unit: 1.25rem; column-gap: 0.7rem }
 }

@@ -1,4 +1,4 @@
-.speech { display: grid; grid-template-columns: 4rem 1fr; gap: 0.85rem; align-items: center }
+.speech { display: grid; grid-template-columns: 6rem 1fr; gap: 0.7rem; align-items: center }
 
 .bubble {
   --edge: var(--border);
@@ -7,7 +7,7 @@
   align-content: center;
   justify-items: start;
   gap: 0.5rem;
-  min-height: 6rem;
+  min-height: 8rem;
   padding: 0.7rem 1rem;
   border: 1px solid var(--edge);
   border-radius: 1.1rem;
@@ -17,7 +17,7 @@
 .bubble::before {
   content: "";
   position: absolute;
-  top: calc(50% - 0.4rem);
+  top: calc(40% - 0.4rem);
   left: calc(-0.4rem - 1px);
   width: 0.8rem;
   height: 0.8rem;
@@ -34,7 +34,7 @@ p { margin: 0; font-size: 0.95rem; line-height: 1.4 }
 
 /* On a phone the logs have to be right under the room, so the cat waits below them until she has a hint. */
 @media (max-width: 56rem) {
-  .speech { order: 1; grid-template-columns: 3rem 1fr }
+  .speech { order: 1; grid-template-columns: 4rem 1fr }
   .bubble { min-height: 0 }
-  .hinting { position: sticky; bottom: 0; margin: -0.5rem; padding: 0.5rem; border-radius: 1.3rem; background: var(--background) }
+  .hinting { position: sticky; z-index: 1; bottom: 0; margin: -0.5rem; padding: 0.5rem; border-radius: 1.3rem; background: var(--background) }
 }

@@ -3,7 +3,7 @@ import ../game
 import ../hinting
 import ../ride
 import ../rules/commentary { objection }
-import ./cat { CatFace, Mood }
+import ./cat { Mood, Portrait }
 
 fn remark() -> (Mood, Text) {
   if ride.is_under_way {
@@ -23,7 +23,7 @@ pub view Speech() {
   live (mood, words) = remark()
 
   <div class="speech mood-{@mood.name}" class.hinting={hinting.shown is not none}>
-    <CatFace mood={@mood}/>
+    <Portrait mood={@mood}/>
     <div class="bubble" tabindex="-1">
       <p role="status">{@words}</p>
       if hinting.shown is some(hint) {

@@ -42,7 +42,7 @@ pub view Toolbar() {
         <Icon name={icons.trash_2}/>
       </button>
     </div>
-    <button on.click={hinting.ask()}><Icon name={icons.lightbulb}/>"Hint"</button>
+    <button class="hint" on.click={hinting.ask()}><Icon name={icons.lightbulb}/>"Hint"</button>
   </div>
 }
 
