@@ -11,6 +11,7 @@
 header { display: flex; align-items: center; gap: 0.25rem; height: 3.75rem }
 h1 { display: flex; align-items: center; gap: 0.6rem; margin: 0 auto 0 0; font-size: 1.35rem; white-space: nowrap }
 h1 :global(svg) { width: 2.25rem }
+header button[aria-pressed]:not(:hover) { background: none }
 
 main {
   display: grid;
@@ -30,8 +31,9 @@ hgroup p { margin: 0; color: var(--muted-foreground); font-size: 0.9rem }
 @media (max-width: 56rem) {
   .page { max-width: 36rem; padding-inline: 0.6rem }
   header { height: 3rem; gap: 0 }
-  header button { padding-inline: 0.65rem }
+  header button { width: 2.3rem; min-width: 0; padding-inline: 0 }
   h1 { font-size: 1.05rem; gap: 0.4rem }
+  header span { display: none }
   h1 :global(svg) { width: 1.75rem }
   main { grid-template-columns: minmax(0, 1fr); gap: 0.75rem }
   .room { gap: 0.5rem }

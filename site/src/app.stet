@@ -3,6 +3,7 @@ import widgets/toasts
 import widgets/tooltips
 import ./commands
 import ./game
+import ./sound
 import ./views/board { Board }
 import ./views/cat { CatFace }
 import ./views/help { Help }
@@ -21,10 +22,19 @@ view Page() {
     <header>
       <h1><CatFace/>"The Cat's Cleaning Log"</h1>
       <button class="ghost" aria-label="Rooms" on.click={@is_picking_room = true}>
-        <Icon name={icons.door_open}/><span class="wide-only">"Rooms"</span>
+        <Icon name={icons.door_open}/><span>"Rooms"</span>
       </button>
       <button class="ghost" aria-label="How to play" on.click={@is_reading_help = true}>
-        <Icon name={icons.circle_question_mark}/><span class="wide-only">"How to play"</span>
+        <Icon name={icons.circle_question_mark}/><span>"How to play"</span>
+      </button>
+      <button
+        class="ghost icon"
+        aria-label="Sound"
+        aria-pressed={sound.is_on}
+        data-tip="Sound"
+        on.click={sound.toggle()}
+      >
+        <Icon name={if sound.is_on { icons.volume_2 } else { icons.volume_x }}/>
       </button>
     </header>
     <main>

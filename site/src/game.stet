@@ -12,6 +12,7 @@ import ./rules/ghost
 import ./rules/plan { Mark }
 import ./rules/stroke { Stroke }
 import ./rules/worksheet { Worksheet }
+import ./sound
 
 pub var room = address.first_room()
 pub live puzzle = @room.puzzle()
@@ -63,6 +64,7 @@ fn settle() {
   ride.stop()
   if @is_solved {
     @sheet.copy_from(@sheet.marks.with_rest_as_floor())
+    sound.fanfare()
     if not prefers_stillness() { ride.start() }
   }
 
@@ -97,6 +99,8 @@ pub fn end_stroke() {
   ended = @stroke.take() else return
   if ended.before == @sheet { return }
   @history.record(ended.before)
+  found_before = furniture.survey(ended.before.marks, @clues.inventory).found
+  if @survey.found.size > found_before.size and not @is_solved { sound.uncover() }
   settle()
 }
 

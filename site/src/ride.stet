@@ -2,6 +2,7 @@
 import ./frames { each_frame }
 import ./game
 import ./rules/tour { Tour }
+import ./sound
 
 // How far into the ride it is. This is none once the ride is over.
 var elapsed: F64? = none
@@ -13,6 +14,8 @@ pub live lap = @tour.lap_at(@time)
 
 // For each log, how many of its runs have been ridden.
 pub live runs_done = @tour.laps.map(each_lap => each_lap.runs_done(@time))
+
+pub live bumps = @runs_done.sum()
 
 pub fn start() { @elapsed = 0.0 }
 pub fn stop() { @elapsed = none }
@@ -30,4 +33,11 @@ task follow_with_the_logs {
   restart on @lap
 
   game.choose_log(@lap)
+}
+
+task thud {
+  run while @is_under_way
+  restart on @bumps
+
+  if @bumps > 0 { sound.bump() }
 }

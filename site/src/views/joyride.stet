@@ -12,7 +12,6 @@ const suction_seconds = 0.1
 pub view Joyride() {
   live scene = ride.tour.scene(ride.time)
   live visits = ride.tour.first_visits()
-  live bumps = ride.runs_done.sum()
 
   for cell, time in @visits if ride.time < time - suction_seconds key (cell.x, cell.y) {
     <Fluff cell={cell}/>
@@ -25,10 +24,10 @@ pub view Joyride() {
     </g>
   }
   <Vacuum position={@scene.vacuum}/>
-  if ride.is_under_way { <Bump key={@bumps}/> }
+  if ride.is_under_way { <Bump key={ride.bumps}/> }
   <g class="cat" transform={airborne(@scene.cat)}>
     if ride.is_under_way {
-      <g class="jolt" key={@bumps}><SittingCat/></g>
+      <g class="jolt" key={ride.bumps}><SittingCat/></g>
     } else {
       <SleepingCat/>
     }
