@@ -54,3 +54,8 @@ test "the largest room fits a small phone, with its tools in one row" {
   expect (tab.bounding_box("Hint").y - tab.bounding_box("Floor").y).abs() < 10.0
   expect tab.bounding_box(cell(9, 8)).width > 32.0
 }
+
+test "a cat on the keyboard can't break the page" {
+  set_time_limit(120s)
+  open_tab(each("/", "/?room=study")).run_random_steps(60)
+}

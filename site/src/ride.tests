@@ -33,6 +33,7 @@ test "the ride can be skipped and taken again, and a reload doesn't replay it" {
   tab = solved_boot_room()
   tab.click("Skip ride")
   expect tab.texts(css(".revealed")) == ["1"]
+  expect tab.is_focused("Ride again")
   tab.click("Ride again")
   expect tab.count(css(".revealed")) == 0
   tab.reload()

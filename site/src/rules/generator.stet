@@ -37,7 +37,7 @@ pub fn generate(recipe: Recipe, seed: Int) -> Draft {
     room = furnish(recipe, edit rng) else continue
     var draft = Draft { room, outings: plan_outings(recipe, room, edit rng), given: [] }
 
-    // Giving furniture away is a last resort, but it's what makes sure that this loop ends.
+    // Giving furniture away is a last resort, for when room after room has proved too hard.
     for _ in 0..tries / tries_for_each_gift { draft.give_furniture(recipe) }
     if not draft.is_fair(recipe) { continue }
     draft.lay_tails(recipe, edit rng)

@@ -5,13 +5,14 @@ import ./helpers { plan_of, pose }
 import ./logbook { Outing }
 import ./puzzle { Puzzle }
 
-type Layout = Int where 0 <= it < 4
+type Layout = Int where 0 <= it < 5
 
 const layouts: List<Text> = [
   "##... ....# .#..# ....# .....",
   "..... .##.. .##.# ..... ##...",
   "#.#.. ..... .###. ..... .....",
   "...## #..## ...## ..... ..##.",
+  "#.... #..## #.... #.#.. .....",
 ]
 
 // Makes a puzzle that may well have several answers.

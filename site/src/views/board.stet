@@ -24,7 +24,7 @@ pub view Board() {
       <Floor marks={@marks}/>
       <DustSheets marks={@marks} survey={game.survey}/>
       <Pieces pieces={game.survey.found} room={@marks}/>
-      <Pins givens={game.clues.givens}/>
+      if not game.is_solved { <Pins givens={game.clues.givens}/> }
       <Docks logs={game.clues.logs}/>
     </svg>
     // What moves has a layer of its own, so that the room isn't painted again at every frame.

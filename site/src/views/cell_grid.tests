@@ -87,3 +87,28 @@ test "a second finger is ignored, and a touch that's canceled keeps its marks" {
   tab.tap(cell(1, 0))
   expect shown_marks(tab) == ".?.?? ????? ????? ???.?"
 }
+
+test "furniture that's given is pinned, and can't be changed" {
+  tab = open_tab("/?room=study")
+  expect tab.attribute(css(".pin"), "transform") == "translate(250 150)"
+  for brush in ["Floor", "Furniture", "Erase"] {
+    tab.click(brush)
+    tab.click(cell(2, 1))
+    expect tab.name_of(cell(2, 1)) == "row 2, column 3: given furniture"
+  }
+}
+
+test "an undo or a change of room in the middle of a drag ends the drag" {
+  tab = open_tab("/?room=ballroom")
+  ballroom = shown_marks(tab)
+  tab.click("Rooms")
+  tab.click("The Hallway")
+  point_at(tab, 0, 0)
+  tab.pointer_down()
+  point_at(tab, 2, 0)
+  undoes = each(true, false)
+  if undoes { tab.press("ctrl+z") } else { tab.back() }
+  point_at(tab, 4, 0)
+  tab.pointer_up()
+  expect shown_marks(tab) == (if undoes { blank } else { ballroom }) and tab.is_disabled("Undo")
+}

@@ -63,3 +63,24 @@ test "for someone who prefers less motion, the ghost is simply there" {
   mark(tab, "?.??? ?.??? ?.??? #..??")
   expect ghost_place(tab) == "translate(150,50)"
 }
+
+test "each ghost follows its own log over the same marks, and a click on a dock chooses it" {
+  tab = open_tab("/?room=boot-room")
+  mark(tab, "....# ???.? ??... ????.")
+  wait(2s)
+  expect tab.attribute(css(".ghost.log-0 .figure"), "transform") == "translate(350,250)"
+  expect tab.attribute(css(".ghost.log-1 .figure"), "transform") == "translate(450,350)"
+  expect status(tab) == "Ghost A is heading down, and needs something to bump."
+  tab.click(cell(1, 2))
+  expect status(tab) == "Ghost B is heading down, with 1 cell to go."
+  expect tab.attribute(css(".question"), "transform") == "translate(450 450)"
+}
+
+test "a log is ticked when its ghost gets to the end, and not a run sooner" {
+  tab = open_tab("/")
+  mark(tab, "?.... ?.??. ?.... #..?#")
+  expect tab.count(css(".letter svg")) == 0
+  mark(tab, "#???? ????? #????")
+  expect tab.count(css(".letter svg")) == 1
+    and status(tab) == "Ghost A has reached the end of its log."
+}

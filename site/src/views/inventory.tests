@@ -22,3 +22,10 @@ test "a shape that's no piece of the inventory is crossed out, and the others ar
   expect tab.count(css(".sheet")) == 4 and tab.count(css(".misfit")) == 3
   expect tab.is_visible("0 of 2 found")
 }
+
+test "one found piece ticks off only one of its kind" {
+  tab = open_tab("/?room=boot-room")
+  mark(tab, "???.# ????.")
+  expect tab.texts(css(".size")) == ["3×1", "1×1", "1×1"]
+    and tab.texts(css(".found .size")) == ["1×1"]
+}

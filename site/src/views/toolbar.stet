@@ -56,13 +56,11 @@ view Brush(mark: Mark, label: Str) {
 pub view SolvedBar() {
   <div class="toolbar">
     <div class="actions">
-      if ride.is_under_way {
-        <button class="ghost" on.click={ride.stop()}>
-          <Icon name={icons.skip_forward}/>"Skip ride"
-        </button>
-      } else {
-        <button class="ghost" on.click={ride.start()}><Icon name={icons.play}/>"Ride again"</button>
-      }
+      // It's one button either way, so that it keeps the focus when the ride ends.
+      <button class="ghost" on.click={if ride.is_under_way { ride.stop() } else { ride.start() }}>
+        <Icon name={if ride.is_under_way { icons.skip_forward } else { icons.play }}/>
+        if ride.is_under_way { "Skip ride" } else { "Ride again" }
+      </button>
       <button class="ghost" on.click={game.start_over()}>
         <Icon name={icons.rotate_ccw}/>"Start over"
       </button>
