@@ -79,3 +79,12 @@ test "the room can still be solved when nothing can be saved" {
   solve_hallway(tab)
   expect tab.is_visible("Next room")
 }
+
+test "the picker's pictures show what's been marked, and none of the answer" {
+  tab = open_tab("/")
+  mark(tab, ".#")
+  tab.click("Rooms")
+  expect tab.count(css("a[href='?room=hallway'] .lit")) == 3
+  expect tab.count(css("a[href='?room=hallway'] .sheet")) == 1
+  expect tab.count(css("a[href='?room=attic'] .lit")) == 4 and tab.count(css("dialog .piece")) == 0
+}

@@ -23,6 +23,7 @@ test "the ghost waits at the first undecided cell, though the log says what's th
   wait(1s)
   expect tab.attribute(css(".trail"), "points") == "350,350 150,350 150,350 150,250 150,250"
   expect status(tab) == "Ghost A is heading up, with 2 cells to go."
+  expect tab.attribute(css(".figure > g"), "transform") == "rotate(270)"
   expect tab.texts(css("[data-outcome=bumped]")) == ["2"]
   expect tab.texts(css("[data-outcome=waiting]")) == ["3"]
 }

@@ -13,6 +13,7 @@ test "a piece is uncovered and ticked off once it's closed in" {
   mark(tab, "????? ????? ????? ?.???")
   expect tab.count(css(".sheet")) == 0
   expect tab.attribute(css(".piece[data-kind=loveseat]"), "transform") == "translate(50 300)"
+  expect tab.attribute(css(".piece .uncovered > g"), "transform") == "rotate(270)"
   expect tab.is_visible("1 of 2 found") and tab.texts(css(".found .size")) == ["2×1"]
 }
 
