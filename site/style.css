@@ -3,7 +3,7 @@
 @palette { color: #f4a24c }
 
 /* It's always three in the morning in this house, so the page has no light theme. */
-:root, .dark {
+.dark {
   --radius: 12px;
   --font-sans: ui-rounded, "SF Pro Rounded", "Nunito", "Segoe UI", system-ui, sans-serif;
   --font-heading: "Iowan Old Style", "Palatino Linotype", Palatino, Georgia, "Liberation Serif", serif;
