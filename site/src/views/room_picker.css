@@ -1,8 +1,8 @@
 .picker { width: min(54rem, 100vw - 1.5rem); max-width: none }
 
-header { display: flex; align-items: center; gap: 0.75rem }
+header { display: flex; flex-wrap: nowrap; align-items: center; gap: 0.75rem }
 h2, h3 { margin: 0; font-family: var(--font-heading) }
-h2 { font-size: 1.5rem }
+h2 { flex: none; font-size: 1.5rem }
 h3 { margin: 1.25rem 0 0.6rem; font-size: 1.15rem }
 header p { margin: 0 auto 0 0; color: var(--muted-foreground); font-size: 0.9rem }
 

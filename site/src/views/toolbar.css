@@ -14,5 +14,5 @@
   .segmented button, .hint { flex-direction: column; justify-content: center; gap: 0.1rem; min-width: 3.1rem; height: 2.7rem; padding: 0 0.45rem; font-size: 0.72rem; line-height: 1.1 }
   .actions { gap: 0 }
   .actions .icon { width: 2.1rem; min-width: 0 }
-  .actions > :not(.icon) { padding-inline: 0.4rem }
+  .actions > :not(.icon), .primary { gap: 0.3rem; padding-inline: 0.5rem; font-size: 0.82rem }
 }
