@@ -50,7 +50,9 @@ pub fn Plan.with_rest_as_floor(self) -> Plan {
 // Leaves every other cell undecided.
 pub fn Plan.showing_only(self, cells: [Cell]) -> Plan {
   claim result.agrees_with(self)
-  claim every cell: Cell { if @has(cell) and not cells.has(cell) { result.is_undecided(cell) } }
+  claim every cell: Cell {
+    if @has(cell) and not cells.has(cell) { result.is_undecided(cell) }
+  }
 
   var shown = Plan(@width, @rows.size, :undecided)
   for cell in cells {
