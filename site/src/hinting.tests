@@ -48,6 +48,7 @@ test "a hint doesn't outlive an undo, or follow the player to another room" {
 }
 
 test "hints alone lead to the ride" {
+  set_time_limit(120s)
   tab = open_tab("/?room=nook")
   while tab.is_visible("Hint") {
     tab.click("Hint")

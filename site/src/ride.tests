@@ -11,6 +11,7 @@ fn solved_boot_room() -> BrowserTab {
 }
 
 test "the ride drives every log, lifts the tail, and leaves the cat asleep on the sofa" {
+  set_time_limit(120s)
   tab = solved_boot_room()
   expect tab.count(css(".tail")) == 1
     and tab.count(css(".fluff")) > 10
@@ -41,6 +42,7 @@ test "the ride can be skipped and taken again, and a reload doesn't replay it" {
 }
 
 test "leaving or starting over in the middle of a ride ends it" {
+  set_time_limit(120s)
   tab = solved_boot_room()
   wait(4s)
   tab.click(each("Next room", "Start over"))

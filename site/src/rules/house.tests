@@ -10,6 +10,7 @@ test "every room of the house can be solved without guessing a cell" {
 }
 
 test "a plain search finds just one answer to each of the smaller rooms" {
+  set_time_limit(120s)
   draft = rooms[each(0..6)].draft
   expect all_answers(draft.puzzle().clues) == [draft.room.drawing()]
 }

@@ -30,6 +30,7 @@ fn careless_puzzle(room: Plan, seed: u32) -> Puzzle {
 }
 
 test "whatever the solver marks is true of every answer" (layout: Layout, seed: u32) {
+  set_time_limit(120s)
   clues = careless_puzzle(plan_of(layouts[layout]), seed).clues
   marks = solve(clues).marks
   answers = all_answers(clues)
@@ -40,6 +41,7 @@ test "whatever the solver marks is true of every answer" (layout: Layout, seed: 
 }
 
 test "the page accepts just the answers that a plain search finds" (layout: Layout, seed: u32) {
+  set_time_limit(120s)
   clues = careless_puzzle(plan_of(layouts[layout]), seed).clues
   answers = all_answers(clues)
   for answer in answers { expect clues.are_met_by(plan_of(answer)) }

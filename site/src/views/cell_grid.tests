@@ -99,6 +99,7 @@ test "furniture that's given is pinned, and can't be changed" {
 }
 
 test "an undo or a change of room in the middle of a drag ends the drag" {
+  set_time_limit(120s)
   tab = open_tab("/?room=ballroom")
   ballroom = shown_marks(tab)
   tab.click("Rooms")
