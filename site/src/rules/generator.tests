@@ -1,9 +1,18 @@
+import ./backtracking { search_answers }
 import ./exhaustive { all_answers }
 import ./levels { Level }
 
 test "a cozy room has exactly one answer, which is the room" {
   draft = generate(Level.cozy.recipe(), each(0..25))
   expect all_answers(draft.puzzle().clues) == [draft.room.drawing()]
+}
+
+test "so has a room of any size, from any seed" (seed: u32) {
+  set_time_limit(120s)
+  for level in Level.all {
+    draft = generate(level.recipe(), seed)
+    expect search_answers(draft.puzzle().clues) == [draft.room.drawing()]
+  }
 }
 
 test "a room follows its recipe, has tails, and is solved to the room itself" {

@@ -1,3 +1,4 @@
+import ./backtracking { search_answers }
 import ./exhaustive { all_answers }
 import ./furniture { survey }
 import ./solver { solve }
@@ -13,6 +14,12 @@ test "a plain search finds just one answer to each of the smaller rooms" {
   set_time_limit(120s)
   draft = rooms[each(0..6)].draft
   expect all_answers(draft.puzzle().clues) == [draft.room.drawing()]
+}
+
+test "a backtracking search finds just one answer to every room of the house" {
+  set_time_limit(120s)
+  draft = rooms[each(0..rooms.size)].draft
+  expect search_answers(draft.puzzle().clues) == [draft.room.drawing()]
 }
 
 test "two guesses at once are first needed in the library, as its greeting says" {

@@ -1,4 +1,5 @@
 import random
+import ./backtracking { search_answers }
 import ./exhaustive { all_answers }
 import ./geometry { Heading, Pose }
 import ./helpers { plan_of, pose }
@@ -38,6 +39,13 @@ test "whatever the solver marks is true of every answer" (layout: Layout, seed: 
   for answer in answers.map(drawing => plan_of(drawing)) {
     expect marks.cells().all(cell => marks.is_undecided(cell) or marks.at(cell) == answer.at(cell))
   }
+}
+
+// The larger rooms are left to the backtracking search, so it mustn't miss a second answer.
+test "the two searches find the same answers" (layout: Layout, seed: u32) {
+  set_time_limit(120s)
+  clues = careless_puzzle(plan_of(layouts[layout]), seed).clues
+  expect search_answers(clues).sorted() == all_answers(clues).sorted()
 }
 
 test "the page accepts just the answers that a plain search finds" (layout: Layout, seed: u32) {
