@@ -1,5 +1,8 @@
 // Helpers that play the page as a person would.
 import test_tabs { BrowserTab, css }
+import ./rules/backtracking { search_answers }
+import ./rules/catalog { RoomId }
+import ./rules/puzzle { Clues }
 
 pub fn cell(x: Int, y: Int) -> Text { css("#cell-{x}-{y}") }
 
@@ -28,3 +31,28 @@ pub fn mark(tab: BrowserTab, drawing: Str) {
 }
 
 pub fn solve_hallway(tab: BrowserTab) { mark(tab, "????? ????? #???? #???#") }
+
+// Gives the page these marks for a room, as though another tab had saved them.
+pub fn save_marks(tab: BrowserTab, slug: Str, drawing: Str) {
+  tab.store(:local, "cats-cleaning-log", "\{\"marks\":\{\"{slug}\":\"{drawing}\"}}")
+}
+
+// The whole house, a daily room and a surprise of each size.
+pub const sample_slugs: List<Text> = [
+  "hallway", "boot-room", "nook", "study", "kitchen", "sunroom", "gallery", "dining-room", "den",
+  "library", "attic", "ballroom", "2027-01-08", "cozy-1", "roomy-1", "grand-1",
+]
+
+pub const letters: List<Text> = ["A", "B", "C", "D", "E"]
+
+pub fn clues_of(slug: Str) -> Clues { (RoomId.read(slug) else panic("no such room")).puzzle().clues }
+
+pub fn answer_to(slug: Str) -> Text { search_answers(clues_of(slug))[0] }
+
+// Reads an attribute of just one element, which has to have it.
+pub fn attribute_of(tab: BrowserTab, selector: Str, name: Str) -> Text {
+  expect tab.count(css(selector)) == 1
+  tab.attribute(css(selector), name) else panic("{selector} has no {name}")
+}
+
+pub fn middle_of(x: Int, y: Int) -> Text { "translate({100 * x + 50} {100 * y + 50})" }

@@ -1,5 +1,5 @@
 import test_tabs { css, open_tab }
-import ../playing { mark }
+import ../playing { attribute_of, clues_of, mark, sample_slugs }
 
 with test_tabs
 
@@ -29,4 +29,27 @@ test "one found piece ticks off only one of its kind" {
   mark(tab, "???.# ????.")
   expect tab.texts(css(".size")) == ["3×1", "1×1", "1×1"]
     and tab.texts(css(".found .size")) == ["1×1"]
+}
+
+test "in every room, the inventory gives each piece's name, size and picture" {
+  set_time_limit(120s)
+  slug = sample_slugs[each(0..sample_slugs.size)]
+  (tab, inventory) = (open_tab("/?room={slug}"), clues_of(slug).inventory)
+  expect tab.count(css(".desk li")) == inventory.size
+    and tab.is_visible("0 of {inventory.size} found")
+  for index, kind in inventory {
+    (name, size, view_box) = match kind {
+      :dining_table => ("Dining table", "3×2", "-150 -100 300 200")
+      :round_table => ("Round table", "2×2", "-100 -100 200 200")
+      :long_sofa => ("Long sofa", "4×1", "-200 -50 400 100")
+      :sofa => ("Sofa", "3×1", "-150 -50 300 100")
+      :loveseat => ("Loveseat", "2×1", "-100 -50 200 100")
+      :side_table => ("Side table", "1×1", "-50 -50 100 100")
+    }
+
+    item = ".desk li:nth-child({index + 1})"
+    expect tab.texts(css("{item} .size")) == [size] and tab.name_of(css("{item} .picture")) == name
+    expect attribute_of(tab, "{item} .picture", "viewBox") == view_box
+    expect tab.count(css("{item} .kind-{kind.name}")) == 1
+  }
 }
