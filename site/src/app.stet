@@ -3,6 +3,8 @@ import widgets/toasts
 import widgets/tooltips
 import ./commands
 import ./game
+import ./hinting
+import ./rules/puzzle { Puzzle }
 import ./sound
 import ./views/board { Board }
 import ./views/cat { CatFace }
@@ -12,6 +14,9 @@ import ./views/logs { Logs }
 import ./views/room_picker { RoomPicker }
 import ./views/speech { Speech }
 import ./views/toolbar { SolvedBar, Toolbar }
+
+// Nothing asks about the secret room, unless the player has asked for a hint.
+claim never uses Puzzle.first_mistake except [hinting.ask]
 
 view Page() {
   var is_picking_room = false

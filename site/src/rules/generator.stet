@@ -19,8 +19,12 @@ pub data Recipe {
   hardest: Technique,
 }
 
-// A puzzle in the making.
-pub data Draft { room: Plan, outings: List<Outing>, given: List<Cell> }
+// A puzzle in the making. Its room is as private as a puzzle's.
+pub type Draft { room: Plan, outings: List<Outing>, given: List<Cell> }
+
+pub fn Draft.new(take room: Plan, take outings: List<Outing>, take given: List<Cell>) -> Draft {
+  Draft { room, outings, given }
+}
 
 pub fn Draft.puzzle(self) -> Puzzle { Puzzle(@room, @outings, @given) }
 

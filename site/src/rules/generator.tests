@@ -2,6 +2,9 @@ import ./backtracking { search_answers }
 import ./exhaustive { all_answers }
 import ./levels { Level }
 
+// Only tests can call this.
+pub fn secret_room(draft: Draft) -> Plan { draft.room }
+
 test "a cozy room has exactly one answer, which is the room" {
   draft = generate(Level.cozy.recipe(), each(0..25))
   expect all_answers(draft.puzzle().clues) == [draft.room.drawing()]

@@ -1,5 +1,5 @@
 import random
-import ./generator { Draft, generate }
+import ./generator { Draft, generate, secret_room }
 import ./house
 import ./levels { Level }
 
@@ -8,9 +8,9 @@ fn follow_hints(draft: Draft, seed: u32) {
   puzzle = draft.puzzle()
   var sheet = Worksheet(puzzle.clues.givens), rng = random.new(seed)
   share = rng.float() * 0.6
-  for cell in draft.room.cells() {
+  for cell in secret_room(draft).cells() {
     if not rng.chance(share) { continue }
-    is_shaded = draft.room.is_furniture(cell) != rng.chance(0.1)
+    is_shaded = secret_room(draft).is_furniture(cell) != rng.chance(0.1)
     sheet.mark(cell, if is_shaded { :furniture } else { :floor })
   }
 
@@ -20,7 +20,7 @@ fn follow_hints(draft: Draft, seed: u32) {
     if hint is :step(_) { expect puzzle.first_mistake(sheet.marks) is none }
   }
 
-  expect sheet.marks == draft.room
+  expect sheet.marks == secret_room(draft)
 }
 
 test "from any marks, hints alone finish a room of the house" (seed: u32) {

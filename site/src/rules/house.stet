@@ -9,7 +9,7 @@ import ./plan { Plan }
 pub data HouseRoom { key slug: Text, title: Text, greeting: Text, draft: Draft }
 
 fn draft(drawing: Str, outings: List<Outing>, given: List<Cell> = []) -> Draft {
-  Draft { room: Plan.read(drawing) else panic("a house room is misdrawn"), outings, given }
+  Draft(Plan.read(drawing) else panic("a house room is misdrawn"), outings, given)
 }
 
 // The tail has a symbol for each run, which is ~ if its entry is hidden.
