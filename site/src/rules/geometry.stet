@@ -22,6 +22,10 @@ claim every heading: Heading {
 }
 
 pub fn Cell.moved(self, heading: Heading, steps: Int) -> Cell {
+  // It goes the way that the heading's angle points, which is how the arrows are drawn.
+  claim result.x - @x == steps * (Int(heading.degrees == 0) - Int(heading.degrees == 180))
+  claim result.y - @y == steps * (Int(heading.degrees == 90) - Int(heading.degrees == 270))
+
   match heading {
     :north => Cell { x: @x, y: @y - steps }
     :east => Cell { x: @x + steps, y: @y }
@@ -51,7 +55,13 @@ pub fn Area.around(cells: [Cell]) -> Area {
   Area { left, top, width: right - left + 1, height: bottom - top + 1 }
 }
 
+pub spec fn Area.holds(self, cell: Cell) -> Bool {
+  0 <= cell.x - @left < @width and 0 <= cell.y - @top < @height
+}
+
 pub fn Area.has(self, cell: Cell) -> Bool {
+  claim result == @holds(cell)
+
   @left <= cell.x < @left + @width and @top <= cell.y < @top + @height
 }
 
@@ -62,6 +72,8 @@ pub fn Area.grown(self) -> Area {
 
 // Lists the cells in reading order.
 pub fn Area.cells(self) -> List<Cell> {
+  claim every cell: Cell { result.has(cell) == @holds(cell) }
+
   var cells = List<Cell>()
   for y in @top..@top + @height {
     for x in @left..@left + @width { cells.push(Cell { x, y }) }
@@ -71,4 +83,13 @@ pub fn Area.cells(self) -> List<Cell> {
 }
 
 // Lists the cells that touch the area, at a side or at a corner.
-pub fn Area.border(self) -> List<Cell> { @grown().cells().filter(cell => not @has(cell)) }
+pub fn Area.border(self) -> List<Cell> {
+  claim every cell: Cell { result.has(cell) == (@reaches(cell) and not @holds(cell)) }
+
+  @grown().cells().filter(cell => not @has(cell))
+}
+
+// The cell is in the area, or touches it at a side or at a corner.
+pub spec fn Area.reaches(self, cell: Cell) -> Bool {
+  @left - 1 <= cell.x <= @left + @width and @top - 1 <= cell.y <= @top + @height
+}

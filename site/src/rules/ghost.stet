@@ -1,7 +1,7 @@
 // The ghost vacuum replays a log over the player's marks. It's never handed the real room, so it
 // has no furniture to give away.
 import ./geometry { Pose }
-import ./logbook { Entry, Logbook, tells_of }
+import ./logbook { Entry, Logbook, is_true_of, tells_of }
 import ./plan { Plan }
 import ./vacuum { Run, has_floor_at, is_exact, is_joined, is_over_floor, roll }
 
@@ -71,8 +71,20 @@ pub fn follow(marks: Plan, log: Logbook) -> List<Leg> {
 // Whether the ghost gets to the end of the log.
 pub fn completes(marks: Plan, log: Logbook) -> Bool {
   claim if result { tells_of(log, marks, follow(marks, log).map(leg => leg.run)) }
+  claim if marks.is_decided() { result == is_true_of(log, marks) }
 
-  follow(marks, log).all(leg => leg.outcome == :bumped)
+  legs = follow(marks, log)
+  prove every runs: List<Run> {
+    if tells_of(log, marks, runs) {
+      every i in 0..legs.size { not legs[i].is_conflict() }
+    }
+  } by {
+    prove every i in 0..legs.size { not legs[i].is_conflict() } by {
+      never_misleads(marks, runs, log, marks, legs, i)
+    }
+  }
+
+  legs.all(leg => leg.outcome == :bumped)
 }
 
 // A player who has made no mistake is never told of a conflict, and the ghost never strays from the

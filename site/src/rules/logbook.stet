@@ -36,6 +36,10 @@ pub spec fn tells_of(log: Logbook, room: Plan, runs: [Run]) -> Bool {
   }
 }
 
+pub spec fn is_true_of(log: Logbook, room: Plan) -> Bool {
+  any runs: List<Run> { tells_of(log, room, runs) }
+}
+
 // Where a log starts, and for each of its runs, whether the tail lies over that entry.
 pub data Outing { dock: Pose, tail: List<Bool> }
 

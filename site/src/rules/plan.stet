@@ -39,10 +39,15 @@ pub fn Plan.set(edit self, cell: Cell, mark: Mark) {
 }
 
 pub fn Plan.cells(self) -> List<Cell> {
+  claim every cell: Cell { result.has(cell) == @has(cell) }
+
   Area { left: 0, top: 0, width: @width, height: @rows.size }.cells()
 }
 
 pub fn Plan.with_rest_as_floor(self) -> Plan {
+  claim @agrees_with(result) and result.is_decided()
+  claim every cell: Cell { result.is_furniture(cell) == @is_furniture(cell) }
+
   rows = @rows.map(row => row.map(mark => if mark == :undecided { Mark.floor } else { mark }))
   Plan { width: @width, rows }
 }
@@ -51,7 +56,7 @@ pub fn Plan.with_rest_as_floor(self) -> Plan {
 pub fn Plan.showing_only(self, cells: [Cell]) -> Plan {
   claim result.agrees_with(self)
   claim every cell: Cell {
-    if @has(cell) and not cells.has(cell) { result.is_undecided(cell) }
+    result.at(cell) == if @has(cell) and not cells.has(cell) { some(:undecided) } else { @at(cell) }
   }
 
   var shown = Plan(@width, @rows.size, :undecided)
@@ -88,5 +93,12 @@ pub fn Plan.read(drawing: Str) -> Plan? {
 pub spec fn Plan.agrees_with(self, other: Plan) -> Bool {
   @width == other.width and @rows.size == other.rows.size and every y, row in @rows {
     every x, mark in row { mark == :undecided or mark == other.rows[y][x] }
+  }
+}
+
+// Every cell is floor or furniture, as in a real room.
+pub spec fn Plan.is_decided(self) -> Bool {
+  every row in @rows {
+    every mark in row { mark != :undecided }
   }
 }

@@ -15,3 +15,7 @@ test "the walls are solid, and an undecided cell isn't" {
   plan = plan_of("?#")
   expect [-1, 0, 1, 2].map(x => plan.is_solid(Cell { x, y: 0 })) == [true, false, true, true]
 }
+
+test "filling in the floor keeps every mark" {
+  expect plan_of("?#. ??#").with_rest_as_floor().drawing() == ".#. ..#"
+}

@@ -37,6 +37,12 @@ pub fn Puzzle.first_mistake(self, marks: Plan) -> Cell? {
     not marks.is_undecided(cell) and marks.at(cell) != @room.at(cell)
   }
 
+  claim if result is none {
+    every cell: Cell {
+      not marks.has(cell) or marks.is_undecided(cell) or marks.at(cell) == @room.at(cell)
+    }
+  }
+
   marks.cells()
     .first_where(cell => not marks.is_undecided(cell) and marks.at(cell) != @room.at(cell))
 }
