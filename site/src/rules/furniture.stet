@@ -3,6 +3,8 @@
 import ./geometry { Area, Cell, Heading }
 import ./plan { Plan }
 
+part proofs/furniture
+
 pub table Kind | label: Str     | length: Int | depth: Int {
   dining_table | "Dining table" | 3           | 2
   round_table  | "Round table"  | 2           | 2
@@ -20,32 +22,114 @@ fn Kind.can_cover(self, area: Area) -> Bool {
 
 pub data Piece { kind: Kind, area: Area }
 
+pub spec fn Piece.has_its_shape(self) -> Bool {
+  (@area.width == @kind.length and @area.height == @kind.depth)
+    or (@area.width == @kind.depth and @area.height == @kind.length)
+}
+
+pub spec fn is_within_walls(plan: Plan, area: Area) -> Bool {
+  0 <= area.left <= plan.width - area.width and 0 <= area.top <= plan.height() - area.height
+}
+
+// All of the area is shaded, and no cell that touches it is.
+pub spec fn is_island(plan: Plan, area: Area) -> Bool {
+  is_within_walls(plan, area) and every cell: Cell {
+    if area.reaches(cell) { plan.is_furniture(cell) == area.holds(cell) }
+  }
+}
+
+pub spec fn Piece.stands_in(self, plan: Plan) -> Bool {
+  @has_its_shape() and is_island(plan, @area)
+}
+
+// The cell shares a side with the area.
+pub spec fn is_beside(area: Area, cell: Cell) -> Bool {
+  area.reaches(cell)
+    and (0 <= cell.x - area.left < area.width or 0 <= cell.y - area.top < area.height)
+}
+
+// The piece has been shaded, and closed in so that it can't grow.
+pub spec fn Piece.is_finished_in(self, plan: Plan) -> Bool {
+  @stands_in(plan) and every cell: Cell {
+    if is_beside(@area, cell) { not plan.is_undecided(cell) }
+  }
+}
+
 // Lists every way to stand a piece of this kind in the room, whatever is there already.
 pub fn Kind.placements(self, plan: Plan) -> List<Piece> {
+  claim every piece: Piece {
+    result.has(piece)
+      == (piece.kind == self and piece.has_its_shape() and is_within_walls(plan, piece.area))
+  }
+
   var shapes: List<(Int, Int)> = [(@length, @depth)]
   if @length != @depth { shapes.push((@depth, @length)) }
 
-  var pieces = List<Piece>()
-  for (width, height) in shapes {
-    for top in 0..=plan.height() - height {
-      for left in 0..=plan.width - width {
-        pieces.push(Piece { kind: self, area: Area { left, top, width, height } })
-      }
+  shapes
+    .flat_map(((width, height)) => areas_in(plan, width, height))
+    .map(area => Piece { kind: self, area })
+}
+
+fn areas_in(plan: Plan, width: Int, height: Int) -> List<Area> {
+  claim every area: Area {
+    result.has(area)
+      == (area.width == width and area.height == height and is_within_walls(plan, area))
+  }
+
+  corners = Area {
+    left: 0,
+    top: 0,
+    width: plan.width - width + 1,
+    height: plan.height() - height + 1,
+  }.cells()
+
+  prove every area: Area {
+    if area.width == width and area.height == height and is_within_walls(plan, area) {
+      corners.has(Cell { x: area.left, y: area.top })
     }
   }
 
-  pieces
+  corners.map(corner => Area { left: corner.x, top: corner.y, width, height })
 }
 
 // Shaded cells that touch one another, and so have to be parts of one piece.
 data Block { cells: List<Cell> }
 
 fn blocks(plan: Plan) -> List<Block> {
+  claim every block in result { block.is_whole(plan) }
+  claim every cell: Cell {
+    if plan.is_furniture(cell) {
+      any block in result { block.cells.has(cell) }
+    }
+  }
+
+  claim are_apart(result)
+
   var found = List<Block>(), seen = Set<Cell>()
-  for cell in plan.cells() {
+  cells = plan.cells()
+  for at, cell in cells {
+    invariant every other: Cell {
+      seen.has(other) == any block in found { block.cells.has(other) }
+    }
+
+    invariant every other in cells[..at] {
+      if plan.is_furniture(other) { seen.has(other) }
+    }
+
+    invariant every block in found { block.is_whole(plan) }
+    invariant are_apart(found)
+
     if not plan.is_furniture(cell) or seen.has(cell) { continue }
     block = block_at(plan, cell)
-    for part in block.cells { seen.add(part) }
+    spec before = seen
+    for done, part in block.cells {
+      invariant every other: Cell {
+        seen.has(other) == (before.has(other) or block.cells[..done].has(other))
+      }
+
+      seen.add(part)
+    }
+
     found.push(block)
   }
 
@@ -53,9 +137,27 @@ fn blocks(plan: Plan) -> List<Block> {
 }
 
 fn block_at(plan: Plan, first: Cell) -> Block {
+  proved require plan.is_furniture(first)
+  claim result.is_whole(plan) and result.cells[0] == first
+
   var cells: List<Cell> = [first], visited = 0
   while visited < cells.size {
-    for neighbor in Area.around([cells[visited]]).border() {
+    invariant 0 <= visited <= cells.size and is_spreading(plan, first, cells, visited)
+
+    middle = cells[visited]
+    neighbors = Area.around([middle]).border()
+    prove every other: Cell {
+      neighbors.has(other) == (touches(middle, other) and other != middle)
+    }
+
+    for at, neighbor in neighbors {
+      invariant visited < cells.size
+        and cells[visited] == middle
+        and is_spreading(plan, first, cells, visited)
+      invariant every other in neighbors[..at] {
+        if plan.is_furniture(other) { cells.has(other) }
+      }
+
       if plan.is_furniture(neighbor) and not cells.has(neighbor) { cells.push(neighbor) }
     }
 
@@ -66,15 +168,37 @@ fn block_at(plan: Plan, first: Cell) -> Block {
 }
 
 fn Block.can_grow(self, plan: Plan) -> Bool {
+  claim result == any cell in @cells {
+    any other: Cell { shares_side(cell, other) and plan.is_undecided(other) }
+  }
+
   @cells.any(cell => Heading.all.any(heading => plan.is_undecided(cell.moved(heading, 1))))
 }
 
 // A block is a finished piece once it has a piece's shape and no room to grow.
 fn Block.as_piece(self, plan: Plan) -> Piece? {
+  proved require @is_whole(plan)
+  claim if result is some(piece) { piece.is_finished_in(plan) and is_made_of(piece, self) }
+  claim every piece: Piece {
+    if piece.is_finished_in(plan) and any cell in @cells { piece.area.holds(cell) } {
+      result == piece
+    }
+  }
+
   area = Area.around(@cells)
-  if @can_grow(plan) or @cells.size != area.width * area.height { return none }
+  prove every other: Area {
+    if is_island(plan, other) and any cell in @cells { other.holds(cell) } {
+      other == area and every cell: Cell { other.holds(cell) == @cells.has(cell) }
+    }
+  } by {
+    fills_island(plan, self, other)
+  }
+
+  if @can_grow(plan) or not area.cells().all(cell => @cells.has(cell)) { return none }
+  proof makes_island(plan, self, area)
   kind = try Kind.all.first_where(
-    kind => kind.can_cover(area) and kind.length * kind.depth == @cells.size
+    kind => kind.length == max(area.width, area.height)
+      and kind.depth == min(area.width, area.height)
   )
   Piece { kind, area }
 }
@@ -87,7 +211,37 @@ fn Block.could_become(self, plan: Plan, kinds: [Kind]) -> Bool {
 }
 
 pub fn finished_pieces(plan: Plan) -> List<Piece> {
-  blocks(plan).filter_map(block => block.as_piece(plan))
+  claim every piece: Piece { result.has(piece) == piece.is_finished_in(plan) }
+  claim result.all_distinct(piece => piece)
+
+  var pieces = List<Piece>()
+  candidates = blocks(plan)
+  for at, block in candidates {
+    invariant every piece in pieces {
+      piece.is_finished_in(plan) and any i in 0..at { is_made_of(piece, candidates[i]) }
+    }
+
+    invariant every piece: Piece {
+      if piece.is_finished_in(plan)
+          and any i in 0..at { candidates[i].cells.has(corner_of(piece)) } {
+        pieces.has(piece)
+      }
+    }
+
+    invariant pieces.all_distinct(piece => piece)
+
+    if block.as_piece(plan) is some(piece) {
+      prove is_made_of(piece, block)
+      prove every i in 0..at { not is_made_of(piece, candidates[i]) }
+      pieces.push(piece)
+    }
+  }
+
+  prove every piece: Piece {
+    if piece.is_finished_in(plan) { plan.is_furniture(corner_of(piece)) }
+  }
+
+  pieces
 }
 
 pub data Survey {

@@ -45,6 +45,11 @@ pub data Area { left: Int, top: Int, width: Int, height: Int }
 // Returns the smallest area that holds all of the cells.
 pub fn Area.around(cells: [Cell]) -> Area {
   require not cells.is_empty()
+  claim every cell in cells { result.holds(cell) }
+  claim any cell in cells { cell.x == result.left }
+  claim any cell in cells { cell.y == result.top }
+  claim any cell in cells { cell.x == result.left + result.width - 1 }
+  claim any cell in cells { cell.y == result.top + result.height - 1 }
 
   var (left, right, top, bottom) = (cells[0].x, cells[0].x, cells[0].y, cells[0].y)
   for cell in cells {

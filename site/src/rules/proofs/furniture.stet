@@ -1,0 +1,116 @@
+part of furniture
+
+spec fn touches(a: Cell, b: Cell) -> Bool { -1 <= a.x - b.x <= 1 and -1 <= a.y - b.y <= 1 }
+
+// Every shaded cell that touches this one is in the list.
+spec fn is_spread_from(plan: Plan, cells: [Cell], cell: Cell) -> Bool {
+  every other: Cell {
+    if touches(cell, other) and plan.is_furniture(other) { cells.has(other) }
+  }
+}
+
+// No island holds just some of the cells.
+spec fn is_connected(plan: Plan, cells: [Cell]) -> Bool {
+  every area: Area {
+    if is_island(plan, area) {
+      every cell in cells { area.holds(cell) == area.holds(cells[0]) }
+    }
+  }
+}
+
+spec fn Block.is_whole(self, plan: Plan) -> Bool {
+  @cells.size > 0
+    and (every cell in @cells {
+      plan.is_furniture(cell) and is_spread_from(plan, @cells, cell)
+    })
+    and is_connected(plan, @cells)
+}
+
+spec fn shares_side(a: Cell, b: Cell) -> Bool { touches(a, b) and (a.x == b.x) != (a.y == b.y) }
+
+// The block so far, of which the first `visited` cells have had their neighbors added.
+spec fn is_spreading(plan: Plan, first: Cell, cells: [Cell], visited: Int) -> Bool {
+  cells.size > 0
+    and cells[0] == first
+    and (every cell in cells { plan.is_furniture(cell) })
+    and (every i in 0..cells.size {
+      if i < visited { is_spread_from(plan, cells, cells[i]) }
+    })
+    and is_connected(plan, cells)
+}
+
+spec fn are_apart(blocks: [Block]) -> Bool {
+  every later in 0..blocks.size {
+    every earlier in 0..later {
+      any cell in blocks[later].cells { not blocks[earlier].cells.has(cell) }
+    }
+  }
+}
+
+// A block that has one cell of an island is that island.
+proof fn fills_island(plan: Plan, block: Block, area: Area) {
+  require block.is_whole(plan) and is_island(plan, area)
+  require any cell in block.cells { area.holds(cell) }
+  claim every cell: Cell { area.holds(cell) == block.cells.has(cell) }
+  claim block.cells.has(Cell { x: area.left, y: area.top })
+  claim block.cells.has(Cell { x: area.left + area.width - 1, y: area.top + area.height - 1 })
+
+  prove every cell: Cell {
+    if area.holds(cell) { block.cells.has(cell) }
+  } by {
+    spreads_to(plan, block, area, block.cells[0], cell)
+  }
+}
+
+proof fn spreads_to(plan: Plan, block: Block, area: Area, from: Cell, to: Cell) {
+  require block.is_whole(plan) and is_island(plan, area)
+  require block.cells.has(from) and area.holds(from) and area.holds(to)
+  claim block.cells.has(to)
+  decreases max(from.x - to.x, to.x - from.x) + max(from.y - to.y, to.y - from.y)
+
+  if from != to {
+    next = Cell {
+      x: from.x + Int(to.x > from.x) - Int(to.x < from.x),
+      y: from.y + Int(to.y > from.y) - Int(to.y < from.y),
+    }
+
+    prove touches(from, next) and plan.is_furniture(next)
+    spreads_to(plan, block, area, next, to)
+  }
+}
+
+// A block that's a rectangle is an island.
+proof fn makes_island(plan: Plan, block: Block, area: Area) {
+  require block.is_whole(plan) and every cell: Cell { area.holds(cell) == block.cells.has(cell) }
+  require any cell in block.cells { cell.x == area.left + area.width - 1 }
+  require any cell in block.cells { cell.y == area.top + area.height - 1 }
+  claim is_island(plan, area)
+  claim every cell: Cell {
+    if is_beside(area, cell) and not area.holds(cell) {
+      any part in block.cells { shares_side(part, cell) }
+    }
+  }
+
+  prove area.holds(block.cells[0])
+  prove block.cells.has(Cell { x: area.left, y: area.top })
+  prove is_within_walls(plan, area)
+  prove every cell: Cell {
+    if area.reaches(cell) {
+      block.cells.has(nearest(area, cell)) and touches(nearest(area, cell), cell)
+    }
+  }
+}
+
+// Returns the area's closest cell to this one.
+spec fn nearest(area: Area, cell: Cell) -> Cell {
+  Cell {
+    x: cell.x + Int(cell.x < area.left) - Int(cell.x >= area.left + area.width and cell.x > 0),
+    y: cell.y + Int(cell.y < area.top) - Int(cell.y >= area.top + area.height and cell.y > 0),
+  }
+}
+
+spec fn is_made_of(piece: Piece, block: Block) -> Bool {
+  every cell: Cell { piece.area.holds(cell) == block.cells.has(cell) }
+}
+
+spec fn corner_of(piece: Piece) -> Cell { Cell { x: piece.area.left, y: piece.area.top } }
