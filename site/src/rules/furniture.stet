@@ -55,6 +55,31 @@ pub spec fn Piece.is_finished_in(self, plan: Plan) -> Bool {
   }
 }
 
+// These pieces are all of the furniture that's in the plan.
+pub spec fn is_furnished_with(plan: Plan, pieces: [Piece]) -> Bool {
+  pieces.all_distinct(piece => piece)
+    and (every piece in pieces { piece.stands_in(plan) })
+    and every cell: Cell {
+      if plan.is_furniture(cell) { is_covered(pieces, cell) }
+    }
+}
+
+pub spec fn is_covered(pieces: [Piece], cell: Cell) -> Bool {
+  any piece in pieces { piece.area.holds(cell) }
+}
+
+// There are as many pieces of each kind as the inventory lists.
+pub spec fn make_up(pieces: [Piece], inventory: [Kind]) -> Bool {
+  every kind: Kind { count_of(pieces, kind) == times_listed(inventory, kind) }
+}
+
+pub spec fn has_inventory(plan: Plan, inventory: [Kind]) -> Bool {
+  opaque
+  any pieces: List<Piece> {
+    is_furnished_with(plan, pieces) and make_up(pieces, inventory)
+  }
+}
+
 // Lists every way to stand a piece of this kind in the room, whatever is there already.
 pub fn Kind.placements(self, plan: Plan) -> List<Piece> {
   claim every piece: Piece {
@@ -253,26 +278,96 @@ pub data Survey {
   misfits: List<Cell>,
 }
 
+pub fn Survey.is_complete(self) -> Bool { @missing.is_empty() and @misfits.is_empty() }
+
 pub fn survey(marks: Plan, inventory: [Kind]) -> Survey {
+  claim result.found.all_distinct(piece => piece)
+  claim every piece in result.found { piece.is_finished_in(marks) }
+  claim every kind: Kind {
+    count_of(result.found, kind) + times_listed(result.missing, kind)
+      == times_listed(inventory, kind)
+  }
+
+  claim if marks.is_decided() { result.is_complete() == has_inventory(marks, inventory) }
+
   finished = finished_pieces(marks)
 
   // If there are too many of a kind, there's no telling which is the extra one, so none counts.
-  found = finished.filter(
-    piece => count_of(finished, piece.kind) <= inventory.count(kind => kind == piece.kind)
-  )
+  found =
+    finished.filter(piece => count_of(finished, piece.kind) <= times_listed(inventory, piece.kind))
 
-  var missing = inventory.list()
-  for piece in found {
-    _ = missing.remove(missing.find(piece.kind) else panic("it was counted"))
+  missing = without(inventory, found)
+  misfits = misfits_in(marks, found, missing)
+  prove if marks.is_decided() and missing.is_empty() and misfits.is_empty() {
+    is_furnished_with(marks, found) and make_up(found, inventory)
   }
 
-  var misfits = List<Cell>()
-  for block in blocks(marks) {
-    is_found = block.as_piece(marks) is some(piece) and found.has(piece)
-    if not is_found and not block.could_become(marks, missing) { misfits.extend(block.cells) }
+  prove every pieces: List<Piece> {
+    if marks.is_decided() and is_furnished_with(marks, pieces) and make_up(pieces, inventory) {
+      missing.is_empty() and misfits.is_empty()
+    }
+  } by {
+    prove every piece in finished { pieces.has(piece) } by {
+      is_a_real_piece(marks, piece, marks, pieces)
+    }
+
+    prove every piece in pieces { finished.has(piece) }
+    prove every kind: Kind { count_of(finished, kind) == count_of(pieces, kind) } by {
+      counts_within(finished, pieces, kind)
+    }
+
+    prove found == finished
+    prove if missing.size > 0 { times_listed(missing, missing[0]) > 0 }
   }
 
   Survey { found, missing, misfits }
 }
 
+// Takes one of each piece's kind out of the inventory.
+fn without(inventory: [Kind], pieces: [Piece]) -> List<Kind> {
+  claim every kind: Kind {
+    count_of(pieces, kind) + times_listed(result, kind) == times_listed(inventory, kind)
+  }
+
+  var left = inventory.list()
+  for at, piece in pieces {
+    invariant every kind: Kind {
+      count_of(pieces[..at], kind) + times_listed(left, kind) == times_listed(inventory, kind)
+    }
+
+    _ = left.remove(left.find(piece.kind) else panic("it was counted"))
+  }
+
+  left
+}
+
+fn misfits_in(marks: Plan, found: [Piece], missing: [Kind]) -> List<Cell> {
+  proved require every piece in found { piece.is_finished_in(marks) }
+  claim every cell in result { marks.is_furniture(cell) and not is_covered(found, cell) }
+  claim if missing.is_empty() {
+    every cell: Cell {
+      if marks.is_furniture(cell) { result.has(cell) or is_covered(found, cell) }
+    }
+  }
+
+  var misfits = List<Cell>()
+  candidates = blocks(marks)
+  for at, block in candidates {
+    invariant every cell in misfits { marks.is_furniture(cell) and not is_covered(found, cell) }
+    invariant if missing.is_empty() {
+      every i in 0..at {
+        every cell in candidates[i].cells { misfits.has(cell) or is_covered(found, cell) }
+      }
+    }
+
+    is_found = block.as_piece(marks) is some(piece) and found.has(piece)
+    prove every cell in block.cells { is_covered(found, cell) == is_found }
+    if not is_found and not block.could_become(marks, missing) { misfits.extend(block.cells) }
+  }
+
+  misfits
+}
+
 pub fn count_of(pieces: [Piece], kind: Kind) -> Int { pieces.count(piece => piece.kind == kind) }
+
+pub fn times_listed(kinds: [Kind], kind: Kind) -> Int { kinds.count(other => other == kind) }

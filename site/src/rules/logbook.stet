@@ -37,6 +37,7 @@ pub spec fn tells_of(log: Logbook, room: Plan, runs: [Run]) -> Bool {
 }
 
 pub spec fn is_true_of(log: Logbook, room: Plan) -> Bool {
+  opaque
   any runs: List<Run> { tells_of(log, room, runs) }
 }
 

@@ -45,8 +45,7 @@ pub fn Plan.cells(self) -> List<Cell> {
 }
 
 pub fn Plan.with_rest_as_floor(self) -> Plan {
-  claim @agrees_with(result) and result.is_decided()
-  claim every cell: Cell { result.is_furniture(cell) == @is_furniture(cell) }
+  claim @fills_out_to(result)
 
   rows = @rows.map(row => row.map(mark => if mark == :undecided { Mark.floor } else { mark }))
   Plan { width: @width, rows }
@@ -101,4 +100,9 @@ pub spec fn Plan.is_decided(self) -> Bool {
   every row in @rows {
     every mark in row { mark != :undecided }
   }
+}
+
+// The room has this plan's furniture, and floor everywhere else.
+pub spec fn Plan.fills_out_to(self, room: Plan) -> Bool {
+  @agrees_with(room) and room.is_decided() and every cell: Cell { room.is_furniture(cell) == @is_furniture(cell) }
 }

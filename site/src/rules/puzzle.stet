@@ -1,13 +1,19 @@
 // A puzzle is a room that's kept secret, and the clues that the player gets to it.
-import ./furniture { Kind, finished_pieces, survey }
+import ./furniture { Kind, finished_pieces, has_inventory, survey }
 import ./geometry { Cell }
 import ./ghost
-import ./logbook { Logbook, Outing, record, tells_of }
+import ./logbook { Logbook, Outing, is_true_of, record, tells_of }
 import ./plan { Plan }
 import ./vacuum { drive }
 
 // All that the player is told. The givens are the docks' floor, and sometimes a little furniture.
 pub data Clues { givens: Plan, logs: List<Logbook>, inventory: List<Kind> }
+
+// The room's furniture is just the inventory, and every log is true of it.
+pub spec fn Clues.are_true_of(self, room: Plan) -> Bool {
+  opaque
+  has_inventory(room, @inventory) and every log in @logs { is_true_of(log, room) }
+}
 
 // No other file can read `room`, so the page can't draw it.
 pub type Puzzle { room: Plan, pub readonly clues: Clues }
@@ -50,13 +56,14 @@ pub fn Puzzle.first_mistake(self, marks: Plan) -> Cell? {
 // The marks solve the puzzle once their furniture does, so nobody has to fill in the last of the
 // floor.
 pub fn Clues.are_met_by(self, marks: Plan) -> Bool {
-  claim if result {
-    every log in @logs { ghost.completes(marks.with_rest_as_floor(), log) }
-  }
+  claim any room: Plan { marks.fills_out_to(room) and result == @are_true_of(room) }
 
-  room = marks.with_rest_as_floor()
-  seen = survey(room, @inventory)
-  seen.missing.is_empty()
-    and seen.misfits.is_empty()
-    and @logs.all(log => ghost.completes(room, log))
+  @fit(marks.with_rest_as_floor())
+}
+
+fn Clues.fit(self, room: Plan) -> Bool {
+  proved require room.is_decided()
+  claim result == @are_true_of(room)
+
+  survey(room, @inventory).is_complete() and @logs.all(log => ghost.completes(room, log))
 }

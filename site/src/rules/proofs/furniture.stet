@@ -114,3 +114,60 @@ spec fn is_made_of(piece: Piece, block: Block) -> Bool {
 }
 
 spec fn corner_of(piece: Piece) -> Cell { Cell { x: piece.area.left, y: piece.area.top } }
+
+// A piece that's finished in marks that are right is one of the room's own.
+pub proof fn is_a_real_piece(marks: Plan, piece: Piece, room: Plan, pieces: [Piece]) {
+  require piece.is_finished_in(marks)
+    and marks.agrees_with(room)
+    and is_furnished_with(room, pieces)
+  claim pieces.has(piece)
+
+  prove marks.is_furniture(corner_of(piece)) and room.is_furniture(corner_of(piece))
+  prove every real in pieces {
+    if real.area.holds(corner_of(piece)) { real == piece }
+  } by {
+    has_same_area(marks, piece.area, room, real.area)
+  }
+}
+
+proof fn has_same_area(marks: Plan, area: Area, room: Plan, real: Area) {
+  require marks.agrees_with(room) and is_island(marks, area) and is_island(room, real)
+  require area.width > 0 and area.height > 0
+  require every cell: Cell {
+    if is_beside(area, cell) { not marks.is_undecided(cell) }
+  }
+
+  require real.holds(Cell { x: area.left, y: area.top })
+  claim real == area
+
+  // If an edge of one lay inside the other, the cell just past it would be both shaded and not.
+  shaded_alike(marks, area, room, real, Cell { x: area.left - 1, y: area.top })
+  shaded_alike(marks, area, room, real, Cell { x: area.left, y: area.top - 1 })
+  shaded_alike(marks, area, room, real, Cell { x: area.left + area.width, y: area.top })
+  shaded_alike(marks, area, room, real, Cell { x: real.left + real.width, y: area.top })
+  shaded_alike(marks, area, room, real, Cell { x: area.left, y: area.top + area.height })
+  shaded_alike(marks, area, room, real, Cell { x: area.left, y: real.top + real.height })
+}
+
+proof fn shaded_alike(marks: Plan, area: Area, room: Plan, real: Area, cell: Cell) {
+  require marks.agrees_with(room) and is_island(marks, area) and is_island(room, real)
+  claim if area.reaches(cell) and real.reaches(cell) and not marks.is_undecided(cell) {
+    area.holds(cell) == real.holds(cell)
+  }
+}
+
+// Some of the pieces have fewer of a kind than all of them do, just if they leave one of it out.
+pub proof fn counts_within(few: [Piece], all: [Piece], kind: Kind) {
+  require few.all_distinct(piece => piece) and all.all_distinct(piece => piece)
+  require every piece in few { all.has(piece) }
+  claim count_of(few, kind) <= count_of(all, kind)
+  claim (count_of(few, kind) < count_of(all, kind))
+    == any piece in all { piece.kind == kind and not few.has(piece) }
+
+  (few_of_kind, all_of_kind) =
+    (few.filter(piece => piece.kind == kind), all.filter(piece => piece.kind == kind))
+  pigeonhole(few_of_kind, piece => piece, all_of_kind)
+  if every piece in all_of_kind { few_of_kind.has(piece) } {
+    pigeonhole(all_of_kind, piece => piece, few_of_kind)
+  }
+}
