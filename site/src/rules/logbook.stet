@@ -44,10 +44,15 @@ pub spec fn is_true_of(log: Logbook, room: Plan) -> Bool {
 // Where a log starts, and for each of its runs, whether the tail lies over that entry.
 pub data Outing { dock: Pose, tail: List<Bool> }
 
+// The log starts at the outing's dock, and hides just the entries that are under its tail.
+pub spec fn is_kept_on(log: Logbook, outing: Outing) -> Bool {
+  log.dock == outing.dock and log.entries.size == outing.tail.size and
+    every i in 0..outing.tail.size { (log.entries[i] is :hidden) == outing.tail[i] }
+}
+
 pub fn record(room: Plan, outing: Outing) -> Logbook {
-  claim result.dock == outing.dock
+  claim is_kept_on(result, outing) and is_true_of(result, room)
   claim tells_of(result, room, drive(room, outing.dock, outing.tail.size))
-  claim every i in 0..outing.tail.size { (result.entries[i] is :hidden) == outing.tail[i] }
 
   var entries = List<Entry>()
   for i, run in drive(room, outing.dock, outing.tail.size) {

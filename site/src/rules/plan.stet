@@ -30,6 +30,9 @@ pub fn Plan.is_undecided(self, cell: Cell) -> Bool { @at(cell) == some(:undecide
 // Whether a vacuum is sure to bump into this cell.
 pub fn Plan.is_solid(self, cell: Cell) -> Bool { not @has(cell) or @is_furniture(cell) }
 
+// Whether every cell is floor or furniture, as in a real room.
+pub fn Plan.is_decided(self) -> Bool { @rows.all(row => not row.has(:undecided)) }
+
 pub fn Plan.set(edit self, cell: Cell, mark: Mark) {
   require @has(cell)
   claim @at(cell) == some(mark)
@@ -92,13 +95,6 @@ pub fn Plan.read(drawing: Str) -> Plan? {
 pub spec fn Plan.agrees_with(self, other: Plan) -> Bool {
   @width == other.width and @rows.size == other.rows.size and every y, row in @rows {
     every x, mark in row { mark == :undecided or mark == other.rows[y][x] }
-  }
-}
-
-// Every cell is floor or furniture, as in a real room.
-pub spec fn Plan.is_decided(self) -> Bool {
-  every row in @rows {
-    every mark in row { mark != :undecided }
   }
 }
 

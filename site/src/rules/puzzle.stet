@@ -2,7 +2,7 @@
 import ./furniture { Kind, finished_pieces, has_inventory, survey }
 import ./geometry { Cell }
 import ./ghost
-import ./logbook { Logbook, Outing, is_true_of, record, tells_of }
+import ./logbook { Logbook, Outing, is_kept_on, is_true_of, record, tells_of }
 import ./plan { Plan }
 import ./vacuum { drive }
 
@@ -15,25 +15,45 @@ pub spec fn Clues.are_true_of(self, room: Plan) -> Bool {
   has_inventory(room, @inventory) and every log in @logs { is_true_of(log, room) }
 }
 
+// The room is one that the player could arrive at without going against any clue.
+pub spec fn Clues.has_answer(self, room: Plan) -> Bool {
+  room.is_decided() and @givens.agrees_with(room) and @are_true_of(room)
+}
+
 // No other file can read `room`, so the page can't draw it.
 pub type Puzzle { room: Plan, pub readonly clues: Clues }
+  claim @clues.has_answer(@room)
+  claim every log in @clues.logs { @clues.givens.is_floor(log.dock.cell) }
 
 // The logs are recorded here, by driving round the room, so that no distance is ever typed in.
 pub fn Puzzle.new(take room: Plan, outings: [Outing], given: [Cell]) -> Puzzle {
   require outings.all(outing => room.is_floor(outing.dock.cell))
-  require room.cells().all(cell => not room.is_undecided(cell))
+  require given.all(cell => room.has(cell))
+  require room.is_decided()
   claim identical(result.room, old room) and result.clues.logs.size == outings.size
   claim every log in result.clues.logs {
     tells_of(log, result.room, drive(result.room, log.dock, log.entries.size))
   }
 
-  claim result.clues.givens.agrees_with(result.room)
+  claim every i in 0..outings.size { is_kept_on(result.clues.logs[i], outings[i]) }
+
+  // The docks and the pinned cells are given, and nothing else is.
+  claim every cell: Cell {
+    if result.room.has(cell) {
+      result.clues.givens.is_undecided(cell)
+        == not (given.has(cell) or any outing in outings { outing.dock.cell == cell })
+    }
+  }
 
   var logs = List<Logbook>()
   for outing in outings { logs.push(record(room, outing)) }
 
   givens = room.showing_only(outings.map(outing => outing.dock.cell) + given)
   inventory = finished_pieces(room).map(piece => piece.kind).sorted_by(kind => Int(kind))
+  if not survey(room, inventory).is_complete() {
+    panic("the furniture isn't whole pieces that stand apart")
+  }
+
   Puzzle { room, clues: Clues { givens, logs, inventory } }
 }
 

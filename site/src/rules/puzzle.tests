@@ -1,3 +1,5 @@
+import sim
+import tasks
 import ./helpers { log_of, plan_of, pose }
 
 fn sample() -> Puzzle {
@@ -24,4 +26,21 @@ test "it isn't solved with a piece missing, a piece too many or a log broken" {
 test "only a cell that has been marked can be a mistake" {
   expect sample().first_mistake(plan_of("..?? ???? ?#??")) is none
   expect sample().first_mistake(plan_of("..?? ?#?? ?#.?")) == Cell { x: 1, y: 1 }
+}
+
+test "a room is refused if its pieces touch, or one isn't a kind of furniture" {
+  room = plan_of(each("..#. ...#", "..## ..#.", "..... #####", ".### .### .###", ".### .#.# .###"))
+  sim.allow_panics(1)
+  expect tasks.isolated(
+    () => Puzzle(room, [Outing { dock: pose(0, 0, :east), tail: [false] }], [])
+  ) fails tasks.StopReport { .. }
+}
+
+test "so is one that's undecided, has furniture on a dock, or pins a cell of the wall" {
+  (drawing, pinned) = each((".? ..", 1), ("#. ..", 1), (".. .#", 2))
+  outing = Outing { dock: pose(0, 0, :east), tail: [false] }
+  sim.allow_panics(1)
+  expect tasks.isolated(
+    () => Puzzle(plan_of(drawing), [outing], [Cell { x: pinned, y: 1 }])
+  ) fails tasks.StopReport { .. }
 }

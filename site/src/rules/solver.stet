@@ -42,9 +42,7 @@ pub fn next_round(clues: Clues, marks: Plan, hardest: Technique = :two_guesses) 
 // How far the solver got, and the technique that it used in each round.
 pub data Attempt { marks: Plan, techniques: List<Technique> }
 
-pub fn Attempt.is_complete(self) -> Bool {
-  not @marks.cells().any(cell => @marks.is_undecided(cell))
-}
+pub fn Attempt.is_complete(self) -> Bool { @marks.is_decided() }
 
 pub fn solve(clues: Clues, hardest: Technique = :two_guesses) -> Attempt {
   var marks = copy clues.givens, techniques = List<Technique>()
