@@ -18,10 +18,19 @@ pub data Marking { floor: List<Cell> = [], furniture: List<Cell> = [] }
 
 pub fn Marking.cells(self) -> List<Cell> { @floor + @furniture }
 
+pub spec fn Marking.is_true_in(self, room: Plan) -> Bool {
+  (every cell in @floor { room.is_floor(cell) }) and every cell in @furniture { room.is_furniture(cell) }
+}
+
 pub data Deduction { reason: Reason, marking: Marking }
 
 // Finds the undecided cells that come out the same in every possibility, if there are any.
 pub fn agreed(marks: Plan, possibilities: [Marking]) -> Marking? {
+  claim if result is some(marking) {
+    (every cell in marking.floor { marks.is_undecided(cell) and every other in possibilities { other.floor.has(cell) } })
+      and every cell in marking.furniture { marks.is_undecided(cell) and every other in possibilities { other.furniture.has(cell) } }
+  }
+
   first = try possibilities.first()
   floor = first.floor.filter(
     cell => marks.is_undecided(cell) and possibilities.all(other => other.floor.has(cell))
