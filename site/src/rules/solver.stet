@@ -1,6 +1,6 @@
 // Solves a puzzle from its clues alone, as a person would, and without ever guessing a cell. Hints
 // come from here, and so does the knowledge that a puzzle is fair.
-import ./deduction { Deduction }
+import ./deduction { Deduction, Marking }
 import ./furniture { Kind }
 import ./furniture_reasoning { Prospects }
 import ./log_reasoning { from_hidden_run, from_readable_run }
@@ -10,19 +10,59 @@ import ./puzzle { Clues }
 // These go from the easiest to the hardest.
 pub type Technique = readable_runs | one_guess | outlines | leftovers | two_guesses
 
-fn Technique.deductions(self, clues: Clues, marks: Plan) -> List<Deduction> {
-  logs = List.filled_by(clues.logs.size, i => Size(i))
-  match self {
-    :readable_runs => logs.filter_map(log => from_readable_run(marks, clues.logs, log))
-    :one_guess => logs.filter_map(log => from_hidden_run(marks, clues.logs, log, 1))
-    :two_guesses => logs.filter_map(log => from_hidden_run(marks, clues.logs, log, 2))
-    :outlines => Prospects(marks, clues.inventory).around_shaded_cells(marks)
-    :leftovers => {
-      prospects = Prospects(marks, clues.inventory)
-      places = Kind.all.filter_map(kind => prospects.last_places(marks, kind))
-      if prospects.empty_spots(marks) is some(spots) { places + [spots] } else { places }
-    }
+// The marking is true of every answer that has these marks.
+pub spec fn is_forced(marking: Marking, clues: Clues, marks: Plan) -> Bool {
+  opaque
+  every room: Plan {
+    if clues.has_answer(room) and marks.agrees_with(room) { marking.is_true_in(room) }
   }
+}
+
+fn Technique.deductions(self, clues: Clues, marks: Plan) -> List<Deduction> {
+  claim every step in result { is_forced(step.marking, clues, marks) }
+
+  match self {
+    :readable_runs => from_logs(clues, marks, most_guesses: 0)
+    :one_guess => from_logs(clues, marks, most_guesses: 1)
+    :two_guesses => from_logs(clues, marks, most_guesses: 2)
+    :outlines => from_outlines(clues, marks)
+    :leftovers => from_leftovers(clues, marks)
+  }
+}
+
+fn from_logs(clues: Clues, marks: Plan, most_guesses: Int) -> List<Deduction> {
+  claim every step in result { is_forced(step.marking, clues, marks) }
+
+  var steps = List<Deduction>()
+  for log in 0..clues.logs.size {
+    invariant every step in steps { is_forced(step.marking, clues, marks) }
+
+    found = if most_guesses == 0 {
+      from_readable_run(marks, clues.logs, log)
+    } else {
+      from_hidden_run(marks, clues.logs, log, most_guesses)
+    }
+
+    if found is some(step) { steps.push(step) }
+  }
+
+  steps
+}
+
+fn from_outlines(clues: Clues, marks: Plan) -> List<Deduction> {
+  claim every step in result { is_forced(step.marking, clues, marks) }
+
+  Prospects(marks, clues.inventory).around_shaded_cells(marks)
+}
+
+fn from_leftovers(clues: Clues, marks: Plan) -> List<Deduction> {
+  claim every step in result { is_forced(step.marking, clues, marks) }
+
+  prospects = Prospects(marks, clues.inventory)
+  var steps = Kind.all.filter_map(kind => prospects.last_places(marks, kind))
+  if prospects.empty_spots(marks) is some(spots) { steps.push(spots) }
+  prove every step in steps { prospects.imply(marks, step.marking) }
+  steps
 }
 
 // All that one technique has to say about the marks.
@@ -30,6 +70,10 @@ pub data Round { technique: Technique, deductions: List<Deduction> }
 
 // Uses the easiest technique that gets anywhere.
 pub fn next_round(clues: Clues, marks: Plan, hardest: Technique = :two_guesses) -> Round? {
+  claim if result is some(round) {
+    every step in round.deductions { is_forced(step.marking, clues, marks) }
+  }
+
   for technique in Technique.all {
     if Int(technique) > Int(hardest) { break }
     deductions = technique.deductions(clues, marks)
@@ -45,6 +89,11 @@ pub data Attempt { marks: Plan, techniques: List<Technique> }
 pub fn Attempt.is_complete(self) -> Bool { @marks.is_decided() }
 
 pub fn solve(clues: Clues, hardest: Technique = :two_guesses) -> Attempt {
+  // Whatever it marks is true of every answer.
+  claim every room: Plan {
+    if clues.has_answer(room) { result.marks.agrees_with(room) }
+  }
+
   var marks = copy clues.givens, techniques = List<Technique>()
   while next_round(clues, marks, hardest: hardest) is some(round) {
     techniques.push(round.technique)
