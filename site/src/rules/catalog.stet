@@ -56,10 +56,13 @@ pub fn RoomId.greeting(self) -> Text {
 }
 
 pub fn RoomId.puzzle(self) -> Puzzle {
+  // The house's rooms are few enough for the tests to solve each one.
+  claim self is :house(_) or result.has_one_answer()
+
   match self {
     :house(index) => house.rooms[index].draft.puzzle()
     // The offset keeps the daily rooms apart from the surprises.
-    :daily(date) => generate(Level.roomy.recipe(), surprise_count + date.day_number()).puzzle()
-    :surprise(level, seed) => generate(level.recipe(), seed).puzzle()
+    :daily(date) => generate(Level.roomy.recipe(), surprise_count + date.day_number())
+    :surprise(level, seed) => generate(level.recipe(), seed)
   }
 }

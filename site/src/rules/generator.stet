@@ -5,7 +5,7 @@ import ./geometry { Cell, Heading, Pose }
 import ./logbook { Outing }
 import ./plan { Plan }
 import ./puzzle { Puzzle }
-import ./solver { Technique, solve }
+import ./solver { Technique, is_fair, solve }
 import ./vacuum { Run, drive }
 
 pub data Recipe {
@@ -32,8 +32,8 @@ const docks_to_audition = 40
 const tries_for_each_gift = 8
 
 // The same seed always gives the same puzzle.
-pub fn generate(recipe: Recipe, seed: Int) -> Draft {
-  claim result.is_fair(recipe)
+pub fn generate(recipe: Recipe, seed: Int) -> Puzzle {
+  claim is_fair(result, recipe.hardest) and result.has_one_answer()
 
   var rng = random.new(seed), tries = 0
   loop {
@@ -43,15 +43,9 @@ pub fn generate(recipe: Recipe, seed: Int) -> Draft {
 
     // Giving furniture away is a last resort, for when room after room has proved too hard.
     for _ in 0..tries / tries_for_each_gift { draft.give_furniture(recipe) }
-    if not draft.is_fair(recipe) { continue }
-    draft.lay_tails(recipe, edit rng)
-    return draft
+    plain = draft.puzzle()
+    if is_fair(plain, recipe.hardest) { return draft.lay_tails(recipe, edit rng) else plain }
   }
-}
-
-// Whether the solver can decide every cell from the clues.
-fn Draft.is_fair(self, recipe: Recipe) -> Bool {
-  solve(@puzzle().clues, hardest: recipe.hardest).is_complete()
 }
 
 // Returns none if the first pieces leave no place for a later one.
@@ -124,10 +118,9 @@ fn Draft.give_furniture(edit self, recipe: Recipe) {
 }
 
 // Hides entries for as long as the puzzle stays fair. A log's last entry is never hidden, since it
-// would then say nothing at all.
-fn Draft.lay_tails(edit self, recipe: Recipe, edit rng: Rng) {
-  proved require @is_fair(recipe)
-  claim @is_fair(recipe)
+// would then say nothing at all. Returns none if no entry can be.
+fn Draft.lay_tails(edit self, recipe: Recipe, edit rng: Rng) -> Puzzle? {
+  claim if result is some(puzzle) { is_fair(puzzle, recipe.hardest) and puzzle.has_one_answer() }
 
   var entries = List<(Size, Size)>(), hidden = 0
   for log, outing in @outings {
@@ -135,12 +128,20 @@ fn Draft.lay_tails(edit self, recipe: Recipe, edit rng: Rng) {
   }
 
   rng.shuffle(edit entries)
+  var latest: Puzzle? = none
   for (log, run) in entries {
-    if hidden == recipe.most_hidden { return }
+    invariant if latest is some(puzzle) {
+      is_fair(puzzle, recipe.hardest) and puzzle.has_one_answer()
+    }
+
+    if hidden == recipe.most_hidden { break }
     var trial = copy self
     trial.outings[log].tail[run] = true
-    if not trial.is_fair(recipe) { continue }
-    self = trial
+    harder = trial.puzzle()
+    if not is_fair(harder, recipe.hardest) { continue }
+    (self, latest) = (trial, harder)
     hidden += 1
   }
+
+  latest
 }

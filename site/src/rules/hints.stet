@@ -11,6 +11,17 @@ pub type Hint = mistake(Cell) | step(Deduction)
 
 // Among steps that are equally easy, it prefers one from the log that the player is looking at.
 pub fn hint_for(puzzle: Puzzle, marks: Plan, chosen_log: Size) -> Hint? {
+  spec room = puzzle.secret()
+  claim if result is some(:mistake(cell)) {
+    not marks.is_undecided(cell) and marks.at(cell) != room.at(cell)
+  }
+
+  claim if result is some(:step(step))
+      and marks.width == room.width
+      and marks.height() == room.height() {
+    marks.agrees_with(room) and step.marking.is_true_in(room)
+  }
+
   if puzzle.first_mistake(marks) is some(cell) { return :mistake(cell) }
   steps = (try next_round(puzzle.clues, marks)).deductions
   :step(steps.first_where(step => log_of(step.reason) == chosen_log) else steps[0])

@@ -1,16 +1,16 @@
 import random
-import ./generator { Draft, generate, secret_room }
+import ./generator { generate }
 import ./house
 import ./levels { Level }
+import ./puzzle { secret_room }
 
 // Starts from some marks, a few of them wrong, and then does just what the hints say.
-fn follow_hints(draft: Draft, seed: u32) {
-  puzzle = draft.puzzle()
+fn follow_hints(puzzle: Puzzle, seed: u32) {
   var sheet = Worksheet(puzzle.clues.givens), rng = random.new(seed)
   share = rng.float() * 0.6
-  for cell in secret_room(draft).cells() {
+  for cell in secret_room(puzzle).cells() {
     if not rng.chance(share) { continue }
-    is_shaded = secret_room(draft).is_furniture(cell) != rng.chance(0.1)
+    is_shaded = secret_room(puzzle).is_furniture(cell) != rng.chance(0.1)
     sheet.mark(cell, if is_shaded { :furniture } else { :floor })
   }
 
@@ -20,11 +20,11 @@ fn follow_hints(draft: Draft, seed: u32) {
     if hint is :step(_) { expect puzzle.first_mistake(sheet.marks) is none }
   }
 
-  expect sheet.marks == secret_room(draft)
+  expect sheet.marks == secret_room(puzzle)
 }
 
 test "from any marks, hints alone finish a room of the house" (seed: u32) {
-  follow_hints(house.rooms[Int(seed) % house.rooms.size].draft, seed)
+  follow_hints(house.rooms[Int(seed) % house.rooms.size].draft.puzzle(), seed)
 }
 
 test "and a generated room" {

@@ -102,3 +102,20 @@ pub spec fn Plan.agrees_with(self, other: Plan) -> Bool {
 pub spec fn Plan.fills_out_to(self, room: Plan) -> Bool {
   @agrees_with(room) and room.is_decided() and every cell: Cell { room.is_furniture(cell) == @is_furniture(cell) }
 }
+
+pub proof fn Plan.agrees_cell_by_cell(self, other: Plan) {
+  require @width == other.width and @height() == other.height()
+  require every cell: Cell { @is_undecided(cell) or @at(cell) == other.at(cell) }
+  claim @agrees_with(other)
+
+  prove every y in 0..@rows.size {
+    every x in 0..@width { @rows[y][x] == :undecided or @rows[y][x] == other.rows[y][x] }
+  } by {
+    @agrees_at(other, Cell { x, y })
+  }
+}
+
+proof fn Plan.agrees_at(self, other: Plan, place: Cell) {
+  require every cell: Cell { @is_undecided(cell) or @at(cell) == other.at(cell) }
+  claim @is_undecided(place) or @at(place) == other.at(place)
+}

@@ -25,6 +25,14 @@ pub type Puzzle { room: Plan, pub readonly clues: Clues }
   claim @clues.has_answer(@room)
   claim every log in @clues.logs { @clues.givens.is_floor(log.dock.cell) }
 
+// Only a proof can call this.
+pub spec fn Puzzle.secret(self) -> Plan { @room }
+
+pub spec fn Puzzle.has_one_answer(self) -> Bool {
+  opaque
+  every room: Plan { if @clues.has_answer(room) { room == @room } }
+}
+
 // The logs are recorded here, by driving round the room, so that no distance is ever typed in.
 pub fn Puzzle.new(take room: Plan, outings: [Outing], given: [Cell]) -> Puzzle {
   require outings.all(outing => room.is_floor(outing.dock.cell))
@@ -69,8 +77,14 @@ pub fn Puzzle.first_mistake(self, marks: Plan) -> Cell? {
     }
   }
 
-  marks.cells()
+  claim if marks.width == @room.width and marks.height() == @room.height() {
+    (result is none) == marks.agrees_with(@room)
+  }
+
+  mistake = marks.cells()
     .first_where(cell => not marks.is_undecided(cell) and marks.at(cell) != @room.at(cell))
+  prove if mistake is none and marks.width == @room.width and marks.height() == @room.height() { marks.agrees_with(@room) } by { marks.agrees_cell_by_cell(@room) }
+  mistake
 }
 
 // The marks solve the puzzle once their furniture does, so nobody has to fill in the last of the

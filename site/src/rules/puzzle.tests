@@ -2,6 +2,9 @@ import sim
 import tasks
 import ./helpers { log_of, plan_of, pose }
 
+// Only tests can call this.
+pub fn secret_room(puzzle: Puzzle) -> Plan { puzzle.room }
+
 fn sample() -> Puzzle {
   outing = Outing { dock: pose(0, 0, :east), tail: [false, true, false] }
   Puzzle(plan_of("...# .... .##."), [outing], [Cell { x: 1, y: 2 }])

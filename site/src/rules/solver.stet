@@ -5,7 +5,7 @@ import ./furniture { Kind }
 import ./furniture_reasoning { Prospects }
 import ./log_reasoning { from_hidden_run, from_readable_run }
 import ./plan { Plan }
-import ./puzzle { Clues }
+import ./puzzle { Clues, Puzzle }
 
 // These go from the easiest to the hardest.
 pub type Technique = readable_runs | one_guess | outlines | leftovers | two_guesses
@@ -104,4 +104,13 @@ pub fn solve(clues: Clues, hardest: Technique = :two_guesses) -> Attempt {
   }
 
   Attempt { marks, techniques }
+}
+
+// Whether the solver can decide every cell from the clues.
+pub fn is_fair(puzzle: Puzzle, hardest: Technique) -> Bool {
+  claim if result { puzzle.has_one_answer() }
+
+  attempt = solve(puzzle.clues, hardest: hardest)
+  prove every room: Plan { if attempt.is_complete() and puzzle.clues.has_answer(room) { attempt.marks == room } }
+  attempt.is_complete()
 }

@@ -5,7 +5,7 @@ import ./geometry { Cell }
 import ./logbook { Logbook }
 import ./plan { Plan }
 import ./track { Pace, Spot, Track }
-import ./vacuum { Run, drive }
+import ./vacuum { Run, drive, is_exact, is_joined }
 
 const pace = Pace { per_cell: 0.17, per_turn: 0.3 }
 const opening_seconds = 0.9
@@ -18,13 +18,24 @@ fn Lap.end(self) -> F64 { @start + @track.duration() }
 fn Lap.spot_at(self, time: F64) -> Spot { @track.spot_at(time - @start) }
 pub fn Lap.runs_done(self, time: F64) -> Size { @track.runs_done(time - @start) }
 
+// It has every run that the vacuum makes in this room, from the log's dock to its last entry.
+spec fn Lap.is_whole_route(self, room: Plan, log: Logbook) -> Bool {
+  @runs.size == log.entries.size
+    and is_joined(log.dock, @runs)
+    and every run in @runs { is_exact(room, run) }
+}
+
 pub type Tour { pub readonly laps: List<Lap>, bed: Spot }
 
 pub fn Tour.new(room: Plan, logs: [Logbook]) -> Tour {
   require not logs.is_empty()
+  claim result.laps.size == logs.size
+  claim every i in 0..logs.size { result.laps[i].is_whole_route(room, logs[i]) }
 
   var laps = List<Lap>(), start = opening_seconds
-  for log in logs {
+  for at, log in logs {
+    invariant laps.size == at and every i in 0..at { laps[i].is_whole_route(room, logs[i]) }
+
     runs = drive(room, log.dock, log.entries.size)
     lap = Lap { start, track: Track(log.dock, runs, pace), runs }
     start = lap.end() + hop_seconds

@@ -25,6 +25,8 @@ pub fn Worksheet.mark(edit self, cell: Cell, mark: Mark) {
 
 // Marks each cell as it is in another plan, such as one that was saved.
 pub fn Worksheet.copy_from(edit self, other: Plan) {
+  claim @givens == old @givens
+
   if other.width != @marks.width or other.height() != @marks.height() { return }
   for cell in other.cells() {
     if other.at(cell) is some(mark) { @mark(cell, mark) }
