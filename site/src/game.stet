@@ -30,11 +30,7 @@ pub live is_blank = @sheet.marks == @clues.givens
 // A stroke may pass through the answer on its way, so it's only judged once it has ended.
 pub live is_solved = @stroke is none and @clues.are_met_by(@sheet.marks)
 
-fn saved_sheet() -> Worksheet {
-  var restored = Worksheet(@clues.givens)
-  if progress.marks_of(@room) is some(marks) { restored.copy_from(marks) }
-  restored
-}
+fn saved_sheet() -> Worksheet { progress.sheet_of(@room, @clues) }
 
 pub fn enter(next: RoomId) {
   if next == @room { return }

@@ -1,5 +1,5 @@
 import test_tabs { css, open_tab }
-import ./playing { cell, mark, shown_marks, solve_hallway }
+import ./playing { attribute_of, cell, mark, save_marks, shown_marks, solve_hallway }
 
 with test_tabs
 
@@ -87,4 +87,24 @@ test "the picker's pictures show what's been marked, and none of the answer" {
   expect tab.count(css("a[href='?room=hallway'] .lit")) == 3
   expect tab.count(css("a[href='?room=hallway'] .sheet")) == 1
   expect tab.count(css("a[href='?room=attic'] .lit")) == 4 and tab.count(css("dialog .piece")) == 0
+}
+
+test "a saved answer that has none of its floor is filled in, and gets its ride" {
+  tab = open_tab("/")
+  save_marks(tab, "hallway", "????? ????? #???? #??.#")
+  if each(false, true) { tab.reload() }
+  expect shown_marks(tab) == "..... ..... #.... #...#"
+  expect tab.texts(css("[data-outcome=bumped]")) == ["2", "3", "3", "2", "3"]
+  expect attribute_of(tab, ".route .line", "points").ends_with("450,250 450,250 150,250 150,250")
+}
+
+test "the picker's pictures keep their size and their givens, whatever was saved" {
+  tab = open_tab("/")
+  save_marks(tab, "hallway", each("## ##", "????? ????? ????? ???#?", "????? ????? ????? ?????"))
+  tab.click("Rooms")
+  picture = "a[href='?room=hallway'] .thumbnail"
+  expect attribute_of(tab, picture, "viewBox") == "0 0 500 400"
+  expect tab.count(css("{picture} .lit")) == 1
+    and tab.count(css("{picture} .lit[x='300'][y='300']")) == 1
+  expect tab.count(css("{picture} .sheet")) == 0 and tab.count(css("{picture} .piece")) == 0
 }

@@ -69,7 +69,7 @@ view RoomLink(room: RoomId, on.click, children: view()) {
 // It shows only what the player has marked.
 view Thumbnail(room: RoomId) {
   clues = room.puzzle().clues
-  marks = progress.marks_of(room) else clues.givens
+  marks = progress.sheet_of(room, clues).marks
   seen = survey(marks, clues.inventory)
 
   <svg
