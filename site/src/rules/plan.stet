@@ -119,3 +119,11 @@ proof fn Plan.agrees_at(self, other: Plan, place: Cell) {
   require every cell: Cell { @is_undecided(cell) or @at(cell) == other.at(cell) }
   claim @is_undecided(place) or @at(place) == other.at(place)
 }
+
+pub proof fn Plan.fills_out_one_way(self, room: Plan, other: Plan) {
+  require @fills_out_to(room) and @fills_out_to(other)
+  claim identical(room, other)
+
+  prove every cell: Cell { room.at(cell) == other.at(cell) }
+  room.agrees_cell_by_cell(other)
+}

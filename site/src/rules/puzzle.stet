@@ -20,6 +20,13 @@ pub spec fn Clues.has_answer(self, room: Plan) -> Bool {
   room.is_decided() and @givens.agrees_with(room) and @are_true_of(room)
 }
 
+pub spec fn Clues.has_only_answer(self, answer: Plan) -> Bool {
+  opaque
+  @has_answer(answer) and every room: Plan {
+    if @has_answer(room) { room == answer }
+  }
+}
+
 // No other file can read `room`, so the page can't draw it.
 pub type Puzzle { room: Plan, pub readonly clues: Clues }
   claim @clues.has_answer(@room)
@@ -28,10 +35,7 @@ pub type Puzzle { room: Plan, pub readonly clues: Clues }
 // Only a proof can call this.
 pub spec fn Puzzle.secret(self) -> Plan { @room }
 
-pub spec fn Puzzle.has_one_answer(self) -> Bool {
-  opaque
-  every room: Plan { if @clues.has_answer(room) { room == @room } }
-}
+pub spec fn Puzzle.has_one_answer(self) -> Bool { @clues.has_only_answer(@room) }
 
 // The logs are recorded here, by driving round the room, so that no distance is ever typed in.
 pub fn Puzzle.new(take room: Plan, outings: [Outing], given: [Cell]) -> Puzzle {
@@ -83,7 +87,12 @@ pub fn Puzzle.first_mistake(self, marks: Plan) -> Cell? {
 
   mistake = marks.cells()
     .first_where(cell => not marks.is_undecided(cell) and marks.at(cell) != @room.at(cell))
-  prove if mistake is none and marks.width == @room.width and marks.height() == @room.height() { marks.agrees_with(@room) } by { marks.agrees_cell_by_cell(@room) }
+  prove if mistake is none and marks.width == @room.width and marks.height() == @room.height() {
+    marks.agrees_with(@room)
+  } by {
+    marks.agrees_cell_by_cell(@room)
+  }
+
   mistake
 }
 
@@ -92,12 +101,34 @@ pub fn Puzzle.first_mistake(self, marks: Plan) -> Cell? {
 pub fn Clues.are_met_by(self, marks: Plan) -> Bool {
   claim any room: Plan { marks.fills_out_to(room) and result == @are_true_of(room) }
 
-  @fit(marks.with_rest_as_floor())
+  // So nobody wins with the wrong furniture, or is turned away with the right furniture.
+  claim every answer: Plan {
+    if @has_only_answer(answer) and @givens.agrees_with(marks) {
+      result == marks.fills_out_to(answer)
+    }
+  }
+
+  filled = marks.with_rest_as_floor()
+  prove if @givens.agrees_with(marks) { @givens.agrees_with(filled) }
+  prove every answer: Plan {
+    if marks.fills_out_to(answer) { filled == answer }
+  } by {
+    marks.fills_out_one_way(filled, answer)
+  }
+
+  prove every answer: Plan {
+    if filled == answer { marks.fills_out_to(answer) }
+  }
+
+  @fit(filled)
 }
 
 fn Clues.fit(self, room: Plan) -> Bool {
   proved require room.is_decided()
   claim result == @are_true_of(room)
+  claim every answer: Plan {
+    if @has_only_answer(answer) and @givens.agrees_with(room) { result == (room == answer) }
+  }
 
   survey(room, @inventory).is_complete() and @logs.all(log => ghost.completes(room, log))
 }
