@@ -37,6 +37,20 @@ test "generated rooms stay as they were published" {
   expect answer_to("2027-01-08").starts_with("..#.#..# ....#... .##.....")
 }
 
+test "and so do their logs" {
+  expect logs_of("cozy-0") == "34111 ~5115 ~~1~5"
+  expect logs_of("roomy-0") == "15~~~11 ~521711 2~76~11 1~071~7"
+  expect logs_of("grand-0") == "63~~~317 ~~393~~1 13306~~1 3212 ~~113~~1"
+  expect logs_of("2027-01-08") == "420~3~1 16~1~~7 1~47~11 ~11707"
+}
+
+fn logs_of(slug: Str) -> Text {
+  logs = (RoomId.read(slug) else panic("no such room")).puzzle().clues.logs
+  logs
+    .map(log => log.entries.map(entry => if entry is :readable(n) { "{n}" } else { "~" }).join(""))
+    .join(" ")
+}
+
 fn answer_to(slug: Str) -> Text {
   room = RoomId.read(slug) else panic("no such room")
   solver.solve(room.puzzle().clues).marks.drawing()
