@@ -45,7 +45,9 @@ pub const sample_slugs: List<Text> = [
 
 pub const letters: List<Text> = ["A", "B", "C", "D", "E"]
 
-pub fn clues_of(slug: Str) -> Clues { (RoomId.read(slug) else panic("no such room")).puzzle().clues }
+pub fn clues_of(slug: Str) -> Clues {
+  (RoomId.read(slug) else panic("no such room")).puzzle().clues
+}
 
 pub fn answer_to(slug: Str) -> Text { search_answers(clues_of(slug))[0] }
 

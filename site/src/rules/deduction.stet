@@ -19,7 +19,8 @@ pub data Marking { floor: List<Cell> = [], furniture: List<Cell> = [] }
 pub fn Marking.cells(self) -> List<Cell> { @floor + @furniture }
 
 pub spec fn Marking.is_true_in(self, room: Plan) -> Bool {
-  (every cell in @floor { room.is_floor(cell) }) and every cell in @furniture { room.is_furniture(cell) }
+  (every cell in @floor { room.is_floor(cell) })
+    and every cell in @furniture { room.is_furniture(cell) }
 }
 
 pub data Deduction { reason: Reason, marking: Marking }
@@ -27,8 +28,12 @@ pub data Deduction { reason: Reason, marking: Marking }
 // Finds the undecided cells that come out the same in every possibility, if there are any.
 pub fn agreed(marks: Plan, possibilities: [Marking]) -> Marking? {
   claim if result is some(marking) {
-    (every cell in marking.floor { marks.is_undecided(cell) and every other in possibilities { other.floor.has(cell) } })
-      and every cell in marking.furniture { marks.is_undecided(cell) and every other in possibilities { other.furniture.has(cell) } }
+    (every cell in marking.floor {
+      marks.is_undecided(cell) and every other in possibilities { other.floor.has(cell) }
+    })
+      and every cell in marking.furniture {
+        marks.is_undecided(cell) and every other in possibilities { other.furniture.has(cell) }
+      }
   }
 
   first = try possibilities.first()

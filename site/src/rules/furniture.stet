@@ -42,7 +42,7 @@ pub spec fn Piece.stands_in(self, plan: Plan) -> Bool {
   @has_its_shape() and is_island(plan, @area)
 }
 
-// The cell shares a side with the area.
+// The cell is in the area, or shares a side with it.
 pub spec fn is_beside(area: Area, cell: Cell) -> Bool {
   area.reaches(cell)
     and (0 <= cell.x - area.left < area.width or 0 <= cell.y - area.top < area.height)
@@ -141,9 +141,6 @@ fn blocks(plan: Plan) -> List<Block> {
       if plan.is_furniture(other) { seen.has(other) }
     }
 
-    invariant every block in found { block.is_whole(plan) }
-    invariant are_apart(found)
-
     if not plan.is_furniture(cell) or seen.has(cell) { continue }
     block = block_at(plan, cell)
     spec before = seen
@@ -171,9 +168,6 @@ fn block_at(plan: Plan, first: Cell) -> Block {
 
     middle = cells[visited]
     neighbors = Area.around([middle]).border()
-    prove every other: Cell {
-      neighbors.has(other) == (touches(middle, other) and other != middle)
-    }
 
     for at, neighbor in neighbors {
       invariant visited < cells.size
@@ -253,13 +247,7 @@ pub fn finished_pieces(plan: Plan) -> List<Piece> {
       }
     }
 
-    invariant pieces.all_distinct(piece => piece)
-
-    if block.as_piece(plan) is some(piece) {
-      prove is_made_of(piece, block)
-      prove every i in 0..at { not is_made_of(piece, candidates[i]) }
-      pieces.push(piece)
-    }
+    if block.as_piece(plan) is some(piece) { pieces.push(piece) }
   }
 
   prove every piece: Piece {
@@ -298,6 +286,8 @@ pub fn survey(marks: Plan, inventory: [Kind]) -> Survey {
 
   missing = without(inventory, found)
   misfits = misfits_in(marks, found, missing)
+
+  // In a decided plan every piece is finished, so the survey finds the inventory if it's there.
   prove if marks.is_decided() and missing.is_empty() and misfits.is_empty() {
     is_furnished_with(marks, found) and make_up(found, inventory)
   }
@@ -353,7 +343,6 @@ fn misfits_in(marks: Plan, found: [Piece], missing: [Kind]) -> List<Cell> {
   var misfits = List<Cell>()
   candidates = blocks(marks)
   for at, block in candidates {
-    invariant every cell in misfits { marks.is_furniture(cell) and not is_covered(found, cell) }
     invariant if missing.is_empty() {
       every i in 0..at {
         every cell in candidates[i].cells { misfits.has(cell) or is_covered(found, cell) }
@@ -361,7 +350,6 @@ fn misfits_in(marks: Plan, found: [Piece], missing: [Kind]) -> List<Cell> {
     }
 
     is_found = block.as_piece(marks) is some(piece) and found.has(piece)
-    prove every cell in block.cells { is_covered(found, cell) == is_found }
     if not is_found and not block.could_become(marks, missing) { misfits.extend(block.cells) }
   }
 

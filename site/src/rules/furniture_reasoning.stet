@@ -1,7 +1,7 @@
 // What the inventory says about the undecided cells.
 import ./deduction { Deduction, Marking, agreed }
 import ./furniture {
-  Kind, Piece, counts_within, is_within_walls, is_a_real_piece, is_furnished_with, make_up, survey,
+  Kind, Piece, counts_within, is_a_real_piece, is_furnished_with, is_within_walls, make_up, survey,
   times_listed,
 }
 import ./geometry { Cell }

@@ -74,6 +74,8 @@ pub fn completes(marks: Plan, log: Logbook) -> Bool {
   claim if marks.is_decided() { result == is_true_of(log, marks) }
 
   legs = follow(marks, log)
+
+  // If the log is true of the marks, they're a room of their own, and so can't mislead the ghost.
   prove every runs: List<Run> {
     if tells_of(log, marks, runs) {
       every i in 0..legs.size { not legs[i].is_conflict() }
@@ -105,6 +107,8 @@ pub proof fn never_misleads(
   claim if legs[i].outcome == :bumped { legs[i].run == runs[i] }
 
   if i > 0 { never_misleads(room, runs, log, marks, legs, i - 1) }
+
+  // The leg starts where the real run does, so it can only be some or all of that run.
   within_real_run(room, runs[i], marks, log.entries[i], legs[i])
 }
 

@@ -4,7 +4,7 @@ import ./geometry { Pose }
 import ./ghost
 import ./logbook { Entry, Logbook, is_true_of, tells_of }
 import ./plan { Plan }
-import ./vacuum { Run, has_floor_at, is_exact }
+import ./vacuum { Run, is_exact }
 
 part proofs/log_reasoning
 
@@ -35,7 +35,6 @@ fn Route.continued(self, marks: Plan, entry: Entry) -> List<Route> {
 
   var routes = List<Route>(), run = Run { from: @pose, length: 0 }, supposed = @marking
   loop {
-    invariant run.from == @pose
     invariant every room: Plan {
       every real: Run {
         if @leads_to(real, room, marks, entry) {
@@ -49,15 +48,6 @@ fn Route.continued(self, marks: Plan, entry: Entry) -> List<Route> {
     }
 
     next = run.beyond()
-    prove every room: Plan {
-      every real: Run {
-        if @leads_to(real, room, marks, entry) and real.length >= run.length {
-          room.is_floor(next) == (real.length > run.length)
-        }
-      }
-    } by {
-      prove if real.length > run.length { has_floor_at(room, real.from, run.length + 1) }
-    }
 
     is_floor = marks.is_floor(next) or supposed.floor.has(next)
     is_solid = marks.is_solid(next) or supposed.furniture.has(next)

@@ -46,8 +46,9 @@ pub data Outing { dock: Pose, tail: List<Bool> }
 
 // The log starts at the outing's dock, and hides just the entries that are under its tail.
 pub spec fn is_kept_on(log: Logbook, outing: Outing) -> Bool {
-  log.dock == outing.dock and log.entries.size == outing.tail.size and
-    every i in 0..outing.tail.size { (log.entries[i] is :hidden) == outing.tail[i] }
+  log.dock == outing.dock
+    and log.entries.size == outing.tail.size
+    and every i in 0..outing.tail.size { (log.entries[i] is :hidden) == outing.tail[i] }
 }
 
 pub fn record(room: Plan, outing: Outing) -> Logbook {

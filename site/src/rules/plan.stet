@@ -100,7 +100,9 @@ pub spec fn Plan.agrees_with(self, other: Plan) -> Bool {
 
 // The room has this plan's furniture, and floor everywhere else.
 pub spec fn Plan.fills_out_to(self, room: Plan) -> Bool {
-  @agrees_with(room) and room.is_decided() and every cell: Cell { room.is_furniture(cell) == @is_furniture(cell) }
+  @agrees_with(room)
+    and room.is_decided()
+    and every cell: Cell { room.is_furniture(cell) == @is_furniture(cell) }
 }
 
 pub proof fn Plan.agrees_cell_by_cell(self, other: Plan) {
@@ -124,6 +126,5 @@ pub proof fn Plan.fills_out_one_way(self, room: Plan, other: Plan) {
   require @fills_out_to(room) and @fills_out_to(other)
   claim identical(room, other)
 
-  prove every cell: Cell { room.at(cell) == other.at(cell) }
   room.agrees_cell_by_cell(other)
 }

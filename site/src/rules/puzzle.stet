@@ -109,15 +109,10 @@ pub fn Clues.are_met_by(self, marks: Plan) -> Bool {
   }
 
   filled = marks.with_rest_as_floor()
-  prove if @givens.agrees_with(marks) { @givens.agrees_with(filled) }
   prove every answer: Plan {
     if marks.fills_out_to(answer) { filled == answer }
   } by {
     marks.fills_out_one_way(filled, answer)
-  }
-
-  prove every answer: Plan {
-    if filled == answer { marks.fills_out_to(answer) }
   }
 
   @fit(filled)

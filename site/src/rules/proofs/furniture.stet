@@ -1,5 +1,8 @@
 part of furniture
 
+// A block is all of the shaded cells that can be reached from one of them, so an island is a block
+// that's a rectangle.
+
 spec fn touches(a: Cell, b: Cell) -> Bool { -1 <= a.x - b.x <= 1 and -1 <= a.y - b.y <= 1 }
 
 // Every shaded cell that touches this one is in the list.
@@ -74,7 +77,6 @@ proof fn spreads_to(plan: Plan, block: Block, area: Area, from: Cell, to: Cell) 
       y: from.y + Int(to.y > from.y) - Int(to.y < from.y),
     }
 
-    prove touches(from, next) and plan.is_furniture(next)
     spreads_to(plan, block, area, next, to)
   }
 }
@@ -91,9 +93,7 @@ proof fn makes_island(plan: Plan, block: Block, area: Area) {
     }
   }
 
-  prove area.holds(block.cells[0])
   prove block.cells.has(Cell { x: area.left, y: area.top })
-  prove is_within_walls(plan, area)
   prove every cell: Cell {
     if area.reaches(cell) {
       block.cells.has(nearest(area, cell)) and touches(nearest(area, cell), cell)
@@ -122,7 +122,6 @@ pub proof fn is_a_real_piece(marks: Plan, piece: Piece, room: Plan, pieces: [Pie
     and is_furnished_with(room, pieces)
   claim pieces.has(piece)
 
-  prove marks.is_furniture(corner_of(piece)) and room.is_furniture(corner_of(piece))
   prove every real in pieces {
     if real.area.holds(corner_of(piece)) { real == piece }
   } by {
