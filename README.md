@@ -32,23 +32,38 @@ The brief gives the first two. The rest are decisions that it left open.
 
 ## What's proved
 
-- **Distances.** In every puzzle, each readable entry is the length of a run that crosses only floor and has no floor ahead of it. The runs start at the dock, with a right turn between each and the next.
-- **The ghost.** Whatever the marks, its trail crosses only cells that are marked as floor, and bumps only into walls and furniture that's marked or given. It goes on until the log ends, the next cell is undecided or the marks contradict the log, and it gives the right one of those as its reason. The trail is worked out from the marks and the log alone.
+- **Distances.** In every puzzle, each readable entry is the length of a run that crosses only floor and has a wall or furniture ahead of it. The runs start at the dock, with a right turn between each and the next.
+- **The ghost.** Whatever the marks, its trail crosses only cells that are marked as floor, and bumps only into walls and furniture that's marked or given. It goes on until the log ends, the next cell is undecided or the marks contradict the log, and it gives the right one of those as its reason.
 - **No false alarms.** If every mark is right, the ghost reports no conflict and stays on the real vacuum's route.
-- **Givens.** They agree with the room, and no change to the marks can alter one. Marking a cell changes no other.
-- **No false wins on the logs.** A room only counts as solved if every log is true of it.
+- **Pieces.** A piece is only uncovered if it has its kind's shape, all of its cells are shaded, it's closed in, and no other shaded cell touches it. The pieces that are found and those that are missing add up to the inventory.
+- **Givens.** The docks and the pinned cells are given, and nothing else is. They agree with the room, and no change to the marks can alter one. Marking a cell changes no other.
+- **The solver.** Whatever it marks is true of every room that fits the clues. So if it decides every cell, there's just one answer.
+- **One answer.** Every daily and surprise room has one, which is the secret room. The house's rooms have one if the solver finishes them, and a test runs it on all twelve.
+- **Winning.** A room counts as solved when its shaded cells are exactly the inventory, in pieces that don't touch, and every log is true of it. It counts at no other time. With one answer, that's when just the real furniture is shaded. Filling in the floor then changes no mark.
+- **Hints.** One that calls a mark wrong is right about that. A step is only offered when no mark is wrong, and its cells are true of the room.
+- **The ride** has each log's runs, from its dock to its last entry, over the room that it's given.
 
-The proofs cover calls that return. They take on trust the few lines that say which cell is ahead and what's marked there, which the tests compare with a separate vacuum.
+The proofs are about the rules, and stop where the page takes their answers. They cover calls that return, so they don't say that the generator or the solver ever finishes. They take on trust a few lines that the claims share with the code: what's marked at a cell, where a run ends, how pieces are counted, and the table of their sizes. The tests check those against searches with their own vacuum, and against sizes that are written out.
 
-That the solver can finish a generated room is checked each time one is made, and what's proved is that no room gets out without passing that check.
+## What's checked
+
+The compiler keeps the secret room from the page. No other file can read a puzzle's room or a draft's, and a claim in app.stet says that nothing asks about it except by way of a hint. The limits in package.stet keep the solver to hints and the generator, and let only the toolbar and the shortcuts ask for a hint. That doesn't stop a view from reasoning for itself, or a person from reading the page's script.
+
+Two rules are checked each time a room is made, and what's proved is that no room gets out without passing:
+
+- Its furniture is whole pieces that don't touch. Any other room causes a panic.
+- The solver can finish it, if it's generated. Otherwise the generator tries another.
 
 ## What's only tested
 
-- That the solver's steps are right, and so that a room has just one answer. The solver is compared with an exhaustive search on rooms of up to 7×7. For larger ones, the tests only check that it arrives at the real room.
-- That a right answer is accepted, and that pieces are recognized and counted against the inventory.
-- That hints alone can finish a room, from marks that are partly wrong.
-- That the generator finishes. The largest rooms took under a fifth of a second each in Chromium, on the few that were timed.
-- All that the page draws and does: the logs, the ghosts, the ride, the pointer and the keys, undo, saving and two tabs at once.
+- That the solver finishes each room of the house, and that hints alone can finish a room from marks that are partly wrong.
+- That a room which keeps the rules is accepted, and that the generator finishes and follows its recipe. The largest rooms took under a fifth of a second each in Chromium, on the few that were timed.
+- That the page draws the clues as they are. Distances, headings, docks, ghosts' letters, pins and the inventory are read back in the whole house, a daily room and a surprise of each size. Each kind of piece is measured on the screen, both ways round.
+- That until a hint is asked for, the page shows only what the clues and the marks say, whether the marks are right or wrong.
+- Which unfinished shapes are crossed out, and the words of the cat, her hints and the ghosts.
+- All else that the page draws and does: the ride's timing, the pointer and the keys, undo, saving and two tabs at once.
+
+As a check on what the proofs mean by an answer, a search that shares no logic with the rules counts the answers to the whole house, to 35 daily rooms and to surprises of every size.
 
 Nothing checks how the sounds sound, and nobody has tried the page with a screen reader.
 
@@ -56,10 +71,10 @@ Nothing checks how the sounds sound, and nobody has tried the page with a screen
 
 | In site/src | What's there |
 |-|-|
-| rules/ | Plain types and functions, with all of the claims. Begin with vacuum, logbook, ghost and puzzle, and go on to solver and generator |
+| rules/ | Plain types and functions, with all of the claims that are proved. Begin with vacuum, logbook, ghost and puzzle, and go on to solver and generator. The longer lemmas are in rules/proofs/ |
 | The top folder | The page's state: the game, the ride, hints, the address and what's saved |
 | views/ | The HTML and SVG, each file with its own style sheet |
 
-A generated room is known only by its seed, so a change to the generator or the solver can change the room that an old link leads to. A test in rules/catalog.tests watches a few of them.
+A generated room is known only by its seed, so a change to the generator or the solver can change the room that an old link leads to. Tests in rules/catalog.tests watch a few of them, and their logs.
 
 The page uses Stet's look, icons, dialogs, toasts, tooltips, shortcuts and undo. It leaves two parts that might have fitted. Tabs show one panel at a time, and the logs have to be read side by side. The list keys move along one axis, and the room has two.
