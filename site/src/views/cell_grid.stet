@@ -1,4 +1,5 @@
 // A clear grid of buttons that lies over the room's picture, and takes the pointer and the keys.
+import ../double_press
 import ../game
 import ../rules/geometry { Cell, Heading }
 import ../rules/plan { Mark }
@@ -21,6 +22,7 @@ pub view CellGrid() {
     class="cells"
     role="grid"
     aria-label="The room"
+    on.mount={double_press.watch_releases()}
     on.pointerdown={}
     on.pointermove={if @pointer_id == event.id { game.drag_to(cell_under(event)) }}
     on.pointerup={if lifts_pointer(event) { game.release() }}
@@ -52,6 +54,7 @@ pub view CellGrid() {
 fn press(event: PointerEvent, cell: Cell) {
   if event.touch and @pointer_id is not none { return }
   if event.button != main_button and event.button != right_button { return }
+  if double_press.is_stray(event) { return }
   @pointer_id = event.id
   game.press(cell, if event.button == right_button { other_brush(game.brush) } else { game.brush })
 }
