@@ -1,5 +1,5 @@
 import test_tabs { BrowserTab, css, open_tab }
-import ./playing { cell, mark, shown_marks }
+import ./playing { cell, mark, save_marks, shown_marks }
 
 with test_tabs
 
@@ -68,4 +68,22 @@ test "the cat objects to marks that are plainly wrong" {
   tab = open_tab("/")
   mark(tab, marks)
   expect said(tab).starts_with(words)
+}
+
+test "a step isn't still offered after a wrong mark, and doesn't silence the cat" {
+  tab = open_tab("/")
+  tab.click("Hint")
+  mark(tab, "????? ????? ????? ??#??")
+  expect said(tab).starts_with("That can't be right.") and not tab.is_visible("Mark it for me")
+}
+
+test "a step goes when a mark that it rests on is erased" {
+  tab = open_tab("/?room=boot-room")
+  save_marks(tab, "boot-room", "?.??? ..??? ?.... ?.??. #....")
+  tab.click("Hint")
+  expect said(tab).starts_with("Run 1 of log A has to be 1. No other length fits your marks")
+
+  // If that cell may be furniture, then a length of 0 fits too.
+  tab.click(cell(3, 4))
+  expect said(tab).starts_with("Oh, is my tail in the way?")
 }
