@@ -1,5 +1,7 @@
 import test_tabs { BrowserTab, css, open_tab }
-import ./playing { cell, mark, save_marks, shown_marks }
+import ./playing { answer_to, cell, mark, save_marks, shown_marks }
+import ./rules/helpers { plan_of }
+import ./rules/plan { Plan }
 
 with test_tabs
 
@@ -86,4 +88,25 @@ test "a step goes when a mark that it rests on is erased" {
   // If that cell may be furniture, then a length of 0 fits too.
   tab.click(cell(3, 4))
   expect said(tab).starts_with("Oh, is my tail in the way?")
+}
+
+test "whatever is marked next, a step is only on offer over right marks that keep its reasons" {
+  set_time_limit(120s)
+  answer = plan_of(answer_to("boot-room"))
+  asked_on = plan_of(each("?.??? ..??? ?.... ?.??. #....", "????? .???? ?.... ????. ????."))
+  (tab, key) = (open_tab("/?room=boot-room"), each("f", "x", "delete"))
+  for place in answer.cells() {
+    save_marks(tab, "boot-room", asked_on.drawing())
+    tab.click("Hint")
+    expect tab.is_visible("Mark it for me")
+    tab.press_in(cell(place.x, place.y), key)
+    marks = plan_of(shown_marks(tab))
+    if tab.is_visible("Mark it for me") {
+      expect is_part_of(asked_on, marks) and is_part_of(marks, answer)
+    }
+  }
+}
+
+fn is_part_of(part: Plan, whole: Plan) -> Bool {
+  part.cells().all(place => part.is_undecided(place) or part.at(place) == whole.at(place))
 }
