@@ -56,7 +56,7 @@ fn load_marks() {
 
 // Every change to the marks ends here.
 fn settle() {
-  hinting.drop_if_done()
+  hinting.drop_if_stale()
   ride.stop()
   if @is_solved {
     @sheet.copy_from(@sheet.marks.with_rest_as_floor())

@@ -21,7 +21,9 @@ pub fn accept() {
 
 pub fn dismiss() { @shown = none }
 
-// A step stays up while the player marks its cells, one by one.
-pub fn drop_if_done() {
-  if @shown is some(:mistake(_)) or @lit_cells.is_empty() or game.is_solved { dismiss() }
+pub fn drop_if_stale() {
+  hint = @shown else return
+  if not hint.is_being_followed(game.sheet.marks) or @lit_cells.is_empty() or game.is_solved {
+    dismiss()
+  }
 }

@@ -100,8 +100,8 @@ test "whatever is marked next, a step is only on offer over right marks that kee
     tab.click("Hint")
     expect tab.is_visible("Mark it for me")
     tab.press_in(cell(place.x, place.y), key)
-    marks = plan_of(shown_marks(tab))
     if tab.is_visible("Mark it for me") {
+      marks = plan_of(shown_marks(tab))
       expect is_part_of(asked_on, marks) and is_part_of(marks, answer)
     }
   }

@@ -2,7 +2,7 @@
 // cells on which all of those possibilities agree.
 import ./furniture { Kind }
 import ./geometry { Cell }
-import ./plan { Plan }
+import ./plan { Mark, Plan }
 
 // Logs and their runs are counted from 0.
 pub type Reason =
@@ -17,6 +17,10 @@ pub type Reason =
 pub data Marking { floor: List<Cell> = [], furniture: List<Cell> = [] }
 
 pub fn Marking.cells(self) -> List<Cell> { @floor + @furniture }
+
+pub fn Marking.mark_for(self, cell: Cell) -> Mark? {
+  if @furniture.has(cell) { :furniture } else if @floor.has(cell) { :floor } else { none }
+}
 
 pub spec fn Marking.is_true_in(self, room: Plan) -> Bool {
   (every cell in @floor { room.is_floor(cell) })

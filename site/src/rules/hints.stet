@@ -7,7 +7,8 @@ import ./solver { next_round }
 import ./wording { log_letter, place }
 import ./worksheet { Worksheet }
 
-pub type Hint = mistake(Cell) | step(Deduction)
+// A step keeps the marks that it was worked out from.
+pub type Hint = mistake(Cell) | step(Deduction, basis: Plan)
 
 // Among steps that are equally easy, it prefers one from the log that the player is looking at.
 pub fn hint_for(puzzle: Puzzle, marks: Plan, chosen_log: Size) -> Hint? {
@@ -16,15 +17,41 @@ pub fn hint_for(puzzle: Puzzle, marks: Plan, chosen_log: Size) -> Hint? {
     not marks.is_undecided(cell) and marks.at(cell) != room.at(cell)
   }
 
-  claim if result is some(:step(step))
+  claim if result is some(:step(step, basis))
       and marks.width == room.width
       and marks.height() == room.height() {
-    marks.agrees_with(room) and step.marking.is_true_in(room)
+    basis == marks and marks.agrees_with(room) and step.marking.is_true_in(room)
   }
 
   if puzzle.first_mistake(marks) is some(cell) { return :mistake(cell) }
   steps = (try next_round(puzzle.clues, marks)).deductions
-  :step(steps.first_where(step => log_of(step.reason) == chosen_log) else steps[0])
+  :step(steps.first_where(step => log_of(step.reason) == chosen_log) else steps[0], marks)
+}
+
+// A step stays up while the player marks its cells, one by one. Any other change may be a mistake,
+// or undo the step's reasons.
+pub fn Hint.is_being_followed(self, marks: Plan) -> Bool {
+  claim if result {
+    self is :step(step, basis) and basis.agrees_with(marks) and every room: Plan {
+      if basis.agrees_with(room) and step.marking.is_true_in(room) { marks.agrees_with(room) }
+    }
+  }
+
+  :step(step, basis) = self else return false
+  if marks.width != basis.width or marks.height() != basis.height() { return false }
+  for cell in marks.cells() {
+    is_as_told = basis.is_undecided(cell) and marks.at(cell) == step.marking.mark_for(cell)
+    if marks.at(cell) != basis.at(cell) and not is_as_told { return false }
+  }
+
+  proof basis.agrees_cell_by_cell(marks)
+  prove every room: Plan {
+    if basis.agrees_with(room) and step.marking.is_true_in(room) { marks.agrees_with(room) }
+  } by {
+    marks.agrees_cell_by_cell(room)
+  }
+
+  true
 }
 
 fn log_of(reason: Reason) -> Size? {
@@ -35,21 +62,21 @@ fn log_of(reason: Reason) -> Size? {
 }
 
 pub fn Hint.log(self) -> Size? {
-  if self is :step(step) { log_of(step.reason) } else { none }
+  if self is :step(step, _) { log_of(step.reason) } else { none }
 }
 
 // Lists the cells that the player still has to deal with.
 pub fn Hint.open_cells(self, marks: Plan) -> List<Cell> {
   match self {
     :mistake(cell) => [cell]
-    :step(step) => step.marking.cells().filter(cell => marks.is_undecided(cell))
+    :step(step, _) => step.marking.cells().filter(cell => marks.is_undecided(cell))
   }
 }
 
 pub fn Hint.apply(self, edit sheet: Worksheet) {
   match self {
     :mistake(cell) => sheet.mark(cell, :undecided)
-    :step(step) => {
+    :step(step, _) => {
       for cell in step.marking.floor { sheet.mark(cell, :floor) }
       for cell in step.marking.furniture { sheet.mark(cell, :furniture) }
     }
@@ -59,7 +86,7 @@ pub fn Hint.apply(self, edit sheet: Worksheet) {
 pub fn Hint.explanation(self) -> Text {
   match self {
     :mistake(cell) => "I'd look again at {place(cell)}. That's not how I remember it."
-    :step(step) => explain(step.reason)
+    :step(step, _) => explain(step.reason)
   }
 }
 
