@@ -1,5 +1,5 @@
 import test_tabs { css, open_blank_tab, open_tab }
-import ./playing { cell, shown_marks, solve_hallway }
+import ./playing { cell, save_marks, shown_marks, solve_hallway }
 
 with test_tabs
 
@@ -69,4 +69,12 @@ test "the arrows on the dock and in the log point the way that the vacuum goes" 
     nth => tab.attribute(css(".entry:nth-child({nth}) .arrow path"), "transform") else ""
   )
   expect arrows == ["rotate(180)", "rotate(270)", "rotate(0)", "rotate(90)"]
+}
+
+test "on every screen, whatever has a tooltip is a control that the keyboard can reach" {
+  tab = open_tab("/")
+  if each(false, true) { save_marks(tab, "hallway", "..... ..... #.... #...#") }
+  if each(none, some("Rooms"), some("How to play")) is some(dialog) { tab.click(dialog) }
+  expect tab.count(css("button[data-tip]")) > 0
+  expect tab.count(css("[data-tip]:not(button), [title], svg title")) == 0
 }
