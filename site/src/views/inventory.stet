@@ -24,7 +24,7 @@ pub view Inventory() {
 view Item(kind: Kind, is_found: Bool) {
   (width, height) = (kind.length * cell_size, kind.depth * cell_size)
 
-  <li class.found={is_found} style.--length="{kind.length}" data-tip={kind.label}>
+  <li class.found={is_found} style.--length="{kind.length}">
     <svg
       class="picture"
       viewBox="{-width / 2} {-height / 2} {width} {height}"
@@ -33,6 +33,8 @@ view Item(kind: Kind, is_found: Bool) {
     >
       <Picture kind={kind}/>
     </svg>
+    // The picture's label already gives a screen reader the name.
+    <span class="name" aria-hidden="true">{kind.label}</span>
     <span class="size">"{kind.length}×{kind.depth}"</span>
     if is_found { <span class="tick"><Icon name={icons.check}/></span> }
   </li>

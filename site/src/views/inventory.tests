@@ -49,6 +49,7 @@ test "in every room, the inventory gives each piece's name, size and picture" {
 
     item = ".desk li:nth-child({index + 1})"
     expect tab.texts(css("{item} .size")) == [size] and tab.name_of(css("{item} .picture")) == name
+    expect tab.texts(css("{item} .name")) == [name]
     expect attribute_of(tab, "{item} .picture", "viewBox") == view_box
     expect tab.count(css("{item} .kind-{kind.name}")) == 1
   }
