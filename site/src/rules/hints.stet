@@ -1,7 +1,7 @@
 // A hint is the easiest next step from the player's own marks, unless one of those is wrong.
 import ./deduction { Deduction, Reason }
 import ./geometry { Cell }
-import ./plan { Plan }
+import ./plan { Mark, Plan }
 import ./puzzle { Puzzle }
 import ./solver { next_round }
 import ./wording { log_letter, place }
@@ -74,6 +74,26 @@ pub fn Hint.open_cells(self, marks: Plan) -> List<Cell> {
 }
 
 pub fn Hint.apply(self, edit sheet: Worksheet) {
+  // It erases the one cell that's wrong, or marks the step's cells as it says, and nothing else.
+  claim every cell: Cell {
+    told = match self {
+      :mistake(wrong) => if cell == wrong { some(Mark.undecided) } else { none }
+      :step(step, _) => step.marking.mark_for(cell)
+    }
+
+    sheet.marks.at(cell)
+      == if told is not none and sheet.can_mark(cell) { told } else { (old sheet.marks).at(cell) }
+  }
+
+  // So a true step never adds a wrong mark.
+  claim every room: Plan {
+    if self is :step(step, _)
+        and step.marking.is_true_in(room)
+        and (old sheet.marks).agrees_with(room) {
+      sheet.marks.agrees_with(room)
+    }
+  }
+
   match self {
     :mistake(cell) => sheet.mark(cell, :undecided)
     :step(step, _) => {

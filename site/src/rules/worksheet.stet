@@ -26,6 +26,11 @@ pub fn Worksheet.mark(edit self, cell: Cell, mark: Mark) {
 // Marks each cell as it is in another plan, such as one that was saved.
 pub fn Worksheet.copy_from(edit self, other: Plan) {
   claim @givens == old @givens
+  claim every cell: Cell {
+    is_same_size = other.width == @marks.width and other.height() == @marks.height()
+    @marks.at(cell)
+      == if is_same_size and @can_mark(cell) { other.at(cell) } else { (old @marks).at(cell) }
+  }
 
   if other.width != @marks.width or other.height() != @marks.height() { return }
   for cell in other.cells() {
