@@ -11,12 +11,19 @@ There's a house of twelve rooms that teaches the game, a daily room, and surpris
 
 It's written in Stet, whose pages are experimental. It has only been tried in Chromium.
 
+## Questions for the owner
+
+- **Should Start over ask first?** It erases a room's marks at once. Undo brings them back, but not after a reload or a visit to another room.
+- **Should it be playable by ear?** The cells, logs and inventory have labels for a screen reader. The cells that a hint rings, crossed-out shapes, where a ghost stands and the numbers beside the tails have none.
+- **Must old links last?** A daily or surprise room is known only by its seed. A change to the generator can give an old link a new room, with the old marks laid over it. Tests watch four such rooms, and a version in the address would protect them all.
+
 ## How to play
 
 - Click or drag to mark cells as floor or furniture, and click a mark to clear it. A right click uses the other brush.
+- A double click that closes a dialog or opens a room doesn't also mark the cell that's left under the pointer.
 - Each log has a ghost, which follows it as far as your marks allow. Click a log to bring its ghost forward.
 - A piece of furniture loses its dust sheet once you've closed it in with floor.
-- **Hint** rings the easiest next step and explains it. If one of your marks is wrong, it rings that instead.
+- **Hint** rings the easiest next step and explains it. If one of your marks is wrong, it rings that instead. A step stays up while you mark its cells as it says, and goes at any other change.
 - In the room, the arrow keys move, F marks floor, X marks furniture and Delete erases. **How to play** lists the other keys.
 
 ## The rules that it keeps
@@ -35,15 +42,15 @@ The brief gives the first two. The rest are decisions that it left open.
 - **Distances.** In every puzzle, each readable entry is the length of a run that crosses only floor and has a wall or furniture ahead of it. The runs start at the dock, with a right turn between each and the next.
 - **The ghost.** Whatever the marks, its trail crosses only cells that are marked as floor, and bumps only into walls and furniture that's marked or given. It goes on until the log ends, the next cell is undecided or the marks contradict the log, and it gives the right one of those as its reason.
 - **No false alarms.** If every mark is right, the ghost reports no conflict and stays on the real vacuum's route.
-- **Pieces.** A piece is only uncovered if it has its kind's shape, all of its cells are shaded, it's closed in, and no other shaded cell touches it. The pieces that are found and those that are missing add up to the inventory.
+- **Pieces.** A piece is only uncovered if it has its kind's shape, all of its cells are shaded, it's closed in, and no other shaded cell touches it. The pieces that are found and those that are missing add up to the inventory. That a finished piece does get uncovered before the room is solved is only tested.
 - **Givens.** The docks and the pinned cells are given, and nothing else is. They agree with the room, and no change to the marks can alter one. Marking a cell changes no other.
 - **The solver.** Whatever it marks is true of every room that fits the clues. So if it decides every cell, there's just one answer.
 - **One answer.** Every daily and surprise room has one, which is the secret room. The house's rooms have one if the solver finishes them, and a test runs it on all twelve.
-- **Winning.** A room counts as solved when its shaded cells are exactly the inventory, in pieces that don't touch, and every log is true of it. It counts at no other time. With one answer, that's when just the real furniture is shaded. Filling in the floor then changes no mark.
-- **Hints.** One that calls a mark wrong is right about that. A step is only offered when no mark is wrong, and its cells are true of the room.
+- **Winning.** A room counts as solved when its shaded cells are exactly the inventory, in pieces that don't touch, and every log is true of it. It counts at no other time. With one answer, that's when just the real furniture is shaded. Filling in the floor then changes only undecided cells.
+- **Hints.** One that calls a mark wrong is right about that. A step is only offered when no mark is wrong, and its cells are true of the room. Following it adds no wrong mark, and accepting it marks just its cells. That there's a hint to give, and the reason that it gives, are only tested.
 - **The ride** has each log's runs, from its dock to its last entry, over the room that it's given.
 
-The proofs are about the rules, and stop where the page takes their answers. They cover calls that return, so they don't say that the generator or the solver ever finishes. They take on trust a few lines that the claims share with the code: what's marked at a cell, where a run ends, how pieces are counted, and the table of their sizes. The tests check those against searches with their own vacuum, and against sizes that are written out.
+The proofs are about the rules, and stop where the page takes their answers. They cover calls that return, so they don't say that the generator or the solver ever finishes. They take on trust a few lines that the claims share with the code: what's marked at a cell, where a run ends and the next begins, how pieces are counted, and the table of their sizes. The tests check those against searches with their own vacuum, and against sizes that are written out.
 
 ## What's checked
 
@@ -57,11 +64,11 @@ Two rules are checked each time a room is made, and what's proved is that no roo
 ## What's only tested
 
 - That the solver finishes each room of the house, and that hints alone can finish a room from marks that are partly wrong.
-- That a room which keeps the rules is accepted, and that the generator finishes and follows its recipe. The largest rooms took under a fifth of a second each in Chromium, on the few that were timed.
+- That a room which keeps the rules is accepted, and that the generator finishes and follows its recipe. Outside the tests, it has made all 300,000 surprises and the daily rooms for a hundred years from 2027. The largest rooms took from a tenth to half a second each in Chromium, on the few that were timed.
 - That the page draws the clues as they are. Distances, headings, docks, ghosts' letters, pins and the inventory are read back in the whole house, a daily room and a surprise of each size. Each kind of piece is measured on the screen, both ways round.
 - That until a hint is asked for, the page shows only what the clues and the marks say, whether the marks are right or wrong.
 - Which unfinished shapes are crossed out, and the words of the cat, her hints and the ghosts.
-- All else that the page draws and does: the ride's timing, the pointer and the keys, undo, saving and two tabs at once.
+- All else that the page draws and does: the ride's timing, the pointer and the keys, double clicks, undo, saving and two tabs at once.
 
 As a check on what the proofs mean by an answer, a search that shares no logic with the rules counts the answers to the whole house, to 35 daily rooms and to surprises of every size.
 
@@ -75,6 +82,6 @@ Nothing checks how the sounds sound, and nobody has tried the page with a screen
 | The top folder | The page's state: the game, the ride, hints, the address and what's saved |
 | views/ | The HTML and SVG, each file with its own style sheet |
 
-A generated room is known only by its seed, so a change to the generator or the solver can change the room that an old link leads to. Tests in rules/catalog.tests watch a few of them, and their logs.
+A change to the generator or the solver can change the room that an old link leads to. The tests that watch for that are in rules/catalog.tests.
 
 The page uses Stet's look, icons, dialogs, toasts, tooltips, shortcuts and undo. It leaves two parts that might have fitted. Tabs show one panel at a time, and the logs have to be read side by side. The list keys move along one axis, and the room has two.
