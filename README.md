@@ -11,12 +11,6 @@ There's a house of twelve rooms that teaches the game, a daily room, and surpris
 
 It's written in Stet, whose pages are experimental. It has only been tried in Chromium.
 
-## Questions for the owner
-
-- **Should Start over ask first?** It erases a room's marks at once. Undo brings them back, but not after a reload or a visit to another room.
-- **Should it be playable by ear?** The cells, logs and inventory have labels for a screen reader. The cells that a hint rings, crossed-out shapes, where a ghost stands and the numbers beside the tails have none.
-- **Must old links last?** A daily or surprise room is known only by its seed. A change to the generator can give an old link a new room, with the old marks laid over it. Tests watch four such rooms, and a version in the address would protect them all.
-
 ## How to play
 
 - Click or drag to mark cells as floor or furniture, and click a mark to clear it. A right click uses the other brush.
@@ -28,7 +22,7 @@ It's written in Stet, whose pages are experimental. It has only been tried in Ch
 
 ## The rules that it keeps
 
-The brief gives the first two. The rest are decisions that it left open.
+The brief gives the first two. The next four are decisions that it left open, and the owner asked for the rest.
 
 1. Every readable distance is the exact number of cells traveled before a bump. The cell that a run starts in isn't counted, so a run can be 0.
 2. The ghost stops at the first undecided cell, and never reveals furniture that you haven't marked or been given. It also stops where your marks contradict its log.
@@ -36,6 +30,14 @@ The brief gives the first two. The rest are decisions that it left open.
 4. The docks, and any furniture that's pinned, are given and can't be changed.
 5. Every room has one answer, which can be reasoned out.
 6. A room is solved once the shaded cells make up the inventory and fit every log. The rest is then filled in as floor.
+7. Until you ask for a hint, nothing that's shown or spoken tells you more than the clues and your own marks do.
+8. **Start over asks first** in an unsolved room. Keeping the marks is the default, Escape keeps them, and a double click never erases them. After a yes, Undo brings them back. A solved room starts over at once.
+9. **A hint says what it means.** Each ring shows, by more than color, the mark that accepting the hint puts there. If the cat speaks of one dust sheet or piece, she points it out and gives its place.
+10. **It can be played by ear.** A screen reader is told a hint's cells and their marks, which shapes are crossed out, where the ghosts stand, and the number beside a tail, as what your marks give.
+11. Where ghosts share a cell, every one's letter can be read, and the chosen ghost is in front.
+12. On a 390×780 phone, with no scrolling, the whole room can be seen together with a hint and its log, with an objection, or after one tap with the inventory. The room doesn't move when the cat speaks.
+13. **Old links last.** A daily or surprise address always leads to the same room, with the same logs, tails and pins.
+14. When two tabs save one room at the same instant, the later save may win.
 
 ## What's proved
 
