@@ -41,3 +41,8 @@ body {
 .log-2 { --ink: #0f7f5a }
 .log-3 { --ink: #7446d8 }
 .log-4 { --ink: #80450a }
+
+/* In the middle of a phone, the question's yes would lie just over Start over. */
+@media (max-width: 56rem) {
+  dialog.confirm { margin-block: auto 1rem }
+}

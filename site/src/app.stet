@@ -1,4 +1,5 @@
 import icons { Icon }
+import widgets/dialog
 import widgets/toasts
 import widgets/tooltips
 import ./commands
@@ -59,6 +60,7 @@ view Page() {
     </main>
     if @is_picking_room { <RoomPicker on.close={@is_picking_room = false}/> }
     if @is_reading_help { <Help on.close={@is_reading_help = false}/> }
+    <dialog.ConfirmDialog/>
     <toasts.ToastList/>
     <tooltips.Tooltips/>
   </div>

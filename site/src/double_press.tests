@@ -48,7 +48,7 @@ fn Pointer.press(self, tab: BrowserTab, point: Point) {
 }
 
 // These are the things that go away when they're pressed, and can leave the room in their place.
-type Cover = room_tile | close_button | backdrop | next_room
+type Cover = room_tile | close_button | backdrop | next_room | keep_button
 
 // Opens a page that shows the cover, and finds a point on it that will be over an undecided cell.
 fn Cover.show(self, pointer: Pointer) -> (BrowserTab, Point) {
@@ -73,6 +73,12 @@ fn Cover.show(self, pointer: Pointer) -> (BrowserTab, Point) {
       tab = pointer.open("hallway", 390, 800)
       save_marks(tab, "hallway", "..... ..... #.... #...#")
       (tab, middle(tab, "Next room"))
+    }
+    :keep_button => {
+      tab = pointer.open("ballroom", 600, 600)
+      tab.click(cell(0, 0))
+      tab.click("Start over")
+      (tab, middle(tab, "Keep my marks"))
     }
   }
 }
@@ -102,4 +108,31 @@ test "quick presses all count if they're on the room, or away from what has gone
   pointer.press(tab, middle(tab, "The Boot Room"))
   for (x, y) in [(0, 4), (1, 4), (1, 4), (2, 4)] { pointer.press(tab, middle(tab, cell(x, y))) }
   expect shown_marks(tab) == "????? .???? ?.??? ????? .?.??"
+}
+
+test "a double press on Start over never erases, even where the yes comes up under it" {
+  set_time_limit(120s)
+  pointer = each(Pointer.mouse, Pointer.finger)
+  tab = pointer.open("ballroom", 390, 780)
+  tab.click(cell(0, 0))
+  before = saved(tab)
+  tab.click("Start over")
+  yes = middle(tab, "Erase my marks")
+  tab.press("escape")
+
+  // The question is at the foot of the window, so a shorter window brings it up over the toolbar.
+  point = middle(tab, css("[data-tip='Start over']"))
+  expect yes.y - point.y > 100.0
+  tab.resize(390, 780 - (yes.y - point.y).to_int_clamped(0, 780))
+  wait(1s)
+  pointer.press(tab, point)
+  box = tab.bounding_box("Erase my marks")
+  expect box.x < point.x < box.x + box.width and box.y < point.y < box.y + box.height
+  wait(200ms)
+  pointer.press(tab, point)
+  expect saved(tab) == before and tab.is_visible("Keep my marks")
+
+  wait(600ms)
+  pointer.press(tab, point)
+  expect saved(tab) != before
 }

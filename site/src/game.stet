@@ -1,6 +1,8 @@
 // The state of the room that's being played.
 import extra/undo
+import widgets/dialog
 import ./address
+import ./double_press
 import ./frames { prefers_stillness }
 import ./hinting
 import ./progress
@@ -119,4 +121,24 @@ pub fn replace_marks(next: Worksheet) {
   settle()
 }
 
-pub fn start_over() { replace_marks(Worksheet(@clues.givens)) }
+// Undo doesn't outlast a reload, so a slip here could lose an unsolved room's marks for good.
+pub action start_over() {
+  skip if running
+
+  if @is_solved or await agrees_to_erase() { replace_marks(Worksheet(@clues.givens)) }
+}
+
+// The yes can come up under the second half of a double click, and then the question is put again.
+fn agrees_to_erase() -> Bool {
+  loop {
+    agrees = await dialog.confirm(
+      "Start this room over?",
+      detail: "That erases all of your marks in it.",
+      accept: "Erase my marks",
+      decline: "Keep my marks",
+      is_destructive: true,
+    )
+
+    if not agrees or not double_press.has_just_ended() { return agrees }
+  }
+}

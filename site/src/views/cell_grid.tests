@@ -50,6 +50,7 @@ test "undo, redo and starting over go a step at a time" {
   expect tab.is_disabled("Start over") and tab.is_disabled("Redo")
   mark(tab, ".#")
   tab.click("Start over")
+  tab.click("Erase my marks")
   expect shown_marks(tab) == blank
   tab.click("Undo")
   tab.click("Undo")
