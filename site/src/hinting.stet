@@ -3,7 +3,7 @@ import ./game
 import ./rules/hints { Hint, hint_for }
 
 pub var shown: Hint? = none
-pub live lit_cells = @shown?.open_cells(game.sheet.marks) else []
+pub live rings = @shown?.rings(game.sheet.marks) else []
 
 pub fn ask() {
   game.end_stroke()
@@ -23,7 +23,7 @@ pub fn dismiss() { @shown = none }
 
 pub fn drop_if_stale() {
   hint = @shown else return
-  if not hint.is_being_followed(game.sheet.marks) or @lit_cells.is_empty() or game.is_solved {
+  if not hint.is_being_followed(game.sheet.marks) or @rings.is_empty() or game.is_solved {
     dismiss()
   }
 }

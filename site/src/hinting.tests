@@ -1,5 +1,5 @@
 import test_tabs { BrowserTab, css, open_tab }
-import ./playing { answer_to, cell, mark, save_marks, shown_marks }
+import ./playing { answer_to, cell, drawn, mark, middle_of, save_marks, shown_marks }
 import ./rules/helpers { plan_of }
 import ./rules/plan { Plan }
 
@@ -16,6 +16,62 @@ test "a hint lights its cells and marks nothing, and goes once they've been mark
   expect tab.attribute(css(".light"), "transform") == "translate(50 350)"
   tab.click(cell(0, 3))
   expect tab.count(css(".light")) == 0 and said(tab).starts_with("Where's the furniture?")
+}
+
+// Draws the room with the sign that's in each ring, where x is the eraser and ? is no ring.
+fn shown_rings(tab: BrowserTab) -> Text {
+  drawn(tab, (x, y) => {
+    ring = ".light[transform='{middle_of(x, y)}']"
+    ".".repeat(tab.count(css("{ring} .boards")))
+      + "#".repeat(tab.count(css("{ring} .armchair")))
+      + "x".repeat(tab.count(css("{ring} .eraser")))
+      + "?".repeat(1 - tab.count(css(ring)))
+  })
+}
+
+test "each ring shows the mark that it wants, until the cell has it" {
+  tab = open_tab("/")
+  tab.click("Hint")
+  expect shown_rings(tab) == "????? ????? ????? #..??"
+  tab.click(cell(2, 3))
+  expect shown_rings(tab) == "????? ????? ????? #.???"
+  tab.click("Got it")
+  expect shown_rings(tab) == "????? ????? ????? ?????"
+}
+
+test "a ring on a mistake has the eraser, whichever mark is wrong" {
+  (marks, signs) =
+    each(("????? ??#??", "????? ??x?? ?????"), ("????? ????? .????", "????? ????? x????"))
+  tab = open_tab("/")
+  mark(tab, marks)
+  tab.click("Hint")
+  expect shown_rings(tab) == "{signs} ?????" and tab.count(css(".light circle.ring")) == 1
+}
+
+test "a ring's sign is the one on its brush" {
+  tab = open_tab("/")
+  for (brush, sign) in [("Floor", "boards"), ("Furniture", "armchair"), ("Erase", "eraser")] {
+    expect tab.texts(css(".segmented button:has(.{sign})")) == [brush]
+  }
+}
+
+test "from the first hint to the last, the rings show just what accepting the hint marks" {
+  set_time_limit(120s)
+  tab = open_tab("/?room=study")
+  loop {
+    before = shown_marks(tab)
+    tab.click("Hint")
+    signs = shown_rings(tab)
+    tab.click("Mark it for me")
+
+    // The last one solves the room, which fills in the rest of the floor.
+    rest = if tab.is_visible("Hint") { before } else { before.replace("?", ".") }
+    expect shown_marks(tab)
+      == List
+        .filled_by(rest.size, at => (if signs[at] == '?' { rest } else { signs })[at..at + 1])
+        .join("")
+    if not tab.is_visible("Hint") { break }
+  }
 }
 
 test "a hint that's accepted is one step to undo" {

@@ -7,10 +7,12 @@ import ./rules/puzzle { Clues }
 pub fn cell(x: Int, y: Int) -> Text { css("#cell-{x}-{y}") }
 
 // Reads the room back from its cells' labels, as a plan's drawing.
-pub fn shown_marks(tab: BrowserTab) -> Text {
+pub fn shown_marks(tab: BrowserTab) -> Text { drawn(tab, (x, y) => symbol_at(tab, x, y)) }
+
+pub fn drawn(tab: BrowserTab, symbol: fn(Int, Int) -> Text) -> Text {
   rows = tab.count(css("[role=row]"))
   columns = tab.count(css("[role=gridcell]")) / rows
-  List.filled_by(rows, y => List.filled_by(columns, x => symbol_at(tab, x, y)).join("")).join(" ")
+  List.filled_by(rows, y => List.filled_by(columns, x => symbol(x, y)).join("")).join(" ")
 }
 
 fn symbol_at(tab: BrowserTab, x: Int, y: Int) -> Text {

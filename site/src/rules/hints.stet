@@ -65,11 +65,20 @@ pub fn Hint.log(self) -> Size? {
   if self is :step(step, _) { log_of(step.reason) } else { none }
 }
 
+// A cell that a hint rings, and the mark that it wants there. A mistake wants to be undecided
+// again.
+pub data Ring { key cell: Cell, mark: Mark }
+
 // Lists the cells that the player still has to deal with.
-pub fn Hint.open_cells(self, marks: Plan) -> List<Cell> {
+pub fn Hint.rings(self, marks: Plan) -> List<Ring> {
   match self {
-    :mistake(cell) => [cell]
-    :step(step, _) => step.marking.cells().filter(cell => marks.is_undecided(cell))
+    :mistake(cell) => [Ring { cell, mark: :undecided }]
+    :step(step, _) => step.marking.cells()
+      .filter(cell => marks.is_undecided(cell))
+      .map(cell => Ring {
+        cell,
+        mark: step.marking.mark_for(cell) else panic("it's one of the step's"),
+      })
   }
 }
 
@@ -83,6 +92,17 @@ pub fn Hint.apply(self, edit sheet: Worksheet) {
 
     sheet.marks.at(cell)
       == if told is not none and sheet.can_mark(cell) { told } else { (old sheet.marks).at(cell) }
+  }
+
+  // Each ringed cell gets the mark that its ring shows, and no undecided cell is marked unringed.
+  claim every ring in @rings(old sheet.marks) {
+    if sheet.can_mark(ring.cell) { sheet.marks.at(ring.cell) == ring.mark }
+  }
+
+  claim every cell: Cell {
+    if (old sheet.marks).is_undecided(cell) and not sheet.marks.is_undecided(cell) {
+      any ring in @rings(old sheet.marks) { ring.cell == cell }
+    }
   }
 
   // So a true step never adds a wrong mark.

@@ -15,7 +15,7 @@ fn follow_hints(puzzle: Puzzle, seed: u32) {
   }
 
   while hint_for(puzzle, sheet.marks, 0) is some(hint) {
-    expect not hint.open_cells(sheet.marks).is_empty() and not hint.explanation().is_empty()
+    expect not hint.rings(sheet.marks).is_empty() and not hint.explanation().is_empty()
     hint.apply(edit sheet)
     if hint is :step(_, _) { expect puzzle.first_mistake(sheet.marks) is none }
   }

@@ -39,6 +39,10 @@ pub view Help(on.close) {
         <b>"Ghosts follow your marks,"</b>
         " and wait at the first cell that you haven't decided. They know no more than you do."
       </li>
+      <li>
+        <b>"A hint rings cells,"</b>
+        " and each ring has the sign of the brush to use there. The eraser means a mistake."
+      </li>
     </ul>
     <p>
       "Click or drag to mark cells, and click a mark to clear it. A right click uses the other brush. "

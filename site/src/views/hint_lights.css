@@ -1,7 +1,8 @@
-.light { fill: #ffd23f38; stroke: #ffd23f; stroke-width: 6; filter: drop-shadow(0 0 3px var(--pen)) }
+.ring { fill: #ffd23f38; stroke: #ffd23f; stroke-width: 6; filter: drop-shadow(0 0 3px var(--pen)) }
+.mistake { fill: none; stroke: #ff5470; stroke-width: 8 }
 
 @media (prefers-reduced-motion: no-preference) {
-  .light { animation: shine 0.9s ease-in-out infinite alternate }
+  .ring { animation: shine 0.9s ease-in-out infinite alternate }
 }
 
 @keyframes shine { to { opacity: 0.6 } }

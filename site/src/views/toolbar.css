@@ -4,10 +4,7 @@
 .segmented button { height: 2.5rem; gap: 0.5rem }
 .segmented button[aria-pressed="true"] { background: var(--paper); color: var(--pen) }
 
-.swatch { width: 1.15rem; height: 1.15rem; border: 1px solid #0005; border-radius: 0.25rem }
-.swatch-floor { background: var(--wood) }
-.swatch-furniture { background: var(--sheet) }
-.swatch-undecided { background: var(--dusk); border-color: #a79cd6 }
+.swatch { flex: none; width: 1.3rem; height: 1.3rem }
 
 @media (max-width: 30rem) {
   .toolbar { justify-content: space-between; column-gap: 0; width: 100% }

@@ -5,6 +5,7 @@ import ../game
 import ../hinting
 import ../ride
 import ../rules/plan { Mark }
+import ./sign { Sign }
 
 pub view Toolbar() {
   <div class="toolbar">
@@ -48,7 +49,7 @@ pub view Toolbar() {
 
 view Brush(mark: Mark, label: Str) {
   <button aria-pressed={game.brush == mark} on.click={game.choose_brush(mark)}>
-    <span class="swatch swatch-{mark.name}"></span>
+    <svg class="swatch" viewBox="-28 -28 56 56" aria-hidden="true"><Sign mark={mark}/></svg>
     {label}
   </button>
 }
