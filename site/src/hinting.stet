@@ -4,6 +4,7 @@ import ./rules/hints { Hint, hint_for }
 
 pub var shown: Hint? = none
 pub live rings = @shown?.rings(game.sheet.marks) else []
+pub live subject = @shown?.subject(game.sheet.marks) else []
 
 pub fn ask() {
   game.end_stroke()

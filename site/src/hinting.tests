@@ -1,5 +1,5 @@
 import test_tabs { BrowserTab, css, open_tab }
-import ./playing { answer_to, cell, drawn, mark, middle_of, save_marks, shown_marks }
+import ./playing { answer_to, cell, drawn, mark, middle_of, save_marks, shown_marks, take_hints }
 import ./rules/helpers { plan_of }
 import ./rules/plan { Plan }
 
@@ -72,6 +72,40 @@ test "from the first hint to the last, the rings show just what accepting the hi
         .join("")
     if not tab.is_visible("Hint") { break }
   }
+}
+
+fn outlined(tab: BrowserTab) -> Text {
+  drawn(tab, (x, y) => if tab.count(css(".outline[transform='{middle_of(x, y)}']")) > 0 {
+    "#"
+  } else {
+    "?"
+  })
+}
+
+test "of the ballroom's many sheets, the cat points out and names the one that she means" {
+  set_time_limit(120s)
+  tab = open_tab("/?room=ballroom")
+  take_hints(tab, 14)
+  tab.click("Hint")
+  expect said(tab)
+    == "Pieces never touch, and what I've ringed would touch the one at row 2, column 9 however it lies."
+  expect tab.count(css(".light")) == 1 and shown_rings(tab).words().list()[2] == "???????.??"
+  expect tab.count(css(".outline")) == 1 and outlined(tab).words().list()[1] == "????????#?"
+  expect tab.attribute(css(".paw"), "transform") == "translate(850 150)"
+  tab.click("Got it")
+  expect tab.count(css(".subject")) == 0
+}
+
+test "a sheet that has to grow is outlined whole, and the outline grows with it" {
+  tab = open_tab("/?room=nook")
+  save_marks(tab, "nook", "..###. ...... .##... .??..# ......")
+  tab.click("Hint")
+  expect said(tab)
+    == "Every piece that could fit the dust sheet at row 3, column 2 covers what I've ringed too."
+  expect outlined(tab) == "?????? ?????? ?##??? ?????? ??????"
+  tab.press_in(cell(2, 3), "x")
+  expect outlined(tab) == "?????? ?????? ?##??? ??#??? ??????"
+  expect tab.count(css(".outline path")) == 8
 }
 
 test "a hint that's accepted is one step to undo" {

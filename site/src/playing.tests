@@ -34,6 +34,14 @@ pub fn mark(tab: BrowserTab, drawing: Str) {
 
 pub fn solve_hallway(tab: BrowserTab) { mark(tab, "????? ????? #???? #???#") }
 
+// Asks for a hint and accepts it, this many times.
+pub fn take_hints(tab: BrowserTab, count: Int) {
+  for _ in 0..count {
+    tab.click("Hint")
+    tab.click("Mark it for me")
+  }
+}
+
 // Gives the page these marks for a room, as though another tab had saved them.
 pub fn save_marks(tab: BrowserTab, slug: Str, drawing: Str) {
   tab.store(:local, "cats-cleaning-log", "\{\"marks\":\{\"{slug}\":\"{drawing}\"}}")

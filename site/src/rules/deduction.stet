@@ -8,8 +8,8 @@ import ./plan { Mark, Plan }
 pub type Reason =
   | readable_run(log: Size, run: Size, distance: Size)
   | hidden_run(log: Size, run: Size, lengths: List<Size>)
-  | must_grow
-  | must_not_touch
+  | must_grow(shaded: Cell)
+  | must_not_touch(shaded: Cell)
   | nothing_fits
   | last_place(Kind)
 

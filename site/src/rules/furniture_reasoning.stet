@@ -144,9 +144,9 @@ pub fn Prospects.around_shaded_cells(self, marks: Plan) -> List<Deduction> {
     Marking { floor, furniture } = shared_by(marks, covering) else continue
     deductions.push(
       if furniture.is_empty() {
-        Deduction { reason: :must_not_touch, marking: Marking { floor } }
+        Deduction { reason: :must_not_touch(cell), marking: Marking { floor } }
       } else {
-        Deduction { reason: :must_grow, marking: Marking { furniture } }
+        Deduction { reason: :must_grow(cell), marking: Marking { furniture } }
       }
     )
   }

@@ -1,6 +1,6 @@
 // A hint is the easiest next step from the player's own marks, unless one of those is wrong.
 import ./deduction { Deduction, Reason }
-import ./geometry { Cell }
+import ./geometry { Cell, Heading }
 import ./plan { Mark, Plan }
 import ./puzzle { Puzzle }
 import ./solver { next_round }
@@ -63,6 +63,29 @@ fn log_of(reason: Reason) -> Size? {
 
 pub fn Hint.log(self) -> Size? {
   if self is :step(step, _) { log_of(step.reason) } else { none }
+}
+
+// Lists the cells of the dust sheet or the piece that the cat speaks of, if she does. The first is
+// the one whose place she gives.
+pub fn Hint.subject(self, marks: Plan) -> List<Cell> {
+  claim every cell in result { marks.is_furniture(cell) }
+
+  :step(step, _) = self else return []
+  :must_grow(shaded) | :must_not_touch(shaded) = step.reason else return []
+
+  // A stroke that's still under way may have erased it.
+  if not marks.is_furniture(shaded) { return [] }
+  var cells: List<Cell> = [shaded], visited = 0
+  while visited < cells.size {
+    for heading in Heading.all {
+      next = cells[visited].moved(heading, 1)
+      if marks.is_furniture(next) and not cells.has(next) { cells.push(next) }
+    }
+
+    visited += 1
+  }
+
+  cells
 }
 
 // A cell that a hint rings, and the mark that it wants there. A mistake wants to be undecided
@@ -137,9 +160,9 @@ fn explain(reason: Reason) -> Text {
       "{entry_name(log, run)} is {distance}: that much floor, and then a bump."
     :hidden_run(log, run, [length]) => "{entry_name(log, run)} has to be {length}. No other length fits your marks and the runs after it."
     :hidden_run(log, run, lengths) => "{entry_name(log, run)} could be {choices(lengths)}. Whichever it is, what I've ringed comes out the same."
-    :must_grow => "Every piece that could fit that dust sheet covers what I've ringed too."
-    :must_not_touch =>
-      "Pieces never touch, and what I've ringed would touch that one however it lies."
+    :must_grow(shaded) =>
+      "Every piece that could fit the dust sheet at {place(shaded)} covers what I've ringed too."
+    :must_not_touch(shaded) => "Pieces never touch, and what I've ringed would touch the one at {place(shaded)} however it lies."
     :nothing_fits => "None of the pieces that are still missing could cover what I've ringed."
     :last_place(kind) => "Where could a {kind.label.lower_ascii()} still go? In each of those places, what I've ringed comes out the same."
   }

@@ -16,11 +16,28 @@ fn follow_hints(puzzle: Puzzle, seed: u32) {
 
   while hint_for(puzzle, sheet.marks, 0) is some(hint) {
     expect not hint.rings(sheet.marks).is_empty() and not hint.explanation().is_empty()
+    expect_subject(hint, sheet.marks)
     hint.apply(edit sheet)
     if hint is :step(_, _) { expect puzzle.first_mistake(sheet.marks) is none }
   }
 
   expect sheet.marks == secret_room(puzzle)
+}
+
+// The cat points at a sheet just when she speaks of one. It's whole, and near the rings.
+fn expect_subject(hint: Hint, marks: Plan) {
+  (cells, words) = (hint.subject(marks), hint.explanation())
+  expect cells.is_empty() == not (words.contains("dust sheet") or words.contains("never touch"))
+  first = cells.first() else return
+  expect words.contains(" at row {first.y + 1}, column {first.x + 1} ")
+  for cell in marks.cells().filter(cell => marks.is_furniture(cell) and cell != first) {
+    expect cells.has(cell)
+      == cells.any(other => (other.x - cell.x).abs() + (other.y - cell.y).abs() == 1)
+  }
+
+  // No piece is longer than 4 cells, so nothing further off could be part of it or touch it.
+  expect hint.rings(marks)
+    .all(ring => (ring.cell.x - first.x).abs() <= 4 and (ring.cell.y - first.y).abs() <= 4)
 }
 
 test "from any marks, hints alone finish a room of the house" (seed: u32) {
