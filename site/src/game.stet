@@ -26,6 +26,10 @@ pub var history = undo.History<Worksheet>.new()
 var stroke: Stroke? = none
 
 pub live trails = @clues.logs.map(log => ghost.follow(@sheet.marks, log))
+
+pub live ghost_cells =
+  List.filled_by(@trails.size, log => ghost.resting_cell(@clues.logs[log], @trails[log]))
+
 pub live survey = furniture.survey(@sheet.marks, @clues.inventory)
 pub live is_blank = @sheet.marks == @clues.givens
 

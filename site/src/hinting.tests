@@ -18,8 +18,36 @@ test "a hint lights its cells and marks nothing, and goes once they've been mark
   expect tab.count(css(".light")) == 0 and said(tab).starts_with("Where's the furniture?")
 }
 
-// Draws the room with the sign that's in each ring, where x is the eraser and ? is no ring.
+// Draws the room with the sign that's in each ring, where x is the eraser and ? is no ring. A
+// screen reader has to be told the same, both on the cells and as the hint appears.
 fn shown_rings(tab: BrowserTab) -> Text {
+  signs = drawn_rings(tab)
+  expect labeled_rings(tab) == signs and announced_rings(tab) == signs
+  signs
+}
+
+const wants: List<(Text, Text)> = [
+  ("mark as floor", "."), ("mark as furniture", "#"), ("erase the mistake", "x"),
+]
+
+fn labeled_rings(tab: BrowserTab) -> Text {
+  drawn(tab, (x, y) => {
+    label = tab.name_of(cell(x, y))
+    wants.first_where(((words, _)) => label.ends_with(", hint: {words}"))?.1 else "?"
+  })
+}
+
+fn announced_rings(tab: BrowserTab) -> Text {
+  announced = tab.texts(css(".rings[role=status]")).join("")
+  sentences = announced.split('.').list().map(sentence => "{sentence.trim()};")
+  drawn(tab, (x, y) => {
+    sentence = sentences.first_where(words => words.contains(" row {y + 1}, column {x + 1};"))
+      else return "?"
+    wants.first_where(((words, _)) => sentence.starts_with("Ringed to {words}: "))?.1 else "?"
+  })
+}
+
+fn drawn_rings(tab: BrowserTab) -> Text {
   drawn(tab, (x, y) => {
     ring = ".light[transform='{middle_of(x, y)}']"
     ".".repeat(tab.count(css("{ring} .boards")))
@@ -33,10 +61,15 @@ test "each ring shows the mark that it wants, until the cell has it" {
   tab = open_tab("/")
   tab.click("Hint")
   expect shown_rings(tab) == "????? ????? ????? #..??"
+  expect tab.name_of(cell(0, 3)) == "row 4, column 1: undecided, hint: mark as furniture"
+  expect tab.texts(css(".rings")) == [
+    "Ringed to mark as floor: row 4, column 3; row 4, column 2. Ringed to mark as furniture: row 4, column 1.",
+  ]
   tab.click(cell(2, 3))
   expect shown_rings(tab) == "????? ????? ????? #.???"
   tab.click("Got it")
   expect shown_rings(tab) == "????? ????? ????? ?????"
+  expect tab.count(css("[role=gridcell][aria-label*=hint]")) == 0
 }
 
 test "a ring on a mistake has the eraser, whichever mark is wrong" {
@@ -92,6 +125,8 @@ test "of the ballroom's many sheets, the cat points out and names the one that s
   expect tab.count(css(".light")) == 1 and shown_rings(tab).words().list()[2] == "???????.??"
   expect tab.count(css(".outline")) == 1 and outlined(tab).words().list()[1] == "????????#?"
   expect tab.attribute(css(".paw"), "transform") == "translate(850 150)"
+  expect tab.name_of(css("[aria-label*=pointed]"))
+    == "row 2, column 9: furniture, pointed out by the hint"
   tab.click("Got it")
   expect tab.count(css(".subject")) == 0
 }

@@ -16,7 +16,10 @@ pub fn drawn(tab: BrowserTab, symbol: fn(Int, Int) -> Text) -> Text {
 }
 
 fn symbol_at(tab: BrowserTab, x: Int, y: Int) -> Text {
-  label = tab.name_of(cell(x, y))
+  // The mark comes straight after the place, and the rest of the label may name another.
+  whole = tab.name_of(cell(x, y))
+  (_, some(rest)) = whole.cut(':') else panic("that isn't a cell's label")
+  (label, _) = rest.cut(',')
   if label.ends_with("undecided") { "?" } else if label.ends_with("furniture") { "#" } else { "." }
 }
 

@@ -3,7 +3,7 @@
 import random
 import test_tabs { BrowserTab, css, open_tab, wait }
 import ./playing {
-  answer_to, attribute_of, clues_of, middle_of, sample_slugs, save_marks, shown_marks,
+  answer_to, attribute_of, clues_of, letters, middle_of, sample_slugs, save_marks, shown_marks,
 }
 import ./rules/catalog { RoomId }
 import ./rules/commentary { ghost_status, objection }
@@ -113,7 +113,53 @@ fn expect_ghost(tab: BrowserTab, index: Int, log: Logbook, marks: Plan) {
   }
 }
 
-test "whether the marks are right or wrong, the page shows only what they and the clues say" {
+fn expect_labels(tab: BrowserTab, clues: Clues, marks: Plan) {
+  (walks, misfits) =
+    (clues.logs.map(log => walk(marks, log)), survey(marks, clues.inventory).misfits)
+  for cell in marks.cells() {
+    var label = match clues.logs.find_where(log => log.dock.cell == cell) {
+      some(log) => "dock {letters[log]}"
+      none if clues.givens.is_furniture(cell) => "given furniture"
+      none => "{marks.at(cell)?.name else "wall"}"
+    }
+
+    if misfits.has(cell) { label += ", crossed out" }
+    var here = List<Text>()
+    for log, walked in walks {
+      if walked.at == cell { here.push(letters[log]) }
+    }
+
+    if here.pop() is some(last) {
+      label += if here.is_empty() {
+        ", ghost {last}"
+      } else {
+        ", ghosts {here.join(", ")} and {last}"
+      }
+    }
+
+    expect tab.name_of(css("#cell-{cell.x}-{cell.y}")) == "{place(cell)}: {label}"
+  }
+
+  for index, log in clues.logs {
+    var runs = List<Text>()
+    for run, entry in log.entries {
+      heading = ["up", "right", "down", "left"][(Int(log.dock.heading) + run) % 4]
+      runs.push(match entry {
+        :readable(distance) => "{heading} {distance}"
+        :hidden if walks[index].outcomes.get(run) == "bumped" =>
+          "{heading} hidden ({walks[index].lengths[run]} by your marks)"
+        :hidden => "{heading} hidden"
+      })
+    }
+
+    expect tab.name_of(css(".strip.log-{index}"))
+      == "Log {letters[index]}, from {place(log.dock.cell)}: {runs.join(", ")}"
+  }
+
+  expect tab.texts(css(".rings")).join("") == ""
+}
+
+test "whether the marks are right or wrong, the page shows and speaks only what they and the clues say" {
   set_time_limit(120s)
   seed = each(0..4 * sample_slugs.size)
   slug = sample_slugs[seed / 4]
@@ -124,11 +170,13 @@ test "whether the marks are right or wrong, the page shows only what they and th
   wait(5s)
 
   expect_room(tab, clues, marks)
+  expect_labels(tab, clues, marks)
   for index, log in clues.logs { expect_ghost(tab, index, log, marks) }
   room = RoomId.read(slug) else panic("no such room")
   expect tab.texts(css(".bubble")) == [objection(clues, marks) else room.greeting()]
+  status = ghost_status(0, clues.logs[0], follow(marks, clues.logs[0]))
   expect tab.texts(css(".ghost-status"))
-    == [ghost_status(0, clues.logs[0], follow(marks, clues.logs[0]))]
+    == ["{status} It's at {place(walk(marks, clues.logs[0]).at)}."]
 }
 
 test "a wrong mark that no ghost has reached looks and reads just like a right one" {

@@ -1,6 +1,6 @@
 // The ghost vacuum replays a log over the player's marks. It's never handed the real room, so it
 // has no furniture to give away.
-import ./geometry { Pose }
+import ./geometry { Cell, Pose }
 import ./logbook { Entry, Logbook, is_true_of, tells_of }
 import ./plan { Plan }
 import ./vacuum { Run, has_floor_at, is_exact, is_joined, is_over_floor, roll }
@@ -15,6 +15,11 @@ pub type Outcome =
 pub data Leg { run: Run, outcome: Outcome }
 
 pub fn Leg.is_conflict(self) -> Bool { @outcome is :bumped_early | :missed_bump }
+
+// The length that the marks give the run, once they've settled it.
+pub fn Leg.measured(self) -> Size? {
+  if @outcome == :bumped { @run.length } else { none }
+}
 
 // The leg crosses only cells that are marked as floor, and stops for the reason that it gives.
 pub spec fn is_faithful(marks: Plan, entry: Entry, leg: Leg) -> Bool {
@@ -67,6 +72,9 @@ pub fn follow(marks: Plan, log: Logbook) -> List<Leg> {
 
   legs
 }
+
+// The cell where the ghost comes to rest.
+pub fn resting_cell(log: Logbook, legs: [Leg]) -> Cell { legs.last()?.run.end() else log.dock.cell }
 
 // Whether the ghost gets to the end of the log.
 pub fn completes(marks: Plan, log: Logbook) -> Bool {

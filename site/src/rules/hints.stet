@@ -4,7 +4,7 @@ import ./geometry { Cell, Heading }
 import ./plan { Mark, Plan }
 import ./puzzle { Puzzle }
 import ./solver { next_round }
-import ./wording { log_letter, place }
+import ./wording { advice, log_letter, place }
 import ./worksheet { Worksheet }
 
 // A step keeps the marks that it was worked out from.
@@ -151,6 +151,16 @@ pub fn Hint.explanation(self) -> Text {
     :mistake(cell) => "I'd look again at {place(cell)}. That's not how I remember it."
     :step(step, _) => explain(step.reason)
   }
+}
+
+// Says what the rings show, a mark at a time.
+pub fn rings_aloud(rings: [Ring]) -> Text {
+  Mark.all
+    .filter_map(mark => {
+      places = rings.filter(ring => ring.mark == mark).map(ring => place(ring.cell))
+      if places.is_empty() { none } else { some("Ringed to {advice(mark)}: {places.join("; ")}.") }
+    })
+    .join(" ")
 }
 
 fn explain(reason: Reason) -> Text {

@@ -1,7 +1,8 @@
 // The words for things, so that the screen and a screen reader use the same ones.
 import ./geometry { Cell, Heading }
+import ./ghost { Leg }
 import ./logbook { Logbook }
-import ./plan { Plan }
+import ./plan { Mark, Plan }
 import ./puzzle { Clues }
 
 pub fn log_letter(log: Size) -> Str { "ABCDEFGH"[log..log + 1] }
@@ -15,11 +16,16 @@ pub table direction(heading: Heading) -> Str {
 
 pub fn place(cell: Cell) -> Text { "row {cell.y + 1}, column {cell.x + 1}" }
 
-pub fn log_aloud(index: Size, log: Logbook) -> Text {
-  runs = log.headed_entries().map(((heading, entry)) => match entry {
-    :readable(distance) => "{direction(heading)} {distance}"
-    :hidden => "{direction(heading)} hidden"
-  })
+// The number beside a tail is said to be the player's own, so that it isn't taken for a clue.
+pub fn log_aloud(index: Size, log: Logbook, legs: [Leg]) -> Text {
+  var runs = List<Text>()
+  for run, (heading, entry) in log.headed_entries() {
+    runs.push(match (entry, legs.get(run)?.measured()) {
+      (:readable(distance), _) => "{direction(heading)} {distance}"
+      (:hidden, some(length)) => "{direction(heading)} hidden ({length} by your marks)"
+      (:hidden, none) => "{direction(heading)} hidden"
+    })
+  }
 
   "Log {log_letter(index)}, from {place(log.dock.cell)}: {runs.join(", ")}"
 }
@@ -31,4 +37,22 @@ pub fn cell_aloud(clues: Clues, marks: Plan, cell: Cell) -> Text {
 
   mark = marks.at(cell) else return "{place(cell)}: wall"
   "{place(cell)}: {if clues.givens.is_undecided(cell) { "" } else { "given " }}{mark.name}"
+}
+
+// Names the ghosts that stand on a cell, if any do.
+pub fn ghosts_aloud(ghost_cells: [Cell], cell: Cell) -> Text? {
+  var letters = List<Text>()
+  for log, at in ghost_cells {
+    if at == cell { letters.push(log_letter(log)) }
+  }
+
+  last = try letters.pop()
+  if letters.is_empty() { "ghost {last}" } else { "ghosts {letters.join(", ")} and {last}" }
+}
+
+// What a hint's ring asks for.
+pub table advice(mark: Mark) -> Str {
+  :floor     => "mark as floor"
+  :furniture => "mark as furniture"
+  :undecided => "erase the mistake"
 }

@@ -13,7 +13,10 @@ test "in every room, each dock has its log's place and heading, and shares its l
     (x, y) = (log.dock.cell.x, log.dock.cell.y)
     expect tab.texts(css(".dock.log-{index} text")) == [letter]
     expect tab.texts(css(".ghost.log-{index} .figure text")) == [letter]
-    expect tab.name_of(css("#cell-{x}-{y}")) == "row {y + 1}, column {x + 1}: dock {letter}"
+
+    // A ghost may already have left its dock. secrecy.tests checks the rest of the label.
+    expect tab.name_of(css("#cell-{x}-{y}")).cut_text(", ghost").0
+      == "row {y + 1}, column {x + 1}: dock {letter}"
     expect attribute_of(tab, ".dock.log-{index}", "transform") == middle_of(x, y)
     degrees = [270, 0, 90, 180][Int(log.dock.heading)]
     expect attribute_of(tab, ".dock.log-{index} .way", "transform") == "rotate({degrees})"

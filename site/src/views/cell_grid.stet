@@ -1,9 +1,10 @@
 // A clear grid of buttons that lies over the room's picture, and takes the pointer and the keys.
 import ../double_press
 import ../game
+import ../hinting
 import ../rules/geometry { Cell, Heading }
 import ../rules/plan { Mark }
-import ../rules/wording { cell_aloud }
+import ../rules/wording { advice, cell_aloud, ghosts_aloud }
 
 const main_button = 0
 const right_button = 2
@@ -37,7 +38,7 @@ pub view CellGrid() {
             id="cell-{x}-{y}"
             class="plain"
             role="gridcell"
-            aria-label={cell_aloud(game.clues, @marks, cell)}
+            aria-label={label(cell)}
             tabindex={if cell == @tab_stop { 0 } else { -1 }}
             on.focus={@cursor = cell}
             on.pointerdown={press(event, cell)}
@@ -49,6 +50,22 @@ pub view CellGrid() {
       </div>
     }
   </div>
+}
+
+// Says all that the picture shows on a cell.
+fn label(cell: Cell) -> Text {
+  var parts: List<Text> = [cell_aloud(game.clues, game.sheet.marks, cell)]
+  if game.survey.misfits.has(cell) { parts.push("crossed out") }
+  if not game.is_solved and ghosts_aloud(game.ghost_cells, cell) is some(ghosts) {
+    parts.push(ghosts)
+  }
+
+  if hinting.subject.has(cell) { parts.push("pointed out by the hint") }
+  if hinting.rings.first_where(ring => ring.cell == cell) is some(ring) {
+    parts.push("hint: {advice(ring.mark)}")
+  }
+
+  parts.join(", ")
 }
 
 fn press(event: PointerEvent, cell: Cell) {

@@ -1,5 +1,5 @@
 import test_tabs { css, open_tab }
-import ../playing { attribute_of, clues_of, mark, sample_slugs }
+import ../playing { attribute_of, cell, clues_of, mark, sample_slugs }
 
 with test_tabs
 
@@ -22,6 +22,16 @@ test "a shape that's no piece of the inventory is crossed out, and the others ar
   mark(tab, "###?? ????? ????#")
   expect tab.count(css(".sheet")) == 4 and tab.count(css(".misfit")) == 3
   expect tab.is_visible("0 of 2 found")
+}
+
+test "a screen reader is told which cells are crossed out" {
+  tab = open_tab("/")
+  mark(tab, "????? ?#??? ??#??")
+  expect tab.name_of(cell(1, 1)) == "row 2, column 2: furniture, crossed out"
+  expect tab.name_of(cell(2, 2)) == "row 3, column 3: furniture, crossed out"
+  tab.click(cell(1, 1))
+  expect tab.name_of(cell(1, 1)) == "row 2, column 2: undecided"
+  expect tab.name_of(cell(2, 2)) == "row 3, column 3: furniture"
 }
 
 test "one found piece ticks off only one of its kind" {

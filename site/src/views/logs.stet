@@ -6,7 +6,7 @@ import ../rules/commentary { ghost_status }
 import ../rules/geometry { Heading }
 import ../rules/ghost { Leg }
 import ../rules/logbook { Entry, Logbook }
-import ../rules/wording { log_aloud, log_letter }
+import ../rules/wording { log_aloud, log_letter, place }
 import ./cat { Tail }
 
 pub view Logs() {
@@ -28,15 +28,21 @@ view Status() {
   chosen = game.chosen_log
   legs = game.trails.get(chosen) else return
 
-  <p class="ghost-status" class.clashing={legs.any(leg => leg.is_conflict())} aria-live="polite">
+  <p
+    class="ghost-status"
+    class.clashing={legs.any(leg => leg.is_conflict())}
+    aria-live="polite"
+    aria-atomic="true"
+  >
     {ghost_status(chosen, game.clues.logs[chosen], legs)}
+    <span class="sr-only">" It's at {place(game.ghost_cells[chosen])}."</span>
   </p>
 }
 
 view Strip(index: Size, log: Logbook, legs: [Leg]) {
   <button
     class="plain strip log-{index}"
-    aria-label={log_aloud(index, log)}
+    aria-label={log_aloud(index, log, legs)}
     aria-pressed={game.chosen_log == index}
     on.click={game.choose_log(index)}
   >
@@ -69,9 +75,7 @@ view Arrow(heading: Heading) {
 // Beside the tail goes the length that the player's own marks give that run, right or wrong. The
 // tail only lifts in a solved room.
 view Distance(entry: Entry, leg: Leg?) {
-  measured = if leg is some(Leg { run, outcome: :bumped }) { some(run.length) } else { none }
-
-  match (entry, measured) {
+  match (entry, leg?.measured()) {
     (:readable(distance), _) => <span class="distance">{distance}</span>
     (:hidden, some(length)) if game.is_solved => <span class="distance revealed">{length}</span>
     (:hidden, some(length)) => { <Tail/> <span class="pencilled">{length}</span> }

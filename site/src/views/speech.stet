@@ -3,6 +3,7 @@ import ../game
 import ../hinting
 import ../ride
 import ../rules/commentary { objection }
+import ../rules/hints { rings_aloud }
 import ./cat { Mood, Portrait }
 
 fn remark() -> (Mood, Text) {
@@ -35,5 +36,7 @@ pub view Speech() {
         </div>
       }
     </div>
+    // This is apart from her words, so that they aren't read again as each ring goes.
+    <p class="rings sr-only" role="status">{rings_aloud(hinting.rings)}</p>
   </div>
 }
