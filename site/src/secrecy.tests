@@ -85,7 +85,9 @@ fn expect_room(tab: BrowserTab, clues: Clues, marks: Plan) {
   pins = marks.cells().count(cell => clues.givens.is_furniture(cell))
   expect tab.count(css(".still > *"))
     == 5 + marks.cells().size + seen.found.size + pins + clues.logs.size
-  expect tab.count(css(".moving > *")) == clues.logs.size
+
+  // And nothing moves but each ghost and its letter.
+  expect tab.count(css(".moving > *")) == 2 * clues.logs.size
 }
 
 fn expect_ghost(tab: BrowserTab, index: Int, log: Logbook, marks: Plan) {
@@ -93,6 +95,8 @@ fn expect_ghost(tab: BrowserTab, index: Int, log: Logbook, marks: Plan) {
   ghost = ".ghost.log-{index}"
   spot = "{100 * at.x + 50},{100 * at.y + 50}"
   expect attribute_of(tab, "{ghost} .figure", "transform") == "translate({spot})"
+  expect attribute_of(tab, ".ghost-letter.log-{index}", "transform")
+    .starts_with("translate({spot}) ")
   expect attribute_of(tab, "{ghost} .trail", "points").ends_with(" {spot}")
 
   last = outcomes[outcomes.size - 1]

@@ -29,8 +29,11 @@ pub view Board() {
     </svg>
     // What moves has a layer of its own, so that the room isn't painted again at every frame.
     <svg class="moving" viewBox={@view_box} aria-hidden="true">
-      if game.is_solved { <Joyride/> } else { <Ghosts key={game.room.slug()}/> }
-      <HintLights/>
+      if game.is_solved {
+        <Joyride/>
+      } else {
+        <Ghosts key={game.room.slug()}><HintLights/></Ghosts>
+      }
     </svg>
     <CellGrid/>
   </div>

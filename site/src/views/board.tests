@@ -12,7 +12,7 @@ test "in every room, each dock has its log's place and heading, and shares its l
     letter = letters[index]
     (x, y) = (log.dock.cell.x, log.dock.cell.y)
     expect tab.texts(css(".dock.log-{index} text")) == [letter]
-    expect tab.texts(css(".ghost.log-{index} .figure text")) == [letter]
+    expect tab.texts(css(".ghost-letter.log-{index} text")) == [letter]
 
     // A ghost may already have left its dock. secrecy.tests checks the rest of the label.
     expect tab.name_of(css("#cell-{x}-{y}")).cut_text(", ghost").0

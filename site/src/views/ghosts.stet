@@ -8,42 +8,64 @@ import ./placing { at_bump, centered_on, line_through, standing_at }
 
 const pace = Pace { per_cell: 0.08, per_turn: 0.1 }
 
-pub view Ghosts() {
+// Ghosts that share a cell take these places for their letters, as steps from the usual corner. The
+// top right is left for the count.
+const letter_places = [(0, 0), (0, 64), (64, 64), (0, 32), (32, 64)]
+
+// The children are drawn over the ghosts, and under their letters.
+pub view Ghosts(children: view()) {
+  // How far each ghost has got along its track.
+  var times = List.filled(game.trails.size, 0.0)
+  live tracks = game.trails.map(legs => Track(legs[0].run.from, legs.map(leg => leg.run), pace))
+
   // The chosen ghost comes last, so that it's on top.
   live order =
     List.filled_by(game.trails.size, log => Size(log)).sorted_by(log => log == game.chosen_log)
 
   for log in @order {
-    if game.trails.get(log) is some(legs) { <Ghost log={log} legs={legs}/> }
+    if game.trails.get(log) is some(legs) {
+      <Ghost log={log} legs={legs} track={@tracks[log]} time={edit @times[log]}/>
+    }
+  }
+
+  children()
+
+  for log in @order {
+    cell = game.ghost_cells[log]
+    (across, down) = letter_places[game.ghost_cells[..log].count(other => other == cell)]
+    <g
+      class="ghost-letter log-{log}"
+      transform="{standing_at(@tracks[log].spot_at(@times[log]))} translate({across} {down})"
+    >
+      <Tag log={log}/>
+    </g>
   }
 }
 
-view Ghost(log: Size, legs: [Leg]) {
-  var time = 0.0
-  live track = Track(legs[0].run.from, legs.map(leg => leg.run), pace)
-  live has_arrived = @time >= @track.duration()
+view Ghost(log: Size, legs: [Leg], track: Track, edit time: F64) {
+  live has_arrived = @time >= track.duration()
   live is_chosen = log == game.chosen_log
 
   // When a mark is taken back the track gets shorter, and the clock goes back with it.
   task catch_up {
-    run while @time != @track.duration()
+    run while @time != track.duration()
 
     if prefers_stillness() {
-      @time = @track.duration()
+      @time = track.duration()
     } else {
-      await each_frame(seconds => @time = min(@time + seconds, @track.duration()))
+      await each_frame(seconds => @time = min(@time + seconds, track.duration()))
     }
   }
 
   <g class="ghost log-{log}" class.chosen={@is_chosen}>
-    <polyline class="trail" points={line_through(@track.way_until(@time))}/>
-    <Figure log={log} spot={@track.spot_at(@time)}/>
+    <polyline class="trail" points={line_through(track.way_until(@time))}/>
+    <Figure spot={track.spot_at(@time)}/>
     if @has_arrived and legs.last() is some(leg) { <Ending leg={leg} is_chosen={@is_chosen}/> }
   </g>
 }
 
 // It's drawn facing east, with its hem trailing behind.
-view Figure(log: Size, spot: Spot) {
+view Figure(spot: Spot) {
   <g class="figure" transform={standing_at(spot)}>
     <g transform="rotate({spot.degrees.to_fixed(0)})">
       <g class="hover">
@@ -56,7 +78,6 @@ view Figure(log: Size, spot: Spot) {
         <ellipse class="eye" cx="12" cy="10" rx="6" ry="4.5"/>
       </g>
     </g>
-    <Tag log={log}/>
   </g>
 }
 

@@ -1,5 +1,5 @@
 import test_tabs { BrowserTab, css, open_tab, wait }
-import ../playing { cell, mark, solve_hallway, take_hints }
+import ../playing { cell, letters, mark, save_marks, solve_hallway, take_hints }
 
 with test_tabs
 
@@ -103,4 +103,46 @@ test "a solved room has no ghosts to speak of" {
   expect tab.count(css("[aria-label*=ghost]")) == 1
   solve_hallway(tab)
   expect tab.count(css("[aria-label*=ghost]")) == 0
+}
+
+// Whichever log is chosen, its ghost is in front, and each letter is clear of the others.
+fn expect_readable(tab: BrowserTab, logs: [Int], x: Int, y: Int) {
+  for chosen in 0..5 {
+    tab.click(css(".strip.log-{chosen}"))
+    expect tab.count(css(".ghost.log-{chosen} ~ .ghost")) == 0
+    expect tab.count(css(".ghost-letter ~ :not(.ghost-letter)")) == 0
+    square = tab.bounding_box(cell(x, y))
+    discs = logs.map(log => tab.bounding_box(css(".ghost-letter.log-{log} .tag")))
+    for at, disc in discs {
+      expect tab.texts(css(".ghost-letter.log-{logs[at]}")) == [letters[logs[at]]]
+      expect square.x <= disc.x <= square.x + square.width - disc.width
+      expect square.y <= disc.y <= square.y + square.height - disc.height
+
+      // They may touch, to within half a pixel.
+      expect discs[..at].all(
+        other => max((other.x - disc.x).abs(), (other.y - disc.y).abs()) > disc.width - 0.5
+      )
+    }
+  }
+}
+
+test "two ghosts on one cell don't hide each other's letters" {
+  set_time_limit(120s)
+  tab = open_tab("/?room=ballroom")
+  tab.set_reduced_motion(true)
+  take_hints(tab, 14)
+  expect_readable(tab, [1, 3], 7, 3)
+}
+
+test "nor do all five" {
+  set_time_limit(120s)
+  tab = open_tab("/?room=grand-86")
+  tab.set_reduced_motion(true)
+  save_marks(
+    tab,
+    "grand-86",
+    "#...?.#### #......... ...##..### ...##..... .......##. #....#.##. .....#.##. .#...#.... .#........",
+  )
+  expect tab.name_of(cell(3, 0)) == "row 1, column 4: floor, ghosts A, B, C, D and E"
+  expect_readable(tab, [0, 1, 2, 3, 4], 3, 0)
 }
