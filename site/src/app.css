@@ -26,17 +26,34 @@ hgroup { display: flex; align-items: baseline; gap: 0.75rem; margin: 0 }
 h2 { margin: 0; font-family: var(--font-heading); font-size: 1.6rem }
 hgroup p { margin: 0; color: var(--muted-foreground); font-size: 0.9rem }
 
-.desk { display: flex; flex-direction: column; gap: 1rem }
+.desk, .notes { display: flex; flex-direction: column; gap: 1rem }
+.raise { display: none }
 
 @media (max-width: 56rem) {
   .page { max-width: 36rem; padding-inline: 0.6rem }
-  header { height: 3rem; gap: 0 }
+  header { height: 2.75rem; gap: 0 }
   header button { width: 2.3rem; min-width: 0; padding-inline: 0 }
   h1 { font-size: 1.05rem; gap: 0.4rem }
   header span { display: none }
   h1 :global(svg) { width: 1.75rem }
-  main { grid-template-columns: minmax(0, 1fr); gap: 0.75rem }
-  .room { gap: 0.5rem }
-  h2 { font-size: 1.2rem }
-  .desk { gap: 0.75rem }
+  main { grid-template-columns: minmax(0, 1fr); gap: 0.35rem }
+  .room { gap: 0.35rem }
+  .heading { display: flex; align-items: center; justify-content: space-between; gap: 0.4rem; width: 100% }
+  hgroup { min-width: 0; gap: 0.5rem }
+  h2 { font-size: 1.15rem; white-space: nowrap }
+  hgroup p { overflow: hidden; font-size: 0.8rem; text-overflow: ellipsis; white-space: nowrap }
+  .raise { display: inline-flex; flex: none; height: 1.75rem; min-height: 0; padding-inline: 0.55rem }
+  .raise[aria-pressed="true"] { background: var(--paper); color: var(--pen) }
+  .desk, .notes { gap: 0.35rem }
+  .raised { flex-direction: column-reverse }
+
+  /* The cat and the logs share what the room leaves of the screen. Their height doesn't depend on
+     what she says, since a page that got shorter would scroll, and move the room under a finger. */
+  .notes {
+    box-sizing: content-box;
+    height: clamp(7rem + var(--logs) * 2.4rem, 100svh - 32rem, 9rem + var(--logs) * 3.15rem);
+    margin: 0 -4px -4px;
+    padding: 0 4px 4px;
+    overflow-y: auto;
+  }
 }

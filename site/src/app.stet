@@ -45,16 +45,27 @@ view Page() {
     </header>
     <main>
       <section class="room" aria-labelledby="room-title">
-        <hgroup>
-          <h2 id="room-title">{game.room.title()}</h2>
-          <p>{game.room.subtitle()}</p>
-        </hgroup>
+        <div class="heading">
+          <hgroup>
+            <h2 id="room-title">{game.room.title()}</h2>
+            <p>{game.room.subtitle()}</p>
+          </hgroup>
+          <button
+            class="small raise"
+            aria-pressed={game.is_inventory_raised}
+            on.click={game.raise_inventory(not game.is_inventory_raised)}
+          >
+            "Inventory"
+          </button>
+        </div>
         <Board/>
         if game.is_solved { <SolvedBar/> } else { <Toolbar/> }
       </section>
-      <div class="desk">
-        <Speech/>
-        <Logs/>
+      <div class="desk" class.raised={game.is_inventory_raised}>
+        <div class="notes" style.--logs="{game.clues.logs.size}">
+          <Speech/>
+          <Logs/>
+        </div>
         <Inventory/>
       </div>
     </main>

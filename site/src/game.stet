@@ -25,6 +25,9 @@ pub var brush = Mark.floor
 pub var history = undo.History<Worksheet>.new()
 var stroke: Stroke? = none
 
+// A phone hasn't the space for both the logs and the inventory, so either can go next to the room.
+pub var is_inventory_raised = false
+
 pub live trails = @clues.logs.map(log => ghost.follow(@sheet.marks, log))
 
 pub live ghost_cells =
@@ -44,6 +47,7 @@ pub fn enter(next: RoomId) {
   @room = next
   @chosen_log = 0
   @brush = :floor
+  @is_inventory_raised = false
   load_marks()
 }
 
@@ -75,6 +79,7 @@ fn settle() {
 
 pub fn choose_log(log: Size) { @chosen_log = log }
 pub fn choose_brush(mark: Mark) { @brush = mark }
+pub fn raise_inventory(is_raised: Bool) { @is_inventory_raised = is_raised }
 
 pub fn press(cell: Cell, mark: Mark) {
   end_stroke()

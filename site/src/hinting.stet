@@ -10,7 +10,10 @@ pub fn ask() {
   game.end_stroke()
   if game.is_solved { return }
   @shown = hint_for(game.puzzle, game.sheet.marks, game.chosen_log)
-  if @shown?.log() is some(log) { game.choose_log(log) }
+  if @shown?.log() is some(log) {
+    game.choose_log(log)
+    game.raise_inventory(false)
+  }
 }
 
 pub fn accept() {

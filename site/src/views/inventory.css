@@ -24,6 +24,7 @@ li { position: relative; display: grid; justify-items: center; gap: 0.1rem; marg
 }
 
 @media (max-width: 56rem) {
-  section { order: 2 }
-  ul { --unit: 1.25rem; column-gap: 0.7rem }
+  section { padding: 0.4rem 0.7rem; border-radius: 0.8rem }
+  h3 { margin-bottom: 0.2rem }
+  ul { --unit: 1.15rem; gap: 0.2rem 0.6rem }
 }

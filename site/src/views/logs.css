@@ -54,10 +54,18 @@
 .ghost-status.clashing { color: #ff9daa }
 
 @media (max-width: 56rem) {
-  .logs { gap: 0.35rem }
-  .strip { height: 2.9rem }
-  .entry { grid-template-rows: 1rem 1fr }
-  .distance { font-size: 1.25rem }
+  /* The strips get thinner where they have to, so that all of them stay on the screen. */
+  .logs { position: relative; display: flex; flex: 1; flex-direction: column; gap: 0.25rem; min-height: 0 }
+  .strip { flex: 0 1 2.9rem; height: auto; min-height: 2.1rem }
+  .strip[aria-pressed="true"] { box-shadow: 0 0 0 1px var(--background), 0 0 0 3px color-mix(in srgb, var(--ink) 60%, white) }
+  .letter { font-size: 1rem; line-height: 1 }
+  .entry { grid-template-rows: 0.85rem 1fr }
+  .arrow { margin-top: 0.15rem }
+  .distance { font-size: 1.2rem }
+  .ghost-status { flex: none; min-height: 2.4em; margin: 0; font-size: 0.78rem; line-height: 1.2 }
+
+  /* A hint's buttons take this line's space, but a screen reader still hears it. */
+  .ghost-status.yielding { position: absolute; top: 0; clip-path: inset(50%) }
 }
 
 @media (prefers-reduced-motion: no-preference) {

@@ -1,6 +1,7 @@
 // The logs, as strips of the vacuum's paper tape.
 import icons { Icon }
 import ../game
+import ../hinting
 import ../ride
 import ../rules/commentary { ghost_status }
 import ../rules/geometry { Heading }
@@ -31,6 +32,7 @@ view Status() {
   <p
     class="ghost-status"
     class.clashing={legs.any(leg => leg.is_conflict())}
+    class.yielding={hinting.shown is not none}
     aria-live="polite"
     aria-atomic="true"
   >

@@ -1,4 +1,4 @@
-.speech { display: grid; grid-template-columns: 6rem 1fr; gap: 0.7rem; align-items: center }
+.speech { position: relative; display: grid; grid-template-columns: 6rem 1fr; gap: 0.7rem; align-items: center }
 
 .bubble {
   --edge: var(--border);
@@ -32,9 +32,10 @@ p { margin: 0; font-size: 0.95rem; line-height: 1.4 }
 .mood-cross .bubble { --edge: #ff7d90 }
 .hinting .bubble { --edge: #ffd23f }
 
-/* On a phone the logs have to be right under the room, so the cat waits below them until she has a hint. */
+/* On a phone there's space for three lines, so that the logs keep still when she objects. */
 @media (max-width: 56rem) {
-  .speech { order: 1; grid-template-columns: 4rem 1fr }
-  .bubble { min-height: 0 }
-  .hinting { position: sticky; z-index: 1; bottom: 0; margin: -0.5rem; padding: 0.5rem; border-radius: 1.3rem; background: var(--background) }
+  .speech { flex: none; grid-template-columns: 2.9rem 1fr; gap: 0.5rem }
+  .bubble { gap: 0.25rem; min-height: 4.2rem; padding: 0.35rem 0.6rem; border-radius: 0.8rem }
+  p { font-size: 0.85rem; line-height: 1.3 }
+  .answers button { height: 2rem; min-height: 0 }
 }

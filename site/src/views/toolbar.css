@@ -8,7 +8,7 @@
 
 @media (max-width: 30rem) {
   .toolbar { justify-content: space-between; column-gap: 0; width: 100% }
-  .segmented button, .hint { flex-direction: column; justify-content: center; gap: 0.1rem; min-width: 3.1rem; height: 2.7rem; padding: 0 0.45rem; font-size: 0.72rem; line-height: 1.1 }
+  .segmented button, .hint { flex-direction: column; justify-content: center; gap: 0.1rem; min-width: 3.1rem; height: 2.5rem; padding: 0 0.45rem; font-size: 0.72rem; line-height: 1.1 }
   .actions { gap: 0 }
   .actions .icon { width: 2.1rem; min-width: 0 }
   .actions > :not(.icon), .primary { gap: 0.3rem; padding-inline: 0.5rem; font-size: 0.82rem }

@@ -1,0 +1,143 @@
+// What a 390×780 phone shows with no scrolling.
+import test_tabs { BoundingBox, BrowserTab, css, open_blank_tab }
+import ./playing { answer_to, cell, clues_of, sample_slugs, save_marks, take_hints }
+import ./rules/catalog { RoomId }
+import ./rules/hints { hint_for }
+import ./rules/worksheet { Worksheet }
+
+with test_tabs
+
+fn open_phone(slug: Str) -> BrowserTab {
+  tab = open_blank_tab()
+  tab.add_touch_screen()
+  tab.set_reduced_motion(true)
+  tab.resize(390, 780)
+  tab.visit("/?room={slug}")
+  tab
+}
+
+fn room_box(tab: BrowserTab) -> BoundingBox { tab.bounding_box(css(".walls")) }
+
+fn encloses(outer: BoundingBox, inner: BoundingBox) -> Bool {
+  outer.x <= inner.x <= outer.x + outer.width - inner.width
+    and outer.y <= inner.y <= outer.y + outer.height - inner.height
+}
+
+// The page hasn't scrolled, and all of these are on the screen with the whole room and its tools.
+// None covers another, and the box round the cat and the logs cuts none off.
+fn expect_in_sight(tab: BrowserTab, selector: Str) {
+  expect tab.bounding_box(css("header")).y == 0.0
+  boxes = tab.bounding_boxes(css(".walls, .toolbar, {selector}"))
+  for at, box in boxes {
+    expect encloses(BoundingBox { x: 0.0, y: 0.0, width: 390.0, height: 780.0 }, box)
+    expect not boxes[..at].any(other => other.overlaps(box))
+  }
+
+  notes = tab.bounding_box(css(".notes"))
+  expect tab.bounding_boxes(css(".bubble, .strip")).all(box => encloses(notes, box))
+}
+
+test "a hint about log D can be read with that log and the whole ballroom" {
+  set_time_limit(120s)
+  tab = open_phone("ballroom")
+  before = room_box(tab)
+  take_hints(tab, 8)
+  tab.click("Hint")
+  expect tab.has_text(css(".bubble p"), "Run 1 of log D")
+  expect_in_sight(tab, ".bubble p, .answers button, .strip.log-3")
+  expect room_box(tab) == before
+}
+
+test "an objection is seen as it's raised, and one tap shows all nine pieces" {
+  set_time_limit(120s)
+  tab = open_phone("ballroom")
+  before = room_box(tab)
+  tab.tap("Furniture")
+  tab.tap(cell(4, 4))
+  expect tab.has_text(css(".bubble p"), "Ghost A is at odds")
+  expect_in_sight(tab, ".bubble, .strip, .ghost-status")
+  expect room_box(tab) == before
+
+  tab.tap("Inventory")
+  expect tab.count(css(".desk li")) == 9
+  expect_in_sight(tab, ".desk li, .bubble")
+  expect room_box(tab) == before
+
+  tab.tap("Inventory")
+  expect_in_sight(tab, ".bubble, .strip, .ghost-status")
+}
+
+// Finds the marks that get a room's longest hint about a log, or its longest other hint.
+fn before_longest_hint(slug: Str, is_about_log: Bool) -> Text? {
+  puzzle = (RoomId.read(slug) else panic("no such room")).puzzle()
+  var sheet = Worksheet(puzzle.clues.givens), found = List<(Size, Text)>()
+  while not puzzle.clues.are_met_by(sheet.marks) {
+    hint = hint_for(puzzle, sheet.marks, 0) else panic("it has no hint")
+    if (hint.log() is not none) == is_about_log {
+      found.push((hint.explanation().size, sheet.marks.drawing()))
+    }
+
+    hint.apply(edit sheet)
+  }
+
+  found.max()?.1
+}
+
+test "in every room, the longest hints, an objection and the inventory are all in sight" {
+  set_time_limit(5m)
+
+  // grand-477 has a hint that lists all ten lengths, and no hint about a log can be longer.
+  slugs = sample_slugs + ["grand-477", "2027-09-28"]
+  slug = slugs[each(0..slugs.size)]
+  tab = open_phone(slug)
+  before = room_box(tab)
+  expect_in_sight(tab, ".bubble, .strip, .ghost-status")
+  tab.click("Inventory")
+  expect_in_sight(tab, ".desk li")
+
+  save_marks(tab, slug, clues_of(slug).givens.drawing().replace("?", "#"))
+  expect tab.count(css(".mood-cross")) == 1
+  expect_in_sight(tab, ".desk li, .bubble")
+
+  // The inventory stays up for a hint about the furniture, and gives way for one about a log.
+  if before_longest_hint(slug, false) is some(marks) {
+    save_marks(tab, slug, marks)
+    tab.click("Hint")
+    expect_in_sight(tab, ".desk li, .bubble p, .answers button")
+  }
+
+  save_marks(tab, slug, before_longest_hint(slug, true) else panic("no hint is about a log"))
+  tab.click("Hint")
+  expect_in_sight(tab, ".bubble p, .answers button, .strip")
+  expect room_box(tab) == before
+}
+
+test "even at the foot of the page, the room keeps still whatever the cat says" {
+  set_time_limit(120s)
+  (slug, height) = each(("hallway", 600), ("ballroom", 780))
+  tab = open_phone(slug)
+  tab.resize(390, height)
+  tab.scroll_by(css(".toolbar"), 0.0, 2000.0)
+  expect tab.bounding_box(css("header")).y < -50.0
+  before = room_box(tab)
+  for marks in [
+    clues_of(slug).givens.drawing().replace("?", "#"),
+    clues_of(slug).givens.drawing(),
+  ] {
+    save_marks(tab, slug, marks)
+    expect room_box(tab) == before
+    tab.press("h")
+    expect tab.is_visible("Got it") and room_box(tab) == before
+  }
+
+  save_marks(tab, slug, answer_to(slug))
+  expect tab.is_visible("Next room") and room_box(tab) == before
+}
+
+test "a wide window shows the inventory anyway, and has no button for it" {
+  tab = open_phone("ballroom")
+  expect tab.is_visible("Inventory")
+  tab.resize(1280, 800)
+  expect not tab.is_visible("Inventory")
+  expect tab.bounding_boxes(css(".desk li")).all(box => box.y + box.height <= 800.0)
+}
