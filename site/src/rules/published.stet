@@ -1,5 +1,5 @@
 // Boils many rooms down to a fingerprint, so that a change to any of them is noticed. The page
-// doesn't use this. Only the tests do.
+// doesn't use this. It's for published.tests and slow/every_room.stet.
 import codec
 import parallel
 import sha256
