@@ -17,7 +17,8 @@ It's written in Stet, whose pages are experimental. It has only been tried in Ch
 - A double click that closes a dialog or opens a room doesn't also mark the cell that's left under the pointer.
 - Each log has a ghost, which follows it as far as your marks allow. Click a log to bring its ghost forward.
 - A piece of furniture loses its dust sheet once you've closed it in with floor.
-- **Hint** rings the easiest next step and explains it. If one of your marks is wrong, it rings that instead. A step stays up while you mark its cells as it says, and goes at any other change.
+- **Hint** rings the easiest next step and explains it. Each ring has the sign of the brush to use: boards for floor, an armchair for furniture. A dotted line and a paw print show the sheet that the cat speaks of. If one of your marks is wrong, it gets a red circle and the eraser instead. A step stays up while you mark its cells as it says, and goes at any other change.
+- On a phone, **Inventory** brings the furniture up next to the room, and a second tap brings the logs back. So does a hint about a log, or another room.
 - In the room, the arrow keys move, F marks floor, X marks furniture and Delete erases. **How to play** lists the other keys.
 
 ## The rules that it keeps
@@ -49,7 +50,7 @@ The brief gives the first two. The next four are decisions that it left open, an
 - **The solver.** Whatever it marks is true of every room that fits the clues. So if it decides every cell, there's just one answer.
 - **One answer.** Every daily and surprise room has one, which is the secret room. The house's rooms have one if the solver finishes them, and a test runs it on all twelve.
 - **Winning.** A room counts as solved when its shaded cells are exactly the inventory, in pieces that don't touch, and every log is true of it. It counts at no other time. With one answer, that's when just the real furniture is shaded. Filling in the floor then changes only undecided cells.
-- **Hints.** One that calls a mark wrong is right about that. A step is only offered when no mark is wrong, and its cells are true of the room. Following it adds no wrong mark, and accepting it marks just its cells. That there's a hint to give, and the reason that it gives, are only tested.
+- **Hints.** One that calls a mark wrong is right about that. A step is only offered when no mark is wrong, and its cells are true of the room. Following it adds no wrong mark, and accepting it marks just its cells. Accepting gives each ringed cell the mark that its ring asks for, and fills no cell that isn't ringed. What a hint points out is shaded in your marks. That there's a hint to give, the reason that it gives, which sheet it points out, and how its rings are drawn and spoken are only tested.
 - **The ride** has each log's runs, from its dock to its last entry, over the room that it's given.
 
 The proofs are about the rules, and stop where the page takes their answers. They cover calls that return, so they don't say that the generator or the solver ever finishes. They take on trust a few lines that the claims share with the code: what's marked at a cell, where a run ends and the next begins, how pieces are counted, and the table of their sizes. The tests check those against searches with their own vacuum, and against sizes that are written out.
@@ -68,9 +69,12 @@ Two rules are checked each time a room is made, and what's proved is that no roo
 - That the solver finishes each room of the house, and that hints alone can finish a room from marks that are partly wrong.
 - That a room which keeps the rules is accepted, and that the generator finishes and follows its recipe. Outside the tests, it has made all 300,000 surprises and the daily rooms for a hundred years from 2027. The largest rooms took from a tenth to half a second each in Chromium, on the few that were timed.
 - That the page draws the clues as they are. Distances, headings, docks, ghosts' letters, pins and the inventory are read back in the whole house, a daily room and a surprise of each size. Each kind of piece is measured on the screen, both ways round.
-- That until a hint is asked for, the page shows only what the clues and the marks say, whether the marks are right or wrong.
+- That addresses keep their rooms. The tests hold fingerprints of the clues of 1,100 surprises of each size, the daily rooms of 2026 to 2029 and the house. slow/every_room.stet has those of all 300,000 surprises and the daily rooms to 2126, and is run by hand.
+- That until a hint is asked for, the page shows and speaks only what the clues and the marks say, whether the marks are right or wrong.
 - Which unfinished shapes are crossed out, and the words of the cat, her hints and the ghosts.
-- All else that the page draws and does: the ride's timing, the pointer and the keys, double clicks, undo, saving and two tabs at once.
+- The labels and announcements for a screen reader, and the letters of up to five ghosts on one cell.
+- What a 390×780 phone shows, in the whole house, daily rooms and surprises of each size, each with its longest hints. That's with one set of fonts. With much larger text, the box that holds the cat and the logs scrolls.
+- All else that the page draws and does: the ride's timing, the pointer and the keys, double clicks, the question before Start over, undo, saving and two tabs at once.
 
 As a check on what the proofs mean by an answer, a search that shares no logic with the rules counts the answers to the whole house, to 35 daily rooms and to surprises of every size.
 
@@ -84,6 +88,6 @@ Nothing checks how the sounds sound, and nobody has tried the page with a screen
 | The top folder | The page's state: the game, the ride, hints, the address and what's saved |
 | views/ | The HTML and SVG, each file with its own style sheet |
 
-A change to the generator or the solver can change the room that an old link leads to. The tests that watch for that are in rules/catalog.tests.
+A change to the generator or the solver can change the room that an old link leads to. The tests that watch for that are in rules/published.tests. After any change to the generator, the recipes or the solver, run slow/every_room.stet too, as its first lines say.
 
-The page uses Stet's look, icons, dialogs, toasts, tooltips, shortcuts and undo. It leaves two parts that might have fitted. Tabs show one panel at a time, and the logs have to be read side by side. The list keys move along one axis, and the room has two.
+The page uses Stet's look, icons, dialogs, toasts, tooltips, shortcuts and undo. It leaves two parts that might have fitted. Tabs show one panel at a time, and the logs have to be read side by side. On a phone they would also hide the inventory in rooms that have space for it. The list keys move along one axis, and the room has two.
