@@ -50,7 +50,7 @@ The brief gives the first two. The next four are decisions that it left open, an
 - **The solver.** Whatever it marks is true of every room that fits the clues. So if it decides every cell, there's just one answer.
 - **One answer.** Every daily and surprise room has one, which is the secret room. The house's rooms have one if the solver finishes them, and a test runs it on all twelve.
 - **Winning.** A room counts as solved when its shaded cells are exactly the inventory, in pieces that don't touch, and every log is true of it. It counts at no other time. With one answer, that's when just the real furniture is shaded. Filling in the floor then changes only undecided cells.
-- **Hints.** One that calls a mark wrong is right about that. A step is only offered when no mark is wrong, and its cells are true of the room. Following it adds no wrong mark, and accepting it marks just its cells. Accepting gives each ringed cell the mark that its ring asks for, and fills no cell that isn't ringed. What a hint points out is shaded in your marks. That there's a hint to give, the reason that it gives, which sheet it points out, and how its rings are drawn and spoken are only tested.
+- **Hints.** One that calls a mark wrong is right about that. A step is only offered when no mark is wrong, and its cells are true of the room. Following it adds no wrong mark, and accepting it marks just its cells. Accepting gives each ringed cell, unless it's a given, the mark that its ring asks for, and fills no cell that isn't ringed. What a hint points out is shaded in your marks. That there's a hint to give, the reason that it gives, which sheet it points out, and how its rings are drawn and spoken are only tested.
 - **The ride** has each log's runs, from its dock to its last entry, over the room that it's given.
 
 The proofs are about the rules, and stop where the page takes their answers. They cover calls that return, so they don't say that the generator or the solver ever finishes. They take on trust a few lines that the claims share with the code: what's marked at a cell, where a run ends and the next begins, how pieces are counted, and the table of their sizes. The tests check those against searches with their own vacuum, and against sizes that are written out.

@@ -32,7 +32,7 @@ test "a yes erases them, and Undo brings them back" {
   ask_to_start_over(tab)
   tab.click("Erase my marks")
   expect shown_marks(tab) == blank and saved_hallway(tab, blank)
-  tab.click("Undo")
+  each(tab.click("Undo"), tab.press("ctrl+z"))
   expect shown_marks(tab) == marked and saved_hallway(tab, marked)
 }
 
