@@ -32,13 +32,20 @@ The brief gives the first two. The next four are decisions that it left open, an
 5. Every room has one answer, which can be reasoned out.
 6. A room is solved once the shaded cells make up the inventory and fit every log. The rest is then filled in as floor.
 7. Until you ask for a hint, nothing that's shown or spoken tells you more than the clues and your own marks do.
-8. **Start over asks first** in an unsolved room. Keeping the marks is the default, Escape keeps them, and a double click never erases them. After a yes, Undo brings them back. A solved room starts over at once.
+8. **Start over asks first** in an unsolved room, even if there's only a trial or a note to erase. Keeping the marks is the default, Escape keeps them, and a double click never erases them. After a yes, Undo brings back the marks, trials and notes. A solved room starts over at once.
 9. **A hint says what it means.** Each ring shows, by more than color, the mark that accepting the hint puts there. If the cat speaks of one dust sheet or piece, she points it out and gives its place.
 10. **It can be played by ear.** A screen reader is told a hint's cells and their marks, which shapes are crossed out, where the ghosts stand, and the number beside a tail, as what your marks give.
 11. Where ghosts share a cell, every one's letter can be read, and the chosen ghost is in front.
-12. On a 390×780 phone, with no scrolling, the whole room can be seen together with a hint and its log, with an objection, or after one tap with the inventory. The room doesn't move when the cat speaks.
+12. On a 390×780 phone, with no scrolling, the whole room can be seen together with a hint and its log, with an objection, or after one tap with the inventory. The open trials and their endings can always be seen with it, and the lengths after one tap at most. The room doesn't move when the cat speaks, or when trials and lengths come and go.
 13. **Old links last.** A daily or surprise address always leads to the same room, with the same logs, tails and pins.
 14. When two tabs save one room at the same instant, the later save may win.
+15. **A trial's marks are in pencil,** and go only on cells that were undecided when it opened. Earlier marks are locked: a drag passes over them, and a click on one has the cat say why. A second trial can be opened inside the first, but no third. Sure marks and each trial's pencil differ by more than color.
+16. **Keep** hands the innermost trial's marks and notes to the trial outside it, or makes them sure. **Drop leaves the marks and notes exactly as they were when the trial opened,** even across a reload.
+17. **The lengths under a tail** are listed, smallest first, while the chosen ghost waits in a hidden run. A length is listed if the run stays in the room, crosses no marked furniture and has no marked floor just past its end. That goes by the clues and your marks alone, pencil included, and if your marks are right, the true length is listed.
+18. Trying a length opens a trial, and pencils in just that run and its bump. **Rule it out** drops that trial, and crosses the length out outside it. The trial goes on trying that length even if you change its pencil, or keep a second trial into it.
+19. **A crossed-out length is only your note.** It stays listed, can't be tried until it's restored, is never checked, and changes no mark, ghost or hint. It belongs to that entry of that log, even if your marks later start the run from another cell.
+20. Ghosts, logs, dust sheets, the inventory and the cat's objections treat pencil as any other mark. If it solves the room, all trials are kept. Opening a trial dismisses a hint, and none is given while one is open.
+21. Opening a trial, trying a length, each ending and each note is one step for Undo. Trials and notes are saved with their room, and marks that were saved before there were trials open as sure ones.
 
 ## What's proved
 
