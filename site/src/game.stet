@@ -69,12 +69,12 @@ fn settle() {
   hinting.drop_if_stale()
   ride.stop()
   if @is_solved {
-    @sheet.copy_from(@sheet.marks.with_rest_as_floor())
+    @sheet.finish()
     sound.fanfare()
     if not prefers_stillness() { ride.start() }
   }
 
-  progress.save(@room, @sheet.marks, @is_solved)
+  progress.save(@room, @sheet, @is_solved)
 }
 
 pub fn choose_log(log: Size) { @chosen_log = log }

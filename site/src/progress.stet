@@ -5,11 +5,14 @@ import ./game
 import ./rules/catalog { RoomId }
 import ./rules/plan { Plan }
 import ./rules/puzzle { Clues }
+import ./rules/workings { Workings }
 import ./rules/worksheet { Worksheet }
 
 data Progress {
-  // Each room's marks, as a plan's drawing.
+  // Each room's sure marks, as a plan's drawing.
   marks: Map<Text, Text> = Map(),
+  // The trials and notes of each room that has any.
+  workings: Map<Text, Workings> = Map(),
   // A room stays solved even if it's started over.
   solved: List<Text> = [],
   last_marked: Text? = none,
@@ -28,14 +31,25 @@ pub fn last_marked() -> RoomId? { RoomId.read(try @saved.value.last_marked) }
 pub fn sheet_of(room: RoomId, clues: Clues) -> Worksheet {
   var sheet = Worksheet(clues.givens)
   if marks_of(room) is some(marks) { sheet.copy_from(marks) }
-  if clues.are_met_by(sheet.marks) { sheet.copy_from(sheet.marks.with_rest_as_floor()) }
+  if @saved.value.workings.get(room.slug()) is some(workings) {
+    workings.replay(edit sheet, clues.logs)
+  }
+
+  if clues.are_met_by(sheet.marks) { sheet.finish() }
   sheet
 }
 
-pub fn save(room: RoomId, marks: Plan, is_solved_now: Bool) {
+pub fn save(room: RoomId, sheet: Worksheet, is_solved_now: Bool) {
   slug = room.slug()
+  workings = Workings.of(sheet)
   @saved.change((edit progress) => {
-    progress.marks[slug] = marks.drawing()
+    progress.marks[slug] = sheet.marks_at(0).drawing()
+    if workings == (Workings {}) {
+      _ = progress.workings.swap_remove(slug)
+    } else {
+      progress.workings[slug] = workings
+    }
+
     progress.last_marked = slug
     if is_solved_now and not progress.solved.has(slug) { progress.solved.push(slug) }
   })

@@ -1,4 +1,5 @@
 // The player's marks, laid over the cells that the puzzle gives, with their trials and notes.
+import json { Json }
 import ./geometry { Cell }
 import ./plan { Mark, Plan }
 
@@ -6,6 +7,8 @@ pub const most_trials = 2
 
 // A length for one run of one log. Logs and their runs are counted from 0.
 pub data Guess { log: Size, run: Size, length: Size }
+
+Guess is Json
 
 // A trial holds the marks and notes as they were when it opened, and any length that it's trying.
 pub data Trial { marks: Plan, crossed_out: List<Guess>, guess: Guess? }
@@ -53,6 +56,13 @@ pub fn Worksheet.is_locked(self, cell: Cell) -> Bool {
 pub fn Worksheet.trial_of(self, cell: Cell) -> Size? {
   number = @trials.count(trial => trial.marks.is_undecided(cell))
   if number == 0 or @marks.is_undecided(cell) { none } else { number }
+}
+
+// The marks as far as this many trials in, so that a depth of 0 gives the sure ones.
+pub fn Worksheet.marks_at(self, depth: Size) -> Plan { @trials.get(depth)?.marks else @marks }
+
+pub fn Worksheet.crossed_out_at(self, depth: Size) -> List<Guess> {
+  @trials.get(depth)?.crossed_out else @crossed_out
 }
 
 // Does nothing to a cell that's given, locked or outside the room.

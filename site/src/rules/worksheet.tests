@@ -1,4 +1,5 @@
-import ./helpers { plan_of }
+import ./helpers { log_of, plan_of, pose }
+import ./workings { Workings }
 
 test "given cells and the walls can't be marked" {
   var sheet = Worksheet(plan_of(".?#"))
@@ -55,7 +56,17 @@ fn take_step(edit pile: List<Tracing>, step: Step) {
   }
 }
 
-test "trials and notes behave as a pile of tracing paper would" (steps: List<Step>) {
+fn reloaded(sheet: Worksheet) -> Worksheet {
+  var loaded = Worksheet(sheet.givens)
+  loaded.copy_from(plan_of(sheet.marks_at(0).drawing()))
+  workings = json.decode<Workings>(json.encode(Workings.of(sheet)))
+  workings.replay(edit loaded, [log_of(pose(0, 0, :east), "~")])
+  loaded
+}
+
+test "trials and notes behave as a pile of tracing paper would, and can be saved at any step" (
+  steps: List<Step>,
+) {
   var sheet = Worksheet(plan_of("???#")), pile: List<Tracing> = [Tracing {}]
   for step in steps {
     take_step(edit pile, step)
@@ -80,6 +91,7 @@ test "trials and notes behave as a pile of tracing paper would" (steps: List<Ste
 
     given = Cell { x: 3, y: 0 }
     expect sheet.trial_of(given) is none and not sheet.is_locked(given)
+    expect reloaded(sheet) == sheet
   }
 }
 
