@@ -15,6 +15,7 @@ import ./views/logs { Logs }
 import ./views/room_picker { RoomPicker }
 import ./views/speech { Speech }
 import ./views/toolbar { SolvedBar, Toolbar }
+import ./views/trials { Trials }
 
 // Nothing asks about the secret room, unless the player has asked for a hint.
 claim never uses Puzzle.first_mistake except [hinting.ask]
@@ -60,6 +61,7 @@ view Page() {
         </div>
         <Board/>
         if game.is_solved { <SolvedBar/> } else { <Toolbar/> }
+        <Trials/>
       </section>
       <div class="desk" class.raised={game.is_inventory_raised}>
         <div class="notes" style.--logs="{game.clues.logs.size}">

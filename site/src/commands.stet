@@ -3,8 +3,9 @@ import widgets/shortcuts { Command }
 import ./game
 import ./hinting
 import ./rules/plan { Mark }
+import ./rules/worksheet { Ending }
 
-pub type Action = brush(Mark) | next_log | undo | redo | hint
+pub type Action = brush(Mark) | next_log | undo | redo | hint | open_trial | end_trial(Ending)
 
 pub const all: List<Command<Action>> = [
   Command { id: :brush(:floor), label: "Floor brush", keys: "1" },
@@ -12,6 +13,10 @@ pub const all: List<Command<Action>> = [
   Command { id: :brush(:undecided), label: "Eraser", keys: "3" },
   Command { id: :next_log, label: "Next log", keys: "l" },
   Command { id: :hint, label: "Hint", keys: "h" },
+  Command { id: :open_trial, label: "Try in pencil", keys: "t" },
+  Command { id: :end_trial(:keep), label: "Keep the trial", keys: "k" },
+  Command { id: :end_trial(:drop), label: "Drop the trial", keys: "d" },
+  Command { id: :end_trial(:rule_out), label: "Rule its length out", keys: "r" },
   Command { id: :undo, label: "Undo", keys: "mod+z" },
   Command { id: :redo, label: "Redo", keys: "mod+shift+z" },
 ]
@@ -26,5 +31,7 @@ pub fn hear(event: KeyEvent) {
     :undo => game.undo_step()
     :redo => game.redo_step()
     :hint => hinting.ask()
+    :open_trial => game.open_trial()
+    :end_trial(ending) => game.end_trial(ending)
   }
 }

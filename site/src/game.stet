@@ -13,7 +13,7 @@ import ./rules/geometry { Cell }
 import ./rules/ghost
 import ./rules/plan { Mark }
 import ./rules/stroke { Stroke }
-import ./rules/worksheet { Worksheet }
+import ./rules/worksheet { Ending, Worksheet }
 import ./sound
 
 pub var room = address.first_room()
@@ -34,7 +34,7 @@ pub live ghost_cells =
   List.filled_by(@trails.size, log => ghost.resting_cell(@clues.logs[log], @trails[log]))
 
 pub live survey = furniture.survey(@sheet.marks, @clues.inventory)
-pub live is_blank = @sheet.marks == @clues.givens
+pub live is_blank = @sheet == Worksheet(@clues.givens)
 
 // A stroke may pass through the answer on its way, so it's only judged once it has ended.
 pub live is_solved = @stroke is none and @clues.are_met_by(@sheet.marks)
@@ -130,6 +130,17 @@ pub fn replace_marks(next: Worksheet) {
   settle()
 }
 
+pub fn open_trial() { change_trials((edit sheet) => sheet.open_trial()) }
+pub fn end_trial(ending: Ending) { change_trials((edit sheet) => sheet.end_trial(ending)) }
+
+// A key can ask for a change that the rules refuse, and that mustn't disturb a hint or the ride.
+fn change_trials(change: fn(edit Worksheet)) {
+  end_stroke()
+  var next = copy @sheet
+  change(edit next)
+  if next != @sheet and not @is_solved { replace_marks(next) }
+}
+
 // Undo doesn't outlast a reload, so a slip here could lose an unsolved room's marks for good.
 pub action start_over() {
   skip if running
@@ -142,7 +153,7 @@ fn agrees_to_erase() -> Bool {
   loop {
     agrees = await dialog.confirm(
       "Start this room over?",
-      detail: "That erases all of your marks in it.",
+      detail: "That erases all of your marks, trials and notes in it.",
       accept: "Erase my marks",
       decline: "Keep my marks",
       is_destructive: true,

@@ -23,6 +23,24 @@ fn symbol_at(tab: BrowserTab, x: Int, y: Int) -> Text {
   if label.ends_with("undecided") { "?" } else if label.ends_with("furniture") { "#" } else { "." }
 }
 
+// Draws the number of the trial whose pencil is on each cell. The picture and the label must agree.
+pub fn shown_pencil(tab: BrowserTab) -> Text {
+  var count = 0
+  drawing = drawn(tab, (x, y) => {
+    (_, some(rest)) = tab.name_of(cell(x, y)).cut_text(", trial ") else return "-"
+    expect tab.count(css(".still [transform='{middle_of(x, y)}'] .pencil-{rest[..1]}")) == 1
+    count += 1
+    rest[..1]
+  })
+
+  expect tab.count(css(".still .pencil")) == count
+  drawing
+}
+
+pub fn open_trials(tab: BrowserTab) -> List<Text> { tab.texts(css(".trials li")) }
+
+pub fn cat_says(tab: BrowserTab) -> Text { tab.texts(css(".bubble [role=status]")).join("") }
+
 // Clicks each cell that the drawing has as floor, and then each that it has as furniture.
 pub fn mark(tab: BrowserTab, drawing: Str) {
   for (symbol, brush) in [(u8('.'), "Floor"), (u8('#'), "Furniture")] {

@@ -2,8 +2,9 @@
 import ./geometry { Cell, Heading }
 import ./ghost { Leg }
 import ./logbook { Logbook }
-import ./plan { Mark, Plan }
+import ./plan { Mark }
 import ./puzzle { Clues }
+import ./worksheet { Trial, Worksheet }
 
 pub fn log_letter(log: Size) -> Str { "ABCDEFGH"[log..log + 1] }
 
@@ -30,13 +31,18 @@ pub fn log_aloud(index: Size, log: Logbook, legs: [Leg]) -> Text {
   "Log {log_letter(index)}, from {place(log.dock.cell)}: {runs.join(", ")}"
 }
 
-pub fn cell_aloud(clues: Clues, marks: Plan, cell: Cell) -> Text {
+pub fn cell_aloud(clues: Clues, sheet: Worksheet, cell: Cell) -> Text {
   if clues.logs.find_where(log => log.dock.cell == cell) is some(log) {
     return "{place(cell)}: dock {log_letter(log)}"
   }
 
-  mark = marks.at(cell) else return "{place(cell)}: wall"
-  "{place(cell)}: {if clues.givens.is_undecided(cell) { "" } else { "given " }}{mark.name}"
+  mark = sheet.marks.at(cell) else return "{place(cell)}: wall"
+  lock = if sheet.is_locked(cell) { ", locked" } else { "" }
+  if sheet.trial_of(cell) is some(trial) {
+    return "{place(cell)}: pencil {mark.name}, trial {trial}{lock}"
+  }
+
+  "{place(cell)}: {if clues.givens.is_undecided(cell) { "" } else { "given " }}{mark.name}{lock}"
 }
 
 // Names the ghosts that stand on a cell, if any do.
@@ -55,4 +61,19 @@ pub table advice(mark: Mark) -> Str {
   :floor     => "mark as floor"
   :furniture => "mark as furniture"
   :undecided => "erase the mistake"
+}
+
+pub fn trial_name(number: Size, trial: Trial) -> Text {
+  guess = trial.guess else return "Trial {number}"
+  "Trial {number}: {log_letter(guess.log)}'s run {guess.run + 1} is {guess.length}"
+}
+
+pub fn trials_aloud(trials: [Trial]) -> Text {
+  if trials.is_empty() { return "No trial is open." }
+  var words = "{trials.size.with_noun("trial is", "trials are")} open."
+  for index, trial in trials {
+    if trial.guess is not none { words += " {trial_name(index + 1, trial)}." }
+  }
+
+  words
 }

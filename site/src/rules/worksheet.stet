@@ -115,7 +115,11 @@ pub fn Worksheet.open_trial(edit self, guess: Guess? = none) {
   }
 }
 
-pub type Ending = keep | drop | rule_out
+pub table Ending | label: Str {
+  keep | "Keep"
+  drop | "Drop"
+  rule_out | "Rule it out"
+}
 
 // Only a trial that's trying a length has one to rule out.
 pub fn Worksheet.can_end_trial(self, ending: Ending) -> Bool {

@@ -1,7 +1,7 @@
-/* The room is as large as the window allows, with space left for the title and the tools. */
+/* The room is as large as the window allows, with space left for the title, the tools and the trials. */
 .walls {
   --thickness: 0.8rem;
-  --cell: clamp(2.2rem, (100dvh - 14.5rem) / var(--rows), 7.5rem);
+  --cell: clamp(2.2rem, (100dvh - 16rem) / var(--rows), 7.5rem);
   position: relative;
   width: min(100%, var(--cell) * var(--columns) + 2 * var(--thickness));
   padding: var(--thickness);

@@ -6,6 +6,7 @@ import ./floor { Docks, Floor }
 import ./ghosts { Ghosts }
 import ./hint_lights { HintLights }
 import ./joyride { Joyride }
+import ./pencil { PencilMarks }
 import ./pieces { Pieces }
 import ./placing { cell_size }
 
@@ -24,6 +25,7 @@ pub view Board() {
       <Floor marks={@marks}/>
       <DustSheets marks={@marks} survey={game.survey}/>
       <Pieces pieces={game.survey.found} room={@marks}/>
+      <PencilMarks sheet={game.sheet}/>
       if not game.is_solved { <Pins givens={game.clues.givens}/> }
       <Docks logs={game.clues.logs}/>
     </svg>

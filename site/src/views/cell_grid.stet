@@ -54,7 +54,7 @@ pub view CellGrid() {
 
 // Says all that the picture shows on a cell.
 fn label(cell: Cell) -> Text {
-  var parts: List<Text> = [cell_aloud(game.clues, game.sheet.marks, cell)]
+  var parts: List<Text> = [cell_aloud(game.clues, game.sheet, cell)]
   if game.survey.misfits.has(cell) { parts.push("crossed out") }
   if not game.is_solved and ghosts_aloud(game.ghost_cells, cell) is some(ghosts) {
     parts.push(ghosts)

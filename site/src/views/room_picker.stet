@@ -9,6 +9,7 @@ import ../rules/catalog { RoomId, house_rooms }
 import ../rules/furniture { survey }
 import ../rules/levels { Level }
 import ./dust_sheets { DustSheets }
+import ./pencil { PencilMarks }
 import ./placing { cell_size }
 import ./pieces { Pieces }
 
@@ -69,7 +70,8 @@ view RoomLink(room: RoomId, on.click, children: view()) {
 // It shows only what the player has marked.
 view Thumbnail(room: RoomId) {
   clues = room.puzzle().clues
-  marks = progress.sheet_of(room, clues).marks
+  sheet = progress.sheet_of(room, clues)
+  marks = sheet.marks
   seen = survey(marks, clues.inventory)
 
   <svg
@@ -89,5 +91,6 @@ view Thumbnail(room: RoomId) {
     }
     <DustSheets marks={marks} survey={seen}/>
     <Pieces pieces={seen.found} room={marks}/>
+    <PencilMarks sheet={sheet}/>
   </svg>
 }

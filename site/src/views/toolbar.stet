@@ -43,7 +43,13 @@ pub view Toolbar() {
         <Icon name={icons.trash_2}/>
       </button>
     </div>
-    <button class="hint" on.click={hinting.ask()}><Icon name={icons.lightbulb}/>"Hint"</button>
+    <div class="aids">
+      // With `disabled`, it would lose the focus as it opened the last trial.
+      <button aria-disabled={not game.sheet.can_open_trial()} on.click={game.open_trial()}>
+        <Icon name={icons.pencil}/>"Try"
+      </button>
+      <button on.click={hinting.ask()}><Icon name={icons.lightbulb}/>"Hint"</button>
+    </div>
   </div>
 }
 
