@@ -8,6 +8,7 @@ import ./hinting
 import ./progress
 import ./ride
 import ./rules/catalog { RoomId }
+import ./rules/commentary { Refusal }
 import ./rules/furniture
 import ./rules/geometry { Cell }
 import ./rules/ghost
@@ -24,6 +25,9 @@ pub var chosen_log: Size = 0
 pub var brush = Mark.floor
 pub var history = undo.History<Worksheet>.new()
 var stroke: Stroke? = none
+
+// The cat explains this until the next press in the room, or the next change.
+pub var refusal: Refusal? = none
 
 // A phone hasn't the space for both the logs and the inventory, so either can go next to the room.
 pub var is_inventory_raised = false
@@ -58,6 +62,7 @@ pub fn take_saved_marks() {
 
 fn load_marks() {
   @stroke = none
+  @refusal = none
   @sheet = saved_sheet()
   @history.clear()
   hinting.dismiss()
@@ -66,6 +71,7 @@ fn load_marks() {
 
 // Every change to the marks ends here.
 fn settle() {
+  @refusal = none
   hinting.drop_if_stale()
   ride.stop()
   if @is_solved {
@@ -80,9 +86,11 @@ fn settle() {
 pub fn choose_log(log: Size) { @chosen_log = log }
 pub fn choose_brush(mark: Mark) { @brush = mark }
 pub fn raise_inventory(is_raised: Bool) { @is_inventory_raised = is_raised }
+pub fn refuse_hint() { @refusal = :hint }
 
 pub fn press(cell: Cell, mark: Mark) {
   end_stroke()
+  @refusal = none
   if @clues.logs.find_where(log => log.dock.cell == cell) is some(log) { choose_log(log) }
   if not @is_solved { @stroke = Stroke.begin(edit @sheet, cell, mark) }
 }
@@ -93,6 +101,7 @@ pub fn drag_to(cell: Cell) {
 
 pub fn release() {
   if @stroke is some(stroke) { stroke.finish(edit @sheet) }
+  if @stroke?.tapped() is some(cell) and @sheet.is_locked(cell) { @refusal = :locked(cell) }
   end_stroke()
 }
 

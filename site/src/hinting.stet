@@ -9,6 +9,11 @@ pub live subject = @shown?.subject(game.sheet.marks) else []
 pub fn ask() {
   game.end_stroke()
   if game.is_solved { return }
+  if not game.sheet.trials.is_empty() {
+    game.refuse_hint()
+    return
+  }
+
   @shown = hint_for(game.puzzle, game.sheet.marks, game.chosen_log)
   if @shown?.log() is some(log) {
     game.choose_log(log)

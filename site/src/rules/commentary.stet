@@ -1,10 +1,11 @@
 // Remarks on how the player is getting on. They go by the clues and the marks, and nothing else.
 import ./furniture { survey }
+import ./geometry { Cell }
 import ./ghost { Leg, completes, follow }
 import ./logbook { Logbook }
 import ./plan { Plan }
 import ./puzzle { Clues }
-import ./wording { direction, log_letter }
+import ./wording { direction, log_letter, place }
 
 pub fn ghost_status(index: Size, log: Logbook, legs: [Leg]) -> Text {
   name = "Ghost {log_letter(index)}"
@@ -39,4 +40,14 @@ pub fn objection(clues: Clues, marks: Plan) -> Text? {
   if not survey(room, clues.inventory).missing.is_empty() { return none }
   log = try clues.logs.find_where(log => not completes(room, log))
   "That looks like all of the furniture, but log {log_letter(log)} doesn't fit it. Mark its floor to see why."
+}
+
+// Something that the player asked for, and that an open trial doesn't allow.
+pub type Refusal = locked(Cell) | hint
+
+pub fn Refusal.explanation(self) -> Text {
+  match self {
+    :locked(cell) => "You marked {place(cell)} before this trial, so it's locked. Keep or drop the trial first."
+    :hint => "I give no hints during a trial. Keep it or drop it first."
+  }
 }

@@ -29,6 +29,11 @@ pub fn Stroke.finish(self, edit sheet: Worksheet) {
   if not @has_moved and @before.marks.at(@last) == some(@brush) { sheet.mark(@last, :undecided) }
 }
 
+// The cell that was pressed, unless the stroke has become a drag.
+pub fn Stroke.tapped(self) -> Cell? {
+  if @has_moved { none } else { @last }
+}
+
 // Lists the cells along a straight line, leaving out the one that it starts in.
 fn line_to(from: Cell, to: Cell) -> List<Cell> {
   (dx, dy) = (to.x - from.x, to.y - from.y)

@@ -16,6 +16,7 @@ fn remark() -> (Mood, Text) {
   }
 
   if hinting.shown is some(hint) { return (:curious, hint.explanation()) }
+  if game.refusal is some(refusal) { return (:curious, refusal.explanation()) }
   if objection(game.clues, game.sheet.marks) is some(words) { return (:cross, words) }
   (:content, game.room.greeting())
 }

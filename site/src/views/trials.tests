@@ -161,3 +161,63 @@ test "a trial that opens in the middle of a drag ends the drag, whose marks stay
   tab.pointer_up()
   expect shown_marks(tab) == "..??? ????? ????? ???.?" and shown_pencil(tab) == no_pencil
 }
+
+test "a click or a key on a locked mark has the cat say why, until the next change" {
+  set_time_limit(120s)
+  tab = open_two_trials()
+  greeting = cat_says(tab)
+  for brush in ["Floor", "Furniture", "Erase"] {
+    tab.click(brush)
+    tab.click(cell(0, 2))
+    expect cat_says(tab)
+      .starts_with("You marked row 3, column 1 before this trial, so it's locked.")
+    expect_two_trials(tab)
+
+    // A dock was never the player's to change.
+    tab.click(cell(3, 3))
+    expect cat_says(tab) == greeting
+  }
+
+  tab.press_in(cell(0, 2), "delete")
+  expect cat_says(tab).contains("locked")
+  tab.click("Keep")
+  expect cat_says(tab) == greeting
+  tab.press_in(cell(0, 2), "delete")
+  expect shown_pencil(tab) == "----- ----- ----- 1----"
+}
+
+test "the eraser can be dragged from a locked mark or to one, and takes only the trial's own" {
+  set_time_limit(120s)
+  tab = open_two_trials()
+  tab.click("Erase")
+  each(tab.drag(cell(0, 2), cell(0, 3)), tab.drag(cell(0, 3), cell(0, 2)))
+  expect shown_pencil(tab) == "----- ----- 1---- -----" and not cat_says(tab).contains("locked")
+}
+
+test "opening a trial dismisses a hint, and Hint then says the same of right and wrong pencil" {
+  set_time_limit(120s)
+  tab = open_tab("/?room=boot-room")
+  tab.click("Hint")
+  tab.press("k")
+  expect tab.count(css(".ring")) > 0
+  tab.click("Try")
+  expect tab.count(css(".ring")) == 0 and not tab.is_visible("Got it")
+
+  tab.click(css(".strip.log-0"))
+  mark(tab, each("????#", "????."))
+  each(tab.click("Hint"), tab.press("h"))
+  expect cat_says(tab) == "I give no hints during a trial. Keep it or drop it first."
+  expect tab.count(css(".ring")) == 0
+    and tab.texts(css(".strip[aria-pressed=true] .letter")) == ["A"]
+  tab.click("Rooms")
+  tab.click("The Hallway")
+  expect cat_says(tab).starts_with("Where's the furniture?")
+}
+
+test "a hint doesn't outlast a trial that comes back by Undo, or opens in another tab" {
+  (tab, other) = (open_tab("/"), open_tab("/"))
+  for button in ["Try", "Drop", "Hint"] { tab.click(button) }
+  expect tab.count(css(".ring")) > 0
+  each(tab.click("Undo"), other.click("Try"))
+  expect open_trials(tab) == ["Trial 1"] and tab.count(css(".ring")) == 0
+}
