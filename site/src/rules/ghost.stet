@@ -76,6 +76,35 @@ pub fn follow(marks: Plan, log: Logbook) -> List<Leg> {
 // The cell where the ghost comes to rest.
 pub fn resting_cell(log: Logbook, legs: [Leg]) -> Cell { legs.last()?.run.end() else log.dock.cell }
 
+// Returns the index of the run that the ghost is waiting in, and where that run starts.
+pub fn waiting_run(marks: Plan, log: Logbook) -> (Size, Pose)? {
+  spec trail = follow(marks, log)
+  claim (result is not none) == (trail.last()?.outcome == some(:waiting))
+  claim if result is some((run, pose)) { run == trail.size - 1 and pose == trail[run].run.from }
+  claim if result is some((run, pose)) {
+    run < log.entries.size and every room: Plan {
+      every runs: List<Run> {
+        if marks.agrees_with(room) and tells_of(log, room, runs) { runs[run].from == pose }
+      }
+    }
+  }
+
+  legs = follow(marks, log)
+  last = try legs.last()
+  if last.outcome != :waiting { return none }
+  prove every room: Plan {
+    every runs: List<Run> {
+      if marks.agrees_with(room) and tells_of(log, room, runs) {
+        runs[legs.size - 1].from == last.run.from
+      }
+    }
+  } by {
+    never_misleads(room, runs, log, marks, legs, legs.size - 1)
+  }
+
+  (legs.size - 1, last.run.from)
+}
+
 // Whether the ghost gets to the end of the log.
 pub fn completes(marks: Plan, log: Logbook) -> Bool {
   claim if result { tells_of(log, marks, follow(marks, log).map(leg => leg.run)) }

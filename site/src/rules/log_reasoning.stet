@@ -1,7 +1,7 @@
 // What a log says about the cells ahead of its ghost.
 import ./deduction { Deduction, Marking, agreed }
 import ./geometry { Pose }
-import ./ghost
+import ./ghost { waiting_run }
 import ./logbook { Entry, Logbook, is_true_of, tells_of }
 import ./plan { Plan }
 import ./vacuum { Run, is_exact }
@@ -61,32 +61,6 @@ fn Route.continued(self, marks: Plan, entry: Entry) -> List<Route> {
     if not is_floor { supposed.floor.push(next) }
     run.length += 1
   }
-}
-
-// Returns the index of the run that the ghost is waiting in, and where that run starts.
-fn waiting_run(marks: Plan, log: Logbook) -> (Size, Pose)? {
-  claim if result is some((run, pose)) {
-    run < log.entries.size and every room: Plan {
-      every runs: List<Run> {
-        if marks.agrees_with(room) and tells_of(log, room, runs) { runs[run].from == pose }
-      }
-    }
-  }
-
-  legs = ghost.follow(marks, log)
-  last = try legs.last()
-  if last.outcome != :waiting { return none }
-  prove every room: Plan {
-    every runs: List<Run> {
-      if marks.agrees_with(room) and tells_of(log, room, runs) {
-        runs[legs.size - 1].from == last.run.from
-      }
-    }
-  } by {
-    ghost.never_misleads(room, runs, log, marks, legs, legs.size - 1)
-  }
-
-  (legs.size - 1, last.run.from)
 }
 
 // A readable entry settles its own run.
