@@ -11,6 +11,7 @@ import ./views/board { Board }
 import ./views/cat { CatFace }
 import ./views/help { Help }
 import ./views/inventory { Inventory }
+import ./views/lengths { Lengths }
 import ./views/logs { Logs }
 import ./views/room_picker { RoomPicker }
 import ./views/speech { Speech }
@@ -67,6 +68,7 @@ view Page() {
         <div class="notes" style.--logs="{game.clues.logs.size}">
           <Speech/>
           <Logs/>
+          <Lengths/>
         </div>
         <Inventory/>
       </div>

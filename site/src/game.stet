@@ -12,9 +12,10 @@ import ./rules/commentary { Refusal }
 import ./rules/furniture
 import ./rules/geometry { Cell }
 import ./rules/ghost
+import ./rules/lengths
 import ./rules/plan { Mark }
 import ./rules/stroke { Stroke }
-import ./rules/worksheet { Ending, Worksheet }
+import ./rules/worksheet { Ending, Guess, Worksheet }
 import ./sound
 
 pub var room = address.first_room()
@@ -26,7 +27,7 @@ pub var brush = Mark.floor
 pub var history = undo.History<Worksheet>.new()
 var stroke: Stroke? = none
 
-// The cat explains this until the next press in the room, or the next change.
+// The cat explains this until the next press in the room, or change to the marks or trials.
 pub var refusal: Refusal? = none
 
 // A phone hasn't the space for both the logs and the inventory, so either can go next to the room.
@@ -37,6 +38,7 @@ pub live trails = @clues.logs.map(log => ghost.follow(@sheet.marks, log))
 pub live ghost_cells =
   List.filled_by(@trails.size, log => ghost.resting_cell(@clues.logs[log], @trails[log]))
 
+pub live hidden_run = lengths.hidden_run(@sheet.marks, @clues.logs, @chosen_log)
 pub live survey = furniture.survey(@sheet.marks, @clues.inventory)
 pub live is_blank = @sheet == Worksheet(@clues.givens)
 
@@ -142,12 +144,25 @@ pub fn replace_marks(next: Worksheet) {
 pub fn open_trial() { change_trials((edit sheet) => sheet.open_trial()) }
 pub fn end_trial(ending: Ending) { change_trials((edit sheet) => sheet.end_trial(ending)) }
 
+pub fn try_length(length: Size) {
+  change_trials((edit sheet) => {
+    if @hidden_run is some(hidden) { hidden.try_length(edit sheet, length) }
+  })
+}
+
 // A key can ask for a change that the rules refuse, and that mustn't disturb a hint or the ride.
 fn change_trials(change: fn(edit Worksheet)) {
   end_stroke()
   var next = copy @sheet
   change(edit next)
   if next != @sheet and not @is_solved { replace_marks(next) }
+}
+
+// A note changes no mark, so there's nothing to settle, and a hint stays up.
+pub fn set_crossed_out(guess: Guess, is_crossed_out: Bool) {
+  end_stroke()
+  @history.change(edit @sheet, (edit sheet) => sheet.set_crossed_out(guess, is_crossed_out))
+  progress.save(@room, @sheet, @is_solved)
 }
 
 // Undo doesn't outlast a reload, so a slip here could lose an unsolved room's marks for good.

@@ -3,7 +3,8 @@
 import random
 import test_tabs { BrowserTab, css, open_tab, wait }
 import ./playing {
-  answer_to, attribute_of, clues_of, letters, middle_of, sample_slugs, save_marks, shown_marks,
+  answer_to, attribute_of, choose_log, clues_of, letters, middle_of, sample_slugs, save_marks,
+  shown_lengths, shown_marks,
 }
 import ./rules/catalog { RoomId }
 import ./rules/commentary { ghost_status, objection }
@@ -117,6 +118,25 @@ fn expect_ghost(tab: BrowserTab, index: Int, log: Logbook, marks: Plan) {
   }
 }
 
+fn expect_lengths(tab: BrowserTab, log: Logbook, marks: Plan) {
+  Walk { at, ahead, outcomes, lengths } = walk(marks, log)
+  run = outcomes.size - 1
+  var listed = List<Text>()
+  if outcomes[run] == "waiting" and log.entries[run] == :hidden {
+    line = List.filled_by(11, i => marks.at(Cell {
+      x: ahead.x + i * (ahead.x - at.x),
+      y: ahead.y + i * (ahead.y - at.y),
+    }))
+
+    for more, past in line {
+      is_clear = line[..more].all(mark => mark is some(:floor | :undecided))
+      if is_clear and past != some(:floor) { listed.push("{lengths[run] + more}") }
+    }
+  }
+
+  expect shown_lengths(tab) == listed.join(" ")
+}
+
 fn expect_labels(tab: BrowserTab, clues: Clues, marks: Plan) {
   (walks, misfits) =
     (clues.logs.map(log => walk(marks, log)), survey(marks, clues.inventory).misfits)
@@ -181,6 +201,11 @@ test "whether the marks are right or wrong, the page shows and speaks only what 
   status = ghost_status(0, clues.logs[0], follow(marks, clues.logs[0]))
   expect tab.texts(css(".ghost-status"))
     == ["{status} It's at {place(walk(marks, clues.logs[0]).at)}."]
+
+  for index, log in clues.logs {
+    choose_log(tab, letters[index])
+    expect_lengths(tab, log, marks)
+  }
 }
 
 test "a wrong mark that no ghost has reached looks and reads just like a right one" {

@@ -1,10 +1,11 @@
 // The words for things, so that the screen and a screen reader use the same ones.
 import ./geometry { Cell, Heading }
 import ./ghost { Leg }
+import ./lengths { HiddenRun }
 import ./logbook { Logbook }
 import ./plan { Mark }
 import ./puzzle { Clues }
-import ./worksheet { Trial, Worksheet }
+import ./worksheet { Guess, Trial, Worksheet }
 
 pub fn log_letter(log: Size) -> Str { "ABCDEFGH"[log..log + 1] }
 
@@ -76,4 +77,12 @@ pub fn trials_aloud(trials: [Trial]) -> Text {
   }
 
   words
+}
+
+pub fn lengths_aloud(hidden: HiddenRun, crossed_out: [Guess]) -> Text {
+  words = hidden.lengths.map(
+    length => if crossed_out.has(hidden.guess(length)) { "{length} (crossed out)" } else { "{length}" }
+  )
+
+  "Lengths for run {hidden.run + 1} of log {log_letter(hidden.log)}: {words.join(", ")}."
 }

@@ -6,7 +6,7 @@
   justify-content: start;
   gap: 0;
   width: 100%;
-  height: 3.4rem;
+  height: 3.1rem;
   padding: 0 0.5rem 0 0;
   overflow: hidden;
   border-radius: 0.6rem;
