@@ -37,7 +37,7 @@ hgroup p { margin: 0; color: var(--muted-foreground); font-size: 0.9rem }
   header span { display: none }
   h1 :global(svg) { width: 1.75rem }
   main { grid-template-columns: minmax(0, 1fr); gap: 0.35rem }
-  .room { gap: 0.35rem }
+  .room { display: flex; flex-direction: column; align-items: center; gap: 0.35rem }
   .heading { display: flex; align-items: center; justify-content: space-between; gap: 0.4rem; width: 100% }
   hgroup { min-width: 0; gap: 0.5rem }
   h2 { font-size: 1.15rem; white-space: nowrap }
@@ -50,10 +50,15 @@ hgroup p { margin: 0; color: var(--muted-foreground); font-size: 0.9rem }
   /* The cat and the logs share what the room leaves of the screen. Their height doesn't depend on
      what she says, since a page that got shorter would scroll, and move the room under a finger. */
   .notes {
+    --height: clamp(9.5rem + var(--logs) * 1.9rem, 100svh - 32rem, 11rem + var(--logs) * 3.15rem);
     box-sizing: content-box;
-    height: clamp(7rem + var(--logs) * 2.4rem, 100svh - 32rem, 9rem + var(--logs) * 3.15rem);
+    height: var(--height);
     margin: 0 -4px -4px;
     padding: 0 4px 4px;
     overflow-y: auto;
   }
+
+  /* For the same reason, they give up just the height that the trials take. */
+  main { --trials-height: 2.3rem }
+  .notes.trying { height: calc(var(--height) - var(--trials-height)) }
 }

@@ -11,7 +11,6 @@ import ./views/board { Board }
 import ./views/cat { CatFace }
 import ./views/help { Help }
 import ./views/inventory { Inventory }
-import ./views/lengths { Lengths }
 import ./views/logs { Logs }
 import ./views/room_picker { RoomPicker }
 import ./views/speech { Speech }
@@ -65,10 +64,9 @@ view Page() {
         <Trials/>
       </section>
       <div class="desk" class.raised={game.is_inventory_raised}>
-        <div class="notes" style.--logs="{game.clues.logs.size}">
+        <div class="notes" class.trying={game.is_in_trial} style.--logs="{game.clues.logs.size}">
           <Speech/>
           <Logs/>
-          <Lengths/>
         </div>
         <Inventory/>
       </div>

@@ -40,6 +40,7 @@ pub live ghost_cells =
 
 pub live hidden_run = lengths.hidden_run(@sheet.marks, @clues.logs, @chosen_log)
 pub live survey = furniture.survey(@sheet.marks, @clues.inventory)
+pub live is_in_trial = not @sheet.trials.is_empty()
 pub live is_blank = @sheet == Worksheet(@clues.givens)
 
 // A stroke may pass through the answer on its way, so it's only judged once it has ended.

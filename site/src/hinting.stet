@@ -9,7 +9,7 @@ pub live subject = @shown?.subject(game.sheet.marks) else []
 pub fn ask() {
   game.end_stroke()
   if game.is_solved { return }
-  if not game.sheet.trials.is_empty() {
+  if game.is_in_trial {
     game.refuse_hint()
     return
   }

@@ -1,6 +1,8 @@
 // What a 390×780 phone shows with no scrolling.
-import test_tabs { BoundingBox, BrowserTab, css, open_blank_tab }
-import ./playing { answer_to, cell, clues_of, sample_slugs, save_marks, take_hints }
+import test_tabs { BoundingBox, BrowserTab, css, open_blank_tab, wait }
+import ./playing {
+  answer_to, cell, clues_of, open_trials, sample_slugs, save_marks, shown_lengths, take_hints,
+}
 import ./rules/catalog { RoomId }
 import ./rules/hints { hint_for }
 import ./rules/worksheet { Worksheet }
@@ -112,7 +114,7 @@ test "in every room, the longest hints, an objection and the inventory are all i
   expect room_box(tab) == before
 }
 
-test "even at the foot of the page, the room keeps still whatever the cat says" {
+test "even at the foot of the page, the room keeps still whatever the cat says, and as trials come and go" {
   set_time_limit(120s)
   (slug, height) = each(("hallway", 600), ("ballroom", 780))
   tab = open_phone(slug)
@@ -130,6 +132,11 @@ test "even at the foot of the page, the room keeps still whatever the cat says" 
     expect tab.is_visible("Got it") and room_box(tab) == before
   }
 
+  for key in ["t", "t", "h", "d", "k", "t"] {
+    tab.press(key)
+    expect room_box(tab) == before
+  }
+
   save_marks(tab, slug, answer_to(slug))
   expect tab.is_visible("Next room") and room_box(tab) == before
 }
@@ -140,4 +147,68 @@ test "a wide window shows the inventory anyway, and has no button for it" {
   tab.resize(1280, 800)
   expect not tab.is_visible("Inventory")
   expect tab.bounding_boxes(css(".desk li")).all(box => box.y + box.height <= 800.0)
+}
+
+// The trials, the cat, every log and every length are in sight, and each button is big enough to
+// tap.
+fn expect_pencil_tools_in_sight(tab: BrowserTab) {
+  expect_in_sight(tab, ".trials li, .endings button, .bubble, .strip, .length")
+  notes = tab.bounding_box(css(".notes"))
+  expect tab.bounding_boxes(css(".strip, .length")).all(box => encloses(notes, box))
+  expect tab.bounding_boxes(css(".strip, .endings button, .length button"))
+    .all(box => min(box.width, box.height) >= 24.0)
+}
+
+test "two lengths are tried in the ballroom, with the lengths and the endings always in sight" {
+  set_time_limit(240s)
+  tab = open_phone("ballroom")
+  before = room_box(tab)
+  take_hints(tab, 14)
+  (a, c, e) = (css(".strip.log-0"), css(".strip.log-2"), css(".strip.log-4"))
+  steps: List<(Text, Text, Int)> = [
+    (c, "0 1 6", 0),
+    (e, "0 2 3 4 5", 0),
+    (a, "3 4 5 6 7", 0),
+    ("Try 7", "", 1),
+    (e, "0 2 4 5", 1),
+    ("Try 2", "", 2),
+    ("Erase", "", 2),
+    (cell(4, 1), "", 2),
+    (e, "", 2),
+    ("Rule it out", "0 (2) 4 5", 1),
+    ("Drop", "0 2 3 4 5", 0),
+  ]
+
+  for (target, lengths, trials) in steps {
+    wait(600ms)
+    tab.tap(target)
+    expect shown_lengths(tab) == lengths and open_trials(tab).size == trials
+    expect tab.count(css(".endings button")) == if trials > 0 { 3 } else { 0 }
+    expect_pencil_tools_in_sight(tab)
+    expect room_box(tab) == before
+    if target == cell(4, 1) { tab.reload() }
+  }
+}
+
+test "in every room, each log's lengths are in sight with two trials, and the endings with the inventory" {
+  set_time_limit(5m)
+  slugs = sample_slugs + ["grand-477"]
+  slug = slugs[each(0..slugs.size)]
+  tab = open_phone(slug)
+  before = room_box(tab)
+  var most_lengths = 0
+  for keys in ["", "t t"] {
+    for key in keys.words() { tab.press(key) }
+    for _ in clues_of(slug).logs {
+      tab.press("l")
+      expect_pencil_tools_in_sight(tab)
+      most_lengths = max(most_lengths, tab.count(css(".length")))
+    }
+  }
+
+  // No run can have more.
+  if slug == "grand-477" { expect most_lengths == 10 }
+  tab.tap("Inventory")
+  expect_in_sight(tab, ".trials li, .endings button, .desk li, .bubble")
+  expect open_trials(tab).size == 2 and room_box(tab) == before
 }

@@ -44,7 +44,9 @@ pub fn choose_log(tab: BrowserTab, letter: Str) { tab.click(css(".strip .letter"
 // Reads the listed lengths back as "0 (1) 2", where 1 is crossed out.
 pub fn shown_lengths(tab: BrowserTab) -> Text {
   crossed_out = tab.texts(css(".length.crossed-out b"))
-  tab.texts(css(".length b")).map(length => if crossed_out.has(length) { "({length})" } else { length }).join(" ")
+  tab.texts(css(".length b"))
+    .map(length => if crossed_out.has(length) { "({length})" } else { length })
+    .join(" ")
 }
 
 pub fn cat_says(tab: BrowserTab) -> Text { tab.texts(css(".bubble [role=status]")).join("") }

@@ -47,7 +47,8 @@ pub type Refusal = locked(Cell) | hint
 
 pub fn Refusal.explanation(self) -> Text {
   match self {
-    :locked(cell) => "You marked {place(cell)} before this trial, so it's locked. Keep or drop the trial first."
+    :locked(cell) =>
+      "You marked {place(cell)} before this trial, so it's locked. Keep or drop the trial first."
     :hint => "I give no hints during a trial. Keep it or drop it first."
   }
 }

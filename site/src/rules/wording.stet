@@ -80,9 +80,11 @@ pub fn trials_aloud(trials: [Trial]) -> Text {
 }
 
 pub fn lengths_aloud(hidden: HiddenRun, crossed_out: [Guess]) -> Text {
-  words = hidden.lengths.map(
-    length => if crossed_out.has(hidden.guess(length)) { "{length} (crossed out)" } else { "{length}" }
-  )
+  words = hidden.lengths.map(length => if crossed_out.has(hidden.guess(length)) {
+    "{length} (crossed out)"
+  } else {
+    "{length}"
+  })
 
   "Lengths for run {hidden.run + 1} of log {log_letter(hidden.log)}: {words.join(", ")}."
 }

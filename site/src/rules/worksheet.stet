@@ -116,9 +116,9 @@ pub fn Worksheet.open_trial(edit self, guess: Guess? = none) {
 }
 
 pub table Ending | label: Str {
-  keep | "Keep"
-  drop | "Drop"
-  rule_out | "Rule it out"
+  keep           | "Keep"
+  drop           | "Drop"
+  rule_out       | "Rule it out"
 }
 
 // Only a trial that's trying a length has one to rule out.

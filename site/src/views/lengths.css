@@ -1,5 +1,5 @@
 /* It has space for two rows, so that the inventory keeps still while the ghost goes from run to run. */
-.lengths { position: relative; flex: none; height: 3.3rem; margin-block: -0.7rem -0.5rem; border-radius: 0.5rem }
+.lengths { position: relative; flex: none; height: 3.3rem; margin-block: -0.15rem -0.5rem; border-radius: 0.5rem }
 
 .choices { display: grid; grid-template-columns: repeat(5, minmax(0, 1fr)); grid-auto-rows: 2.25rem; gap: 0.2rem 0.3rem }
 .choices:has(> :nth-child(6)) { grid-auto-rows: 1.55rem }
@@ -18,3 +18,8 @@ b { font: 700 1.1rem/1 var(--font-log) }
 .crossed-out { background: var(--muted); color: var(--foreground) }
 .crossed-out .note { background: var(--border) }
 .crossed-out b { padding-inline: 0.6rem; background: linear-gradient(to top left, transparent 45%, #ff7d90 47% 53%, transparent 55%) }
+
+@media (max-width: 56rem) {
+  .lengths { height: auto; margin-block: -0.2rem 0 }
+  .choices { grid-auto-rows: 2rem; margin-top: 0.3rem }
+}

@@ -9,13 +9,17 @@ import ../rules/ghost { Leg }
 import ../rules/logbook { Entry, Logbook }
 import ../rules/wording { log_aloud, log_letter, place }
 import ./cat { Tail }
+import ./lengths { Lengths }
 
 pub view Logs() {
   <section class="logs" aria-label="Cleaning logs">
     for index, log in game.clues.logs key index {
       <Strip index={index} log={log} legs={shown_legs(index)}/>
     }
-    if not game.is_solved { <Status/> }
+    if not game.is_solved {
+      <Status/>
+      <Lengths/>
+    }
   </section>
 }
 
@@ -32,7 +36,8 @@ view Status() {
   <p
     class="ghost-status"
     class.clashing={legs.any(leg => leg.is_conflict())}
-    class.yielding={hinting.shown is not none}
+    class.brief={game.hidden_run is not none}
+    class.yielding={hinting.shown is not none or (game.is_in_trial and game.hidden_run is not none)}
     aria-live="polite"
     aria-atomic="true"
   >
