@@ -78,3 +78,16 @@ test "on every screen, whatever has a tooltip is a control that the keyboard can
   expect tab.count(css("button[data-tip]")) > 0
   expect tab.count(css("[data-tip]:not(button), [title], svg title")) == 0
 }
+
+test "the boot room's lesson points to the pencil, and the help explains it and lists its keys" {
+  tab = open_tab("/?room=boot-room")
+  expect tab.has_text(css(".bubble"), "try each length under the logs in pencil")
+    and tab.is_enabled("Try 0")
+  tab.click("How to play")
+  tab.click(css("summary"))
+  for words in [
+    "Try opens a trial", "Keep or Drop", "Rule it out", "only your note", "Drop the trial",
+  ] {
+    expect tab.has_text(css("dialog"), words)
+  }
+}

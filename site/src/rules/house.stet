@@ -38,7 +38,7 @@ pub const rooms: List<HouseRoom> = [
   HouseRoom {
     slug: "boot-room",
     title: "The Boot Room",
-    greeting: "Oh, is my tail in the way? That run had a length too. Try each one, and see which lets the rest of the log come true.",
+    greeting: "Oh, is my tail in the way? That run had a length too. Choose log A, and try each length under the logs in pencil. See which lets the rest of the log come true.",
     draft: draft(
       """
         ....#

@@ -2,6 +2,7 @@
 
 header { display: flex; align-items: center; justify-content: space-between }
 h2 { margin: 0; font-family: var(--font-heading); font-size: 1.5rem }
+h3 { margin: 1.25rem 0 -0.5rem; font-family: var(--font-heading); font-size: 1.2rem }
 b { color: var(--fur) }
 p { margin: 0 }
 li { text-wrap: pretty }

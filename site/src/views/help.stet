@@ -48,6 +48,28 @@ pub view Help(on.close) {
       "Click or drag to mark cells, and click a mark to clear it. A right click uses the other brush. "
       "Each room has one answer, and it's solved as soon as you've shaded just its furniture."
     </p>
+    <h3>"Try it in pencil"</h3>
+    <ul>
+      <li>
+        <b>"Try opens a trial."</b>
+        " Its marks are in hatched pencil, and your earlier ones are locked. You can open a second "
+        "trial inside it, whose pencil is dotted. Hints wait until they've ended."
+      </li>
+      <li>
+        <b>"Keep or Drop ends it."</b>
+        " Keep makes its marks sure, or hands them to the trial outside it. Drop takes them away."
+      </li>
+      <li>
+        <b>"A tail's possible lengths"</b>
+        " are listed under the logs while the chosen ghost waits in that run. Try one to pencil it "
+        "in. If it doesn't work, " <b>"Rule it out"</b> " drops the trial and crosses the length out."
+      </li>
+      <li>
+        <b>"Crossing out is only your note,"</b>
+        " and nobody checks it. The button beside a length crosses it out or restores it. Notes "
+        "that you change in a trial are kept or dropped with it."
+      </li>
+    </ul>
     <details class="wide-only">
       <summary>"Keyboard"</summary>
       <p>
