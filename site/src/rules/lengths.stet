@@ -3,15 +3,19 @@ import ./geometry { Cell, Pose }
 import ./ghost { waiting_run }
 import ./logbook { Logbook, tells_of }
 import ./plan { Plan }
-import ./vacuum { Run, is_exact }
+import ./vacuum { Run }
 import ./worksheet { Guess, Trial, Worksheet }
 
 // The run stays in the room, crosses no marked furniture, and has no marked floor just past its
 // end.
 spec fn could_be(marks: Plan, from: Pose, length: Size) -> Bool {
-  (every step in 1..=length {
-    marks.has(from.ahead(step)) and not marks.is_furniture(from.ahead(step))
-  }) and not marks.is_floor(from.ahead(length + 1))
+  (every step in 1..=length { can_cross(marks, from, step) })
+    and not marks.is_floor(from.ahead(length + 1))
+}
+
+spec fn can_cross(marks: Plan, from: Pose, step: Size) -> Bool {
+  opaque
+  marks.has(from.ahead(step)) and not marks.is_furniture(from.ahead(step))
 }
 
 fn possible_lengths(marks: Plan, from: Pose) -> List<Size> {
@@ -20,6 +24,11 @@ fn possible_lengths(marks: Plan, from: Pose) -> List<Size> {
 
   var lengths = List<Size>(), run = Run { from, length: 0 }
   loop {
+    invariant every step in 1..=run.length { can_cross(marks, from, step) }
+    invariant every length: Size {
+      lengths.has(length) == (length < run.length and could_be(marks, from, length))
+    }
+
     if not marks.is_floor(run.beyond()) { lengths.push(run.length) }
     if marks.is_solid(run.beyond()) { return lengths }
     run.length += 1
@@ -86,6 +95,25 @@ pub fn HiddenRun.try_length(self, edit sheet: Worksheet, length: Size) {
 
   if not @can_try(sheet, length) { return }
   sheet.open_trial(guess: @guess(length))
-  for step in 1..=length { sheet.mark(@from.ahead(step), :floor) }
+  crossed = List.filled_by(length, i => @from.ahead(i + 1))
+  spec opened = sheet
+  for at, cell in crossed {
+    invariant sheet.trials == opened.trials and sheet.crossed_out == opened.crossed_out
+    invariant every place: Cell {
+      sheet.marks.at(place)
+        == if crossed[..at].has(place) and before.marks.is_undecided(place) {
+          some(:floor)
+        } else {
+          before.marks.at(place)
+        }
+    }
+
+    sheet.mark(cell, :floor)
+  }
+
+  prove every step in 1..=length {
+    crossed[step - 1] == @from.ahead(step) and crossed.has(@from.ahead(step))
+  }
+
   sheet.mark(@from.ahead(length + 1), :furniture)
 }

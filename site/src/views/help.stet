@@ -62,7 +62,9 @@ pub view Help(on.close) {
       <li>
         <b>"A tail's possible lengths"</b>
         " are listed under the logs while the chosen ghost waits in that run. Try one to pencil it "
-        "in. If it doesn't work, " <b>"Rule it out"</b> " drops the trial and crosses the length out."
+        "in. If it doesn't work, "
+        <b>"Rule it out"</b>
+        " drops the trial and crosses the length out."
       </li>
       <li>
         <b>"Crossing out is only your note,"</b>
