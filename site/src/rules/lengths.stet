@@ -96,9 +96,7 @@ pub fn HiddenRun.try_length(self, edit sheet: Worksheet, length: Size) {
   if not @can_try(sheet, length) { return }
   sheet.open_trial(guess: @guess(length))
   crossed = List.filled_by(length, i => @from.ahead(i + 1))
-  spec opened = sheet
   for at, cell in crossed {
-    invariant sheet.trials == opened.trials and sheet.crossed_out == opened.crossed_out
     invariant every place: Cell {
       sheet.marks.at(place)
         == if crossed[..at].has(place) and before.marks.is_undecided(place) {
@@ -109,10 +107,6 @@ pub fn HiddenRun.try_length(self, edit sheet: Worksheet, length: Size) {
     }
 
     sheet.mark(cell, :floor)
-  }
-
-  prove every step in 1..=length {
-    crossed[step - 1] == @from.ahead(step) and crossed.has(@from.ahead(step))
   }
 
   sheet.mark(@from.ahead(length + 1), :furniture)

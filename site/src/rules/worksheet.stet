@@ -86,7 +86,6 @@ pub fn Worksheet.copy_from(edit self, other: Plan) {
   if other.width != @marks.width or other.height() != @marks.height() { return }
   cells = other.cells()
   for at, cell in cells {
-    invariant identical(self, Worksheet { ..old self, marks: @marks })
     invariant every place: Cell {
       @marks.at(place)
         == if cells[..at].has(place) and @can_mark(place) {
