@@ -17,9 +17,11 @@ It's written in Stet, whose pages are experimental. It has only been tried in Ch
 - A double click that closes a dialog or opens a room doesn't also mark the cell that's left under the pointer.
 - Each log has a ghost, which follows it as far as your marks allow. Click a log to bring its ghost forward.
 - A piece of furniture loses its dust sheet once you've closed it in with floor.
-- **Hint** rings the easiest next step and explains it. Each ring has the sign of the brush to use: boards for floor, an armchair for furniture. A dotted line and a paw print show the sheet that the cat speaks of. If one of your marks is wrong, it gets a red circle and the eraser instead. A step stays up while you mark its cells as it says, and goes at any other change.
+- **Hint** rings the easiest next step and explains it. Each ring has the sign of the brush to use: boards for floor, an armchair for furniture. A dotted line and a paw print show the sheet that the cat speaks of. If one of your marks is wrong, it gets a red circle and the eraser instead. A step stays up while you mark its cells as it says, and goes at any other change to the marks.
+- **Try** opens a trial, whose marks are in pencil: hatched for the first trial, and dotted for one inside it. The open trials are listed under the tools, with **Keep** and **Drop** to end the innermost.
+- While the chosen ghost waits under a tail, that run's possible lengths are under the logs. Try one to pencil it in, and **Rule it out** if it doesn't work. The button beside a length crosses it out or restores it.
 - On a phone, **Inventory** brings the furniture up next to the room, and a second tap brings the logs back. So does a hint about a log, or another room.
-- In the room, the arrow keys move, F marks floor, X marks furniture and Delete erases. **How to play** lists the other keys.
+- In the room, the arrow keys move, F marks floor, X marks furniture and Delete erases. T opens a trial, K keeps it, D drops it and R rules its length out. **How to play** lists the other keys.
 
 ## The rules that it keeps
 
@@ -36,14 +38,14 @@ The brief gives the first two. The next four are decisions that it left open, an
 9. **A hint says what it means.** Each ring shows, by more than color, the mark that accepting the hint puts there. If the cat speaks of one dust sheet or piece, she points it out and gives its place.
 10. **It can be played by ear.** A screen reader is told a hint's cells and their marks, which shapes are crossed out, where the ghosts stand, and the number beside a tail, as what your marks give.
 11. Where ghosts share a cell, every one's letter can be read, and the chosen ghost is in front.
-12. On a 390×780 phone, with no scrolling, the whole room can be seen together with a hint and its log, with an objection, or after one tap with the inventory. The open trials and their endings can always be seen with it, and the lengths after one tap at most. The room doesn't move when the cat speaks, or when trials and lengths come and go.
+12. On a 390×780 phone, with no scrolling, the whole room can be seen together with a hint and its log, with an objection, or after one tap with the inventory. The open trials and their endings can always be seen with it, and so can the lengths, unless the inventory is up or a long hint needs their space. One tap puts either away. The room doesn't move when the cat speaks, or when trials and lengths come and go.
 13. **Old links last.** A daily or surprise address always leads to the same room, with the same logs, tails and pins.
 14. When two tabs save one room at the same instant, the later save may win.
 15. **A trial's marks are in pencil,** and go only on cells that were undecided when it opened. Earlier marks are locked: a drag passes over them, and a click on one has the cat say why. A second trial can be opened inside the first, but no third. Sure marks and each trial's pencil differ by more than color.
 16. **Keep** hands the innermost trial's marks and notes to the trial outside it, or makes them sure. **Drop leaves the marks and notes exactly as they were when the trial opened,** even across a reload.
 17. **The lengths under a tail** are listed, smallest first, while the chosen ghost waits in a hidden run. A length is listed if the run stays in the room, crosses no marked furniture and has no marked floor just past its end. That goes by the clues and your marks alone, pencil included, and if your marks are right, the true length is listed.
 18. Trying a length opens a trial, and pencils in just that run and its bump. **Rule it out** drops that trial, and crosses the length out outside it. The trial goes on trying that length even if you change its pencil, or keep a second trial into it.
-19. **A crossed-out length is only your note.** It stays listed, can't be tried until it's restored, is never checked, and changes no mark, ghost or hint. It belongs to that entry of that log, even if your marks later start the run from another cell.
+19. **A crossed-out length is only your note.** It stays listed, can't be tried until it's restored, is never checked, and changes no mark, ghost or hint. It belongs to that entry of that log, even if your marks later start the run from another cell. As with marks, Undo, Redo or a change in another tab puts a hint away.
 20. Ghosts, logs, dust sheets, the inventory and the cat's objections treat pencil as any other mark. If it solves the room, all trials are kept. Opening a trial dismisses a hint, and none is given while one is open.
 21. Opening a trial, trying a length, each ending and each note is one step for Undo. Trials and notes are saved with their room, and marks that were saved before there were trials open as sure ones.
 
@@ -54,13 +56,15 @@ The brief gives the first two. The next four are decisions that it left open, an
 - **No false alarms.** If every mark is right, the ghost reports no conflict and stays on the real vacuum's route.
 - **Pieces.** A piece is only uncovered if it has its kind's shape, all of its cells are shaded, it's closed in, and no other shaded cell touches it. The pieces that are found and those that are missing add up to the inventory. That a finished piece does get uncovered before the room is solved is only tested.
 - **Givens.** The docks and the pinned cells are given, and nothing else is. They agree with the room, and no change to the marks can alter one. Marking a cell changes no other.
+- **Trials.** At most two are open, and nothing can change a mark that was there when an open trial began. A trial records the marks and notes as it opens, nothing that's done in it changes that record, and Drop restores it exactly. Rule it out does the same, and crosses out just the length that was tried. Keep changes no mark or note, and a note changes no mark and no other note. That all of this lasts through a reload, and which trial's pencil a cell is shown in, are only tested.
+- **Lengths.** They're listed just when the ghost is waiting in a hidden run, smallest first, and are exactly those that rule 17 gives. If every mark is right, the true length is among them. Trying one opens a trial, marks the run's undecided cells as floor and its undecided bump as furniture, and changes no other cell. It does nothing if the length is unlisted or crossed out, or two trials are open.
 - **The solver.** Whatever it marks is true of every room that fits the clues. So if it decides every cell, there's just one answer.
 - **One answer.** Every daily and surprise room has one, which is the secret room. The house's rooms have one if the solver finishes them, and a test runs it on all twelve.
-- **Winning.** A room counts as solved when its shaded cells are exactly the inventory, in pieces that don't touch, and every log is true of it. It counts at no other time. With one answer, that's when just the real furniture is shaded. Filling in the floor then changes only undecided cells.
-- **Hints.** One that calls a mark wrong is right about that. A step is only offered when no mark is wrong, and its cells are true of the room. Following it adds no wrong mark, and accepting it marks just its cells. Accepting gives each ringed cell, unless it's a given, the mark that its ring asks for, and fills no cell that isn't ringed. What a hint points out is shaded in your marks. That there's a hint to give, the reason that it gives, which sheet it points out, and how its rings are drawn and spoken are only tested.
+- **Winning.** A room counts as solved when its shaded cells are exactly the inventory, in pieces that don't touch, and every log is true of it. It counts at no other time. With one answer, that's when just the real furniture is shaded. Filling in the floor then changes only undecided cells, and leaves no trial open.
+- **Hints.** One that calls a mark wrong is right about that. A step is only offered when no mark is wrong, and its cells are true of the room. Following it adds no wrong mark, and accepting it marks just its cells. Accepting gives each ringed cell, unless it's given or locked, the mark that its ring asks for, and fills no cell that isn't ringed. What a hint points out is shaded in your marks. That there's a hint to give, that none is given during a trial, the reason that it gives, which sheet it points out, and how its rings are drawn and spoken are only tested.
 - **The ride** has each log's runs, from its dock to its last entry, over the room that it's given.
 
-The proofs are about the rules, and stop where the page takes their answers. They cover calls that return, so they don't say that the generator or the solver ever finishes. They take on trust a few lines that the claims share with the code: what's marked at a cell, where a run ends and the next begins, how pieces are counted, and the table of their sizes. The tests check those against searches with their own vacuum, and against sizes that are written out.
+The proofs are about the rules, and stop where the page takes their answers. They cover calls that return, so they don't say that the generator or the solver ever finishes. They take on trust a few lines that the claims share with the code: what's marked at a cell, which cells can be marked, when a length can be tried or a trial ended, where a run ends and the next begins, how pieces are counted, and the table of their sizes. The tests check those against searches with their own vacuum, against a model of the trials as sheets of tracing paper, and against sizes that are written out.
 
 ## What's checked
 
@@ -78,9 +82,10 @@ Two rules are checked each time a room is made, and what's proved is that no roo
 - That the page draws the clues as they are. Distances, headings, docks, ghosts' letters, pins and the inventory are read back in the whole house, a daily room and a surprise of each size. Each kind of piece is measured on the screen, both ways round.
 - That addresses keep their rooms. The tests hold fingerprints of the clues of 1,100 surprises of each size, the daily rooms of 2026 to 2029 and the house. slow/every_room.stet has those of all 300,000 surprises and the daily rooms to 2126, and is run by hand.
 - That until a hint is asked for, the page shows and speaks only what the clues and the marks say, whether the marks are right or wrong.
+- That trials and notes are saved exactly. The model's test saves and reloads after every step, and the page's tests add other rooms, a second tab and saves from before there were trials.
 - Which unfinished shapes are crossed out, and the words of the cat, her hints and the ghosts.
 - The labels and announcements for a screen reader, and the letters of up to five ghosts on one cell.
-- What a 390×780 phone shows, in the whole house, daily rooms and surprises of each size, each with its longest hints. That's with one set of fonts. With much larger text, the box that holds the cat and the logs scrolls.
+- What a 390×780 phone shows, in the whole house, daily rooms and surprises of each size, each with its longest hints, and with two trials and up to ten lengths. That's with one set of fonts. With much larger text, the box that holds the cat and the logs scrolls.
 - All else that the page draws and does: the ride's timing, the pointer and the keys, double clicks, the question before Start over, undo, saving and two tabs at once.
 
 As a check on what the proofs mean by an answer, a search that shares no logic with the rules counts the answers to the whole house, to 35 daily rooms and to surprises of every size.
@@ -91,7 +96,7 @@ Nothing checks how the sounds sound, and nobody has tried the page with a screen
 
 | In site/src | What's there |
 |-|-|
-| rules/ | Plain types and functions, with all of the claims that are proved. Begin with vacuum, logbook, ghost and puzzle, and go on to solver and generator. The longer lemmas are in rules/proofs/ |
+| rules/ | Plain types and functions, with all of the claims that are proved. Begin with vacuum, logbook, ghost and puzzle, and go on to solver and generator. Trials and notes are in worksheet, lengths and workings. The longer lemmas are in rules/proofs/ |
 | The top folder | The page's state: the game, the ride, hints, the address and what's saved |
 | views/ | The HTML and SVG, each file with its own style sheet |
 
