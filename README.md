@@ -46,8 +46,10 @@ The brief gives the first two. The next four are decisions that it left open, an
 17. **The lengths under a tail** are listed, smallest first, while the chosen ghost waits in a hidden run. A length is listed if the run stays in the room, crosses no marked furniture and has no marked floor just past its end. That goes by the clues and your marks alone, pencil included, and if your marks are right, the true length is listed.
 18. Trying a length opens a trial, and pencils in just that run and its bump. **Rule it out** drops that trial, and crosses the length out outside it. The trial goes on trying that length even if you change its pencil, or keep a second trial into it.
 19. **A crossed-out length is only your note.** It stays listed, can't be tried until it's restored, is never checked, and changes no mark, ghost or hint. It belongs to that entry of that log, even if your marks later start the run from another cell. As with marks, Undo, Redo or a change in another tab puts a hint away.
-20. Ghosts, logs, dust sheets, the inventory and the cat's objections treat pencil as any other mark. If it solves the room, all trials are kept. Opening a trial dismisses a hint, and none is given while one is open.
+20. Ghosts, logs, dust sheets, the inventory and the cat's objections treat pencil as any other mark. If it solves the room, all trials are kept. Opening or ending a trial puts a hint away.
 21. Opening a trial, trying a length, each ending and each note is one step for Undo. Trials and notes are saved with their room, and marks that were saved before there were trials open as sure ones.
+22. **Hints work in a trial.** The cat reads pencil as any other mark: she rings a wrong one if there is one, and otherwise gives the step that she'd give if the marks were all sure. Accepting a hint is one step for Undo, and changes only the innermost trial's pencil. It crosses out no length and restores none, and the trial stays open and goes on trying its length, unless the room is solved.
+23. **Doing what the hints say always leads to the answer,** whatever trials are open. The cat can't erase a locked mark, as that would break rules 15 and 16. So she looks for a wrong mark in the innermost trial first, then in the one outside it, and then among the sure marks. If the one that she rings is locked, she offers no **Erase it**, and says to keep or drop the trial, or both trials, and then erase it.
 
 ## What's proved
 
