@@ -14,7 +14,7 @@ pub fn ask() {
     return
   }
 
-  @shown = hint_for(game.puzzle, game.sheet.marks, game.chosen_log)
+  @shown = hint_for(game.puzzle, game.sheet, game.chosen_log)
   if @shown?.log() is some(log) {
     game.choose_log(log)
     game.raise_inventory(false)

@@ -74,7 +74,7 @@ fn before_longest_hint(slug: Str, is_about_log: Bool) -> Text? {
   puzzle = (RoomId.read(slug) else panic("no such room")).puzzle()
   var sheet = Worksheet(puzzle.clues.givens), found = List<(Size, Text)>()
   while not puzzle.clues.are_met_by(sheet.marks) {
-    hint = hint_for(puzzle, sheet.marks, 0) else panic("it has no hint")
+    hint = hint_for(puzzle, sheet, 0) else panic("it has no hint")
     if (hint.log() is not none) == is_about_log {
       found.push((hint.explanation().size, sheet.marks.drawing()))
     }

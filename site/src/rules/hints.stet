@@ -7,13 +7,15 @@ import ./solver { next_round }
 import ./wording { advice, log_letter, place }
 import ./worksheet { Worksheet }
 
-// A step keeps the marks that it was worked out from.
-pub type Hint = mistake(Cell) | step(Deduction, basis: Plan)
+// A locked mistake can't be erased until that many trials have ended. A step keeps the marks that
+// it was worked out from.
+pub type Hint = mistake(Cell) | locked_mistake(Cell, trials: Size) | step(Deduction, basis: Plan)
 
 // Among steps that are equally easy, it prefers one from the log that the player is looking at.
-pub fn hint_for(puzzle: Puzzle, marks: Plan, chosen_log: Size) -> Hint? {
+pub fn hint_for(puzzle: Puzzle, sheet: Worksheet, chosen_log: Size) -> Hint? {
   spec room = puzzle.secret()
-  claim if result is some(:mistake(cell)) {
+  spec marks = sheet.marks
+  claim if result is some(:mistake(cell) | :locked_mistake(cell, _)) {
     not marks.is_undecided(cell) and marks.at(cell) != room.at(cell)
   }
 
@@ -23,9 +25,24 @@ pub fn hint_for(puzzle: Puzzle, marks: Plan, chosen_log: Size) -> Hint? {
     basis == marks and marks.agrees_with(room) and step.marking.is_true_in(room)
   }
 
-  if puzzle.first_mistake(marks) is some(cell) { return :mistake(cell) }
-  steps = (try next_round(puzzle.clues, marks)).deductions
-  :step(steps.first_where(step => log_of(step.reason) == chosen_log) else steps[0], marks)
+  if innermost_mistake(puzzle, sheet) is some((cell, trials)) {
+    return if trials == 0 { :mistake(cell) } else { :locked_mistake(cell, trials) }
+  }
+
+  steps = (try next_round(puzzle.clues, sheet.marks)).deductions
+  :step(steps.first_where(step => log_of(step.reason) == chosen_log) else steps[0], sheet.marks)
+}
+
+// Finds a wrong mark, and the number of trials that lock it. Looking from the innermost trial
+// outward means that the player is never told to end a trial whose own pencil is wrong.
+fn innermost_mistake(puzzle: Puzzle, sheet: Worksheet) -> (Cell, Size)? {
+  for trials in 0..sheet.trials.size {
+    before = sheet.trials[sheet.trials.size - 1 - trials].marks
+    pencil = sheet.marks.showing_only(before.cells().filter(cell => before.is_undecided(cell)))
+    if puzzle.first_mistake(pencil) is some(cell) { return (cell, trials) }
+  }
+
+  (try puzzle.first_mistake(sheet.marks), sheet.trials.size)
 }
 
 // A step stays up while the player marks its cells, one by one. Any other change may be a mistake,
@@ -95,7 +112,7 @@ pub data Ring { key cell: Cell, mark: Mark }
 // Lists the cells that the player still has to deal with.
 pub fn Hint.rings(self, marks: Plan) -> List<Ring> {
   match self {
-    :mistake(cell) => [Ring { cell, mark: :undecided }]
+    :mistake(cell) | :locked_mistake(cell, _) => [Ring { cell, mark: :undecided }]
     :step(step, _) => step.marking.cells()
       .filter(cell => marks.is_undecided(cell))
       .map(cell => Ring {
@@ -109,7 +126,11 @@ pub fn Hint.apply(self, edit sheet: Worksheet) {
   // It erases the one cell that's wrong, or marks the step's cells as it says, and nothing else.
   claim every cell: Cell {
     told = match self {
-      :mistake(wrong) => if cell == wrong { some(Mark.undecided) } else { none }
+      :mistake(wrong) | :locked_mistake(wrong, _) => if cell == wrong {
+        some(Mark.undecided)
+      } else {
+        none
+      }
       :step(step, _) => step.marking.mark_for(cell)
     }
 
@@ -138,7 +159,7 @@ pub fn Hint.apply(self, edit sheet: Worksheet) {
   }
 
   match self {
-    :mistake(cell) => sheet.mark(cell, :undecided)
+    :mistake(cell) | :locked_mistake(cell, _) => sheet.mark(cell, :undecided)
     :step(step, _) => {
       for cell in step.marking.floor { sheet.mark(cell, :floor) }
       for cell in step.marking.furniture { sheet.mark(cell, :furniture) }
@@ -149,6 +170,10 @@ pub fn Hint.apply(self, edit sheet: Worksheet) {
 pub fn Hint.explanation(self) -> Text {
   match self {
     :mistake(cell) => "I'd look again at {place(cell)}. That's not how I remember it."
+    :locked_mistake(cell, trials) => {
+      which = if trials == 1 { "this trial" } else { "both trials" }
+      "I'd look again at {place(cell)}. It's locked, so keep or drop {which}, and then erase it."
+    }
     :step(step, _) => explain(step.reason)
   }
 }

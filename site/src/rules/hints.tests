@@ -1,23 +1,43 @@
 import random
 import ./generator { generate }
+import ./helpers { plan_of }
 import ./house
 import ./levels { Level }
 import ./puzzle { secret_room }
 
-// Starts from some marks, a few of them wrong, and then does just what the hints say.
-fn follow_hints(puzzle: Puzzle, seed: u32) {
+// Starts from some sure marks and some in each trial, a few of them wrong, and then does just what
+// the hints say.
+fn follow_hints(puzzle: Puzzle, seed: u32, trials: Int) {
   var sheet = Worksheet(puzzle.clues.givens), rng = random.new(seed)
-  share = rng.float() * 0.6
-  for cell in secret_room(puzzle).cells() {
-    if not rng.chance(share) { continue }
-    is_shaded = secret_room(puzzle).is_furniture(cell) != rng.chance(0.1)
-    sheet.mark(cell, if is_shaded { :furniture } else { :floor })
+  for depth in 0..=trials {
+    if depth > 0 { sheet.open_trial() }
+    share = rng.float() * 0.6 / F64(trials + 1)
+    for cell in secret_room(puzzle).cells() {
+      if not rng.chance(share) { continue }
+      is_shaded = secret_room(puzzle).is_furniture(cell) != rng.chance(0.1)
+      sheet.mark(cell, if is_shaded { :furniture } else { :floor })
+    }
   }
 
-  while hint_for(puzzle, sheet.marks, 0) is some(hint) {
+  while hint_for(puzzle, sheet, 0) is some(hint) {
     expect not hint.rings(sheet.marks).is_empty() and not hint.explanation().is_empty()
     expect_subject(hint, sheet.marks)
+    if hint is :step(_, _) {
+      var sure = Worksheet(puzzle.clues.givens)
+      sure.copy_from(sheet.marks)
+      expect hint_for(puzzle, sure, 0) == hint
+    }
+
+    if hint is :locked_mistake(cell, locking) {
+      for _ in 0..locking {
+        expect sheet.is_locked(cell)
+        sheet.end_trial(if rng.chance(0.5) { :keep } else { :drop })
+      }
+    }
+
+    before = copy sheet.marks
     hint.apply(edit sheet)
+    expect sheet.marks != before
     if hint is :step(_, _) { expect puzzle.first_mistake(sheet.marks) is none }
   }
 
@@ -40,13 +60,38 @@ fn expect_subject(hint: Hint, marks: Plan) {
     .all(ring => (ring.cell.x - first.x).abs() <= 4 and (ring.cell.y - first.y).abs() <= 4)
 }
 
-test "from any marks, hints alone finish a room of the house" (seed: u32) {
-  follow_hints(house.rooms[Int(seed) % house.rooms.size].draft.puzzle(), seed)
+test "from any marks and trials, hints alone finish a room of the house" (seed: u32) {
+  puzzle = house.rooms[Int(seed) % house.rooms.size].draft.puzzle()
+  for trials in 0..=2 { follow_hints(puzzle, seed, trials) }
 }
 
 test "and a generated room" {
   seed = each(0..15)
-  follow_hints(generate(each(Level.cozy, Level.roomy, Level.grand).recipe(), seed), u32(seed))
+  puzzle = generate(each(Level.cozy, Level.roomy, Level.grand).recipe(), seed)
+  for trials in 0..=2 { follow_hints(puzzle, u32(seed), trials) }
+}
+
+test "of several wrong marks, the cat rings the first that the fewest trials lock" {
+  // All of the hallway's top row is floor. The marks are the sure ones, and then each trial's.
+  (layers, x, locking) = each(
+    ("?#?#?", 1, 0),
+    ("#???? ??#?#", 2, 0),
+    ("#???? ??.??", 0, 1),
+    ("#???? ?#??? ??#??", 2, 0),
+    ("#???? ?#??? ??.??", 1, 1),
+    ("????# ?.??? ?????", 4, 2),
+  )
+
+  puzzle = house.rooms[0].draft.puzzle()
+  var sheet = Worksheet(puzzle.clues.givens)
+  for depth, row in layers.words().list() {
+    if depth > 0 { sheet.open_trial() }
+    sheet.copy_from(plan_of("{row} ????? ????? ?????"))
+  }
+
+  cell = Cell { x, y: 0 }
+  expected: Hint = if locking == 0 { :mistake(cell) } else { :locked_mistake(cell, Size(locking)) }
+  expect hint_for(puzzle, sheet, 0) == expected
 }
 
 test "a hint about a tail lists the lengths that are left" {
@@ -56,6 +101,7 @@ test "a hint about a tail lists the lengths that are left" {
 
 test "a hint stays with the chosen log if it can" {
   puzzle = house.rooms[2].draft.puzzle()
-  marks = puzzle.clues.givens
-  expect [0, 1].map(log => hint_for(puzzle, marks, Size(log))?.log()) == [some(0), some(1)]
+  var sheet = Worksheet(puzzle.clues.givens)
+  if each(false, true) { sheet.open_trial() }
+  expect [0, 1].map(log => hint_for(puzzle, sheet, Size(log))?.log()) == [some(0), some(1)]
 }
