@@ -8,7 +8,6 @@ import ./hinting
 import ./progress
 import ./ride
 import ./rules/catalog { RoomId }
-import ./rules/commentary { Refusal }
 import ./rules/furniture
 import ./rules/geometry { Cell }
 import ./rules/ghost
@@ -27,8 +26,9 @@ pub var brush = Mark.floor
 pub var history = undo.History<Worksheet>.new()
 var stroke: Stroke? = none
 
-// The cat explains this until the next press in the room, or change to the marks or trials.
-pub var refusal: Refusal? = none
+// The cat explains why this locked cell won't change, until the next press in the room, or change
+// to the marks or trials.
+pub var refusal: Cell? = none
 
 // A phone hasn't the space for both the logs and the inventory, so either can go next to the room.
 pub var is_inventory_raised = false
@@ -89,7 +89,6 @@ fn settle() {
 pub fn choose_log(log: Size) { @chosen_log = log }
 pub fn choose_brush(mark: Mark) { @brush = mark }
 pub fn raise_inventory(is_raised: Bool) { @is_inventory_raised = is_raised }
-pub fn refuse_hint() { @refusal = :hint }
 
 pub fn press(cell: Cell, mark: Mark) {
   end_stroke()
@@ -104,7 +103,7 @@ pub fn drag_to(cell: Cell) {
 
 pub fn release() {
   if @stroke is some(stroke) { stroke.finish(edit @sheet) }
-  if @stroke?.tapped() is some(cell) and @sheet.is_locked(cell) { @refusal = :locked(cell) }
+  if @stroke?.tapped() is some(cell) and @sheet.is_locked(cell) { @refusal = cell }
   end_stroke()
 }
 

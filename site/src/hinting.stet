@@ -9,11 +9,6 @@ pub live subject = @shown?.subject(game.sheet.marks) else []
 pub fn ask() {
   game.end_stroke()
   if game.is_solved { return }
-  if game.is_in_trial {
-    game.refuse_hint()
-    return
-  }
-
   @shown = hint_for(game.puzzle, game.sheet, game.chosen_log)
   if @shown?.log() is some(log) {
     game.choose_log(log)

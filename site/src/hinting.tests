@@ -1,5 +1,8 @@
 import test_tabs { BrowserTab, css, open_tab }
-import ./playing { answer_to, cell, drawn, mark, middle_of, save_marks, shown_marks, take_hints }
+import ./playing {
+  answer_to, cell, choose_log, drawn, mark, middle_of, open_trials, save_marks, shown_lengths,
+  shown_marks, shown_pencil, take_hints,
+}
 import ./rules/helpers { plan_of }
 import ./rules/plan { Plan }
 
@@ -234,4 +237,130 @@ test "whatever is marked next, a step is only on offer over right marks that kee
 
 fn is_part_of(part: Plan, whole: Plan) -> Bool {
   part.cells().all(place => part.is_undecided(place) or part.at(place) == whole.at(place))
+}
+
+const blank_hallway = "????? ????? ????? ???.?"
+
+test "in a trial, a step is marked in pencil, and is dropped with it" {
+  tab = open_tab("/")
+  tab.click("Try")
+  tab.click("Hint")
+  expect said(tab) == "Run 1 of log A is 2: that much floor, and then a bump."
+  expect shown_rings(tab) == "????? ????? ????? #..??"
+  tab.click("Mark it for me")
+  expect shown_marks(tab) == "????? ????? ????? #...?"
+  expect shown_pencil(tab) == "----- ----- ----- 111--"
+  tab.click("Drop")
+  expect shown_marks(tab) == blank_hallway
+}
+
+fn open_boot_room_trying(length: Int) -> BrowserTab {
+  tab = open_tab("/?room=boot-room")
+  take_hints(tab, 4)
+  choose_log(tab, "A")
+  tab.click("Try {length}")
+  tab
+}
+
+fn top_row(drawing: Str) -> Text { drawing.words().list()[0] }
+
+test "a step goes on from a length that's being tried, and is one step to undo and redo" {
+  set_time_limit(120s)
+  tab = open_boot_room_trying(1)
+  before = shown_marks(tab)
+  tab.press("h")
+  expect said(tab) == "Run 2 of log A is 3: that much floor, and then a bump."
+  tab.click("Mark it for me")
+  for _ in 0..2 {
+    expect top_row(shown_marks(tab)) == "....#"
+    expect shown_pencil(tab) == "1-111 ----- ----- ----- -----"
+    tab.click("Undo")
+    expect shown_marks(tab) == before and top_row(before) == "..???"
+    expect shown_pencil(tab) == "1---- ----- ----- ----- -----"
+    expect open_trials(tab) == ["Trial 1: A's run 1 is 1"]
+    tab.click("Redo")
+  }
+}
+
+test "a wrong length's pencil is erased, and it's left to the player to rule the length out" {
+  set_time_limit(120s)
+  tab = open_boot_room_trying(0)
+  tab.click("Hint")
+  expect shown_rings(tab) == "x???? ????? ????? ????? ?????"
+  expect tab.count(css("circle.mistake")) == 1
+  tab.click("Erase it")
+  expect top_row(shown_marks(tab)) == "?.???" and shown_lengths(tab) == "0 1"
+  expect open_trials(tab) == ["Trial 1: A's run 1 is 0"]
+  tab.click("Rule it out")
+  expect shown_lengths(tab) == "(0) 1"
+}
+
+test "each trial's hints are in its own pencil, and last through a reload" {
+  set_time_limit(240s)
+  tab = open_tab("/?room=ballroom")
+  take_hints(tab, 14)
+  for _ in 0..2 {
+    tab.click("Try")
+    take_hints(tab, 1)
+  }
+
+  for _ in 0..2 {
+    expect tab.name_of(cell(7, 2)) == "row 3, column 8: pencil floor, trial 1, locked"
+    expect tab.name_of(cell(3, 7)) == "row 8, column 4: pencil floor, trial 2"
+    tab.reload()
+  }
+
+  tab.click("Drop")
+  expect tab.name_of(cell(7, 2)) == "row 3, column 8: pencil floor, trial 1"
+  expect tab.name_of(cell(3, 7)) == "row 8, column 4: undecided"
+}
+
+test "a step stays up while it's penciled in by hand, and goes when a trial ends or opens" {
+  set_time_limit(120s)
+  (button, marks, pencil) =
+    each(("Keep", "??..?", "-----"), ("Drop", "???.?", "-----"), ("Try", "??..?", "--1--"))
+
+  tab = open_tab("/")
+  tab.click("Try")
+  tab.click("Hint")
+  tab.click(cell(2, 3))
+  expect shown_rings(tab) == "????? ????? ????? #.???" and tab.is_visible("Mark it for me")
+  tab.click(button)
+  expect tab.count(css(".light")) == 0 and not tab.is_visible("Mark it for me")
+  expect shown_marks(tab) == "????? ????? ????? {marks}"
+  expect shown_pencil(tab) == "----- ----- ----- {pencil}"
+}
+
+test "hints in a second trial solve the room, and the ride starts" {
+  set_time_limit(120s)
+  tab = open_tab("/")
+  for _ in 0..2 { tab.click("Try") }
+  take_hints(tab, 5)
+  expect tab.is_visible("Skip ride") and open_trials(tab).is_empty()
+  expect shown_marks(tab) == "..... ..... #.... #...#" and tab.count(css(".pencil")) == 0
+}
+
+test "a wrong mark that's locked is ringed, and the cat says which trials to end before erasing it" {
+  set_time_limit(120s)
+  (trials, which) = each((1, "this trial"), (2, "both trials"))
+  tab = open_tab("/")
+  mark(tab, "????? ??#??")
+  for _ in 0..trials { tab.click("Try") }
+
+  // Wrong pencil can be erased at once, so it comes first, though it's further down the room.
+  mark(tab, "????? ????? ????#")
+  tab.click("Hint")
+  expect shown_rings(tab) == "????? ????? ????x ?????"
+  tab.click("Erase it")
+  tab.click("Hint")
+  expect shown_rings(tab) == "????? ??x?? ????? ?????"
+  expect said(tab)
+    == "I'd look again at row 2, column 3. It's locked, so keep or drop {which}, and then erase it."
+  expect tab.texts(css(".answers button")) == ["Got it"]
+
+  key = each("k", "d")
+  for _ in 0..trials { tab.press(key) }
+  tab.click("Hint")
+  tab.click("Erase it")
+  expect shown_marks(tab) == blank_hallway
 }

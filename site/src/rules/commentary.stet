@@ -42,13 +42,6 @@ pub fn objection(clues: Clues, marks: Plan) -> Text? {
   "That looks like all of the furniture, but log {log_letter(log)} doesn't fit it. Mark its floor to see why."
 }
 
-// Something that the player asked for, and that an open trial doesn't allow.
-pub type Refusal = locked(Cell) | hint
-
-pub fn Refusal.explanation(self) -> Text {
-  match self {
-    :locked(cell) =>
-      "You marked {place(cell)} before this trial, so it's locked. Keep or drop the trial first."
-    :hint => "I give no hints during a trial. Keep it or drop it first."
-  }
+pub fn why_locked(cell: Cell) -> Text {
+  "You marked {place(cell)} before this trial, so it's locked. Keep or drop the trial first."
 }

@@ -40,7 +40,7 @@ test "in the boot room, one length is tried and ruled out, and the other is kept
   expect shown_marks(tab) == ".{before[1..]}"
     and shown_pencil(tab) == "1---- ----- ----- ----- -----"
   tab.click("Hint")
-  expect tab.count(css(".ring")) == 0 and cat_says(tab).ends_with("Keep it or drop it first.")
+  expect tab.count(css(".ring")) == 3 and cat_says(tab).starts_with("Run 2 of log A is 3")
   tab.click("Keep")
   expect tab.name_of(cell(0, 0)).starts_with("row 1, column 1: floor")
     and tab.count(css(".pencil")) == 0

@@ -2,7 +2,7 @@
 import ../game
 import ../hinting
 import ../ride
-import ../rules/commentary { objection }
+import ../rules/commentary { objection, why_locked }
 import ../rules/hints { rings_aloud }
 import ./cat { Mood, Portrait }
 
@@ -16,7 +16,7 @@ fn remark() -> (Mood, Text) {
   }
 
   if hinting.shown is some(hint) { return (:curious, hint.explanation()) }
-  if game.refusal is some(refusal) { return (:curious, refusal.explanation()) }
+  if game.refusal is some(cell) { return (:curious, why_locked(cell)) }
   if objection(game.clues, game.sheet.marks) is some(words) { return (:cross, words) }
   (:content, game.room.greeting())
 }
@@ -30,9 +30,11 @@ pub view Speech() {
       <p role="status">{@words}</p>
       if hinting.shown is some(hint) {
         <div class="answers">
-          <button class="primary small" on.click={hinting.accept()}>
-            if hint is :mistake(_) { "Erase it" } else { "Mark it for me" }
-          </button>
+          if hint is not :locked_mistake(_, _) {
+            <button class="primary small" on.click={hinting.accept()}>
+              if hint is :mistake(_) { "Erase it" } else { "Mark it for me" }
+            </button>
+          }
           <button class="ghost small" on.click={hinting.dismiss()}>"Got it"</button>
         </div>
       }

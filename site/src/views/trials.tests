@@ -194,7 +194,7 @@ test "the eraser can be dragged from a locked mark or to one, and takes only the
   expect shown_pencil(tab) == "----- ----- 1---- -----" and not cat_says(tab).contains("locked")
 }
 
-test "opening a trial dismisses a hint, and Hint then says the same of right and wrong pencil" {
+test "opening a trial dismisses a hint, and Hint then tells wrong pencil from right" {
   set_time_limit(120s)
   tab = open_tab("/?room=boot-room")
   tab.click("Hint")
@@ -204,11 +204,14 @@ test "opening a trial dismisses a hint, and Hint then says the same of right and
   expect tab.count(css(".ring")) == 0 and not tab.is_visible("Got it")
 
   tab.click(css(".strip.log-0"))
-  mark(tab, each("????#", "????."))
+  (marks, words, log) = each(
+    ("????#", "Run 1 of log B is 3: that much floor, and then a bump.", "B"),
+    ("????.", "I'd look again at row 1, column 5. That's not how I remember it.", "A"),
+  )
+
+  mark(tab, marks)
   each(tab.click("Hint"), tab.press("h"))
-  expect cat_says(tab) == "I give no hints during a trial. Keep it or drop it first."
-  expect tab.count(css(".ring")) == 0
-    and tab.texts(css(".strip[aria-pressed=true] .letter")) == ["A"]
+  expect cat_says(tab) == words and tab.texts(css(".strip[aria-pressed=true] .letter")) == [log]
   tab.click("Rooms")
   tab.click("The Hallway")
   expect cat_says(tab).starts_with("Where's the furniture?")
