@@ -26,8 +26,8 @@ pub var brush = Mark.floor
 pub var history = undo.History<Worksheet>.new()
 var stroke: Stroke? = none
 
-// The cat explains why this locked cell won't change, until the next press in the room, or change
-// to the marks or trials.
+// The cat explains why this locked cell won't change, until the next press in the room, hint, or
+// change to the marks or trials.
 pub var refusal: Cell? = none
 
 // A phone hasn't the space for both the logs and the inventory, so either can go next to the room.
@@ -89,6 +89,7 @@ fn settle() {
 pub fn choose_log(log: Size) { @chosen_log = log }
 pub fn choose_brush(mark: Mark) { @brush = mark }
 pub fn raise_inventory(is_raised: Bool) { @is_inventory_raised = is_raised }
+pub fn forget_refusal() { @refusal = none }
 
 pub fn press(cell: Cell, mark: Mark) {
   end_stroke()

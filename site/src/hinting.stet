@@ -9,6 +9,7 @@ pub live subject = @shown?.subject(game.sheet.marks) else []
 pub fn ask() {
   game.end_stroke()
   if game.is_solved { return }
+  game.forget_refusal()
   @shown = hint_for(game.puzzle, game.sheet, game.chosen_log)
   if @shown?.log() is some(log) {
     game.choose_log(log)

@@ -364,3 +364,18 @@ test "a wrong mark that's locked is ringed, and the cat says which trials to end
   tab.click("Erase it")
   expect shown_marks(tab) == blank_hallway
 }
+
+test "a click on a locked mark has the cat say why even over a hint, whose rings stay" {
+  set_time_limit(120s)
+  tab = open_tab("/")
+  mark(tab, ".")
+  tab.click("Try")
+  tab.click("Hint")
+  tab.click(cell(0, 0))
+  expect said(tab).starts_with("You marked row 1, column 1 before this trial, so it's locked.")
+  expect shown_rings(tab) == "????? ????? ????? #..??" and tab.count(css(".answers")) == 0
+  each(tab.click("Hint"), tab.press_in(cell(2, 3), "f"))
+  expect said(tab).starts_with("Run 1 of log A is 2") and tab.is_visible("Mark it for me")
+  tab.click("Got it")
+  expect said(tab).starts_with("Where's the furniture?")
+}

@@ -15,8 +15,8 @@ fn remark() -> (Mood, Text) {
     return (:asleep, "Spotless, and every number checks out. Wake me for the next room.")
   }
 
-  if hinting.shown is some(hint) { return (:curious, hint.explanation()) }
   if game.refusal is some(cell) { return (:curious, why_locked(cell)) }
+  if hinting.shown is some(hint) { return (:curious, hint.explanation()) }
   if objection(game.clues, game.sheet.marks) is some(words) { return (:cross, words) }
   (:content, game.room.greeting())
 }
@@ -28,7 +28,8 @@ pub view Speech() {
     <Portrait mood={@mood}/>
     <div class="bubble" tabindex="-1">
       <p role="status">{@words}</p>
-      if hinting.shown is some(hint) {
+      // While she speaks of a locked mark, "Erase it" would seem to mean that one.
+      if game.refusal is none and hinting.shown is some(hint) {
         <div class="answers">
           if hint is not :locked_mistake(_, _) {
             <button class="primary small" on.click={hinting.accept()}>
