@@ -61,4 +61,8 @@ hgroup p { margin: 0; color: var(--muted-foreground); font-size: 0.9rem }
   /* For the same reason, they give up just the height that the trials take. */
   main { --trials-height: 2.3rem }
   .notes.trying { height: calc(var(--height) - var(--trials-height)) }
+
+  /* And they take back what a raised inventory gives up during a trial. */
+  main { --inventory-squeeze: 0.6rem }
+  .raised .notes.trying { height: calc(var(--height) - var(--trials-height) + var(--inventory-squeeze)) }
 }

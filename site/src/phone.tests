@@ -141,6 +141,19 @@ test "even at the foot of the page, the room keeps still whatever the cat says, 
   expect tab.is_visible("Next room") and room_box(tab) == before
 }
 
+test "it keeps still as trials come and go with the inventory raised, too" {
+  set_time_limit(120s)
+  tab = open_phone("ballroom")
+  tab.tap("Inventory")
+  tab.scroll_by(css(".toolbar"), 0.0, 2000.0)
+  expect tab.bounding_box(css("header")).y < -50.0
+  before = room_box(tab)
+  for (key, trials) in [("t", 1), ("d", 0)] {
+    tab.press(key)
+    expect open_trials(tab).size == trials and room_box(tab) == before
+  }
+}
+
 test "a wide window shows the inventory anyway, and has no button for it" {
   tab = open_phone("ballroom")
   expect tab.is_visible("Inventory")
@@ -211,4 +224,42 @@ test "in every room, each log's lengths are in sight with two trials, and the en
   tab.tap("Inventory")
   expect_in_sight(tab, ".trials li, .endings button, .desk li, .bubble")
   expect open_trials(tab).size == 2 and room_box(tab) == before
+}
+
+fn ask_in_two_trials(tab: BrowserTab) {
+  for key in ["t", "t", "h"] { tab.press(key) }
+  expect open_trials(tab).size == 2 and tab.is_visible("Got it")
+}
+
+test "in every room, a hint in two trials is in sight, and only a long one hides any lengths" {
+  set_time_limit(5m)
+  slugs = sample_slugs + ["grand-477", "2027-09-28"]
+  slug = slugs[each(0..slugs.size)]
+  tab = open_phone(slug)
+  before = room_box(tab)
+  hint_and_trials = ".trials li, .endings button, .bubble p, .answers button"
+
+  // The first hint is a short one.
+  ask_in_two_trials(tab)
+  for _ in clues_of(slug).logs {
+    tab.press("l")
+    expect_pencil_tools_in_sight(tab)
+    expect tab.bounding_boxes(css(".answers button")).all(box => box.height >= 24.0)
+  }
+
+  // The cat says most of a locked mistake, which these marks have.
+  all_shaded = clues_of(slug).givens.drawing().replace("?", "#")
+  tab.click("Inventory")
+  for marks in [some(all_shaded), before_longest_hint(slug, false)].filter_map(found => found) {
+    save_marks(tab, slug, marks)
+    ask_in_two_trials(tab)
+    expect_in_sight(tab, "{hint_and_trials}, .desk li")
+  }
+
+  save_marks(tab, slug, before_longest_hint(slug, true) else panic("no hint is about a log"))
+  ask_in_two_trials(tab)
+  expect_in_sight(tab, "{hint_and_trials}, .strip")
+  expect room_box(tab) == before
+  tab.tap("Got it")
+  expect_pencil_tools_in_sight(tab)
 }

@@ -27,4 +27,7 @@ li { position: relative; display: grid; justify-items: center; gap: 0.1rem; marg
   section { padding: 0.4rem 0.7rem; border-radius: 0.8rem }
   h3 { margin-bottom: 0.2rem }
   ul { --unit: 1.15rem; gap: 0.2rem 0.6rem }
+
+  /* The trials push it down, and a hint still has to fit below it. */
+  .crowded { padding-block: calc(0.4rem - var(--inventory-squeeze) / 2) }
 }

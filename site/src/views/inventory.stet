@@ -8,7 +8,10 @@ import ./pieces { Picture }
 pub view Inventory() {
   live (inventory, found) = (game.clues.inventory, game.survey.found)
 
-  <section aria-labelledby="inventory-title">
+  <section
+    class.crowded={game.is_in_trial and game.is_inventory_raised}
+    aria-labelledby="inventory-title"
+  >
     <h3 id="inventory-title">
       "Furniture " <small>"{@found.size} of {@inventory.size} found"</small>
     </h3>

@@ -23,8 +23,13 @@ fn remark() -> (Mood, Text) {
 
 pub view Speech() {
   live (mood, words) = remark()
+  live is_crowded = game.is_in_trial and game.clues.logs.size > 2 and (game.hidden_run is not none or game.is_inventory_raised)
 
-  <div class="speech mood-{@mood.name}" class.hinting={hinting.shown is not none}>
+  <div
+    class="speech mood-{@mood.name}"
+    class.hinting={hinting.shown is not none}
+    class.crowded={@is_crowded}
+  >
     <Portrait mood={@mood}/>
     <div class="bubble" tabindex="-1">
       <p role="status">{@words}</p>
