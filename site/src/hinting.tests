@@ -379,3 +379,9 @@ test "a click on a locked mark has the cat say why even over a hint, whose rings
   tab.click("Got it")
   expect said(tab).starts_with("Where's the furniture?")
 }
+
+test "How to play says what the cat does during a trial" {
+  tab = open_tab("/")
+  tab.click("How to play")
+  expect tab.is_visible("Hints work in a trial too.")
+}

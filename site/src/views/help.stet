@@ -53,7 +53,12 @@ pub view Help(on.close) {
       <li>
         <b>"Try opens a trial."</b>
         " Its marks are in hatched pencil, and your earlier ones are locked. You can open a second "
-        "trial inside it, whose pencil is dotted. Hints wait until they've ended."
+        "trial inside it, whose pencil is dotted."
+      </li>
+      <li>
+        <b>"Hints work in a trial too."</b>
+        " The cat reads pencil as any other mark, and writes in the innermost trial's pencil. She "
+        "never crosses a length out. If a wrong mark is locked, she says which trials to end first."
       </li>
       <li>
         <b>"Keep or Drop ends it."</b>

@@ -23,7 +23,9 @@ fn remark() -> (Mood, Text) {
 
 pub view Speech() {
   live (mood, words) = remark()
-  live is_crowded = game.is_in_trial and game.clues.logs.size > 2 and (game.hidden_run is not none or game.is_inventory_raised)
+  live is_crowded = game.is_in_trial
+    and game.clues.logs.size > 2
+    and (game.hidden_run is not none or game.is_inventory_raised)
 
   <div
     class="speech mood-{@mood.name}"
