@@ -5,7 +5,7 @@ import ./plan { Mark, Plan }
 import ./puzzle { Puzzle }
 import ./solver { next_round }
 import ./wording { advice, log_letter, place }
-import ./worksheet { Worksheet }
+import ./worksheet { Trial, Worksheet }
 
 // A locked mistake can't be erased until that many trials have ended. A step keeps the marks that
 // it was worked out from.
@@ -25,6 +25,26 @@ pub fn hint_for(puzzle: Puzzle, sheet: Worksheet, chosen_log: Size) -> Hint? {
     basis == marks and marks.agrees_with(room) and step.marking.is_true_in(room)
   }
 
+  // Whatever trials are open, a wrong mark never goes unmentioned.
+  claim if any cell: Cell { is_wrong(marks, room, cell) } {
+    result is some(:mistake(_) | :locked_mistake(_, _))
+  }
+
+  // She never offers to erase a mark that's locked.
+  claim if result is some(:mistake(cell)) { not sheet.is_locked(cell) }
+
+  // She only asks for trials to be ended if each one locks the mark, and no others do. Their pencil
+  // is all correct, so keeping them hands on no wrong guess.
+  claim if result is some(:locked_mistake(cell, trials)) {
+    1 <= trials <= sheet.trials.size and every at, trial in sheet.trials {
+      if at < sheet.trials.size - trials {
+        trial.marks.is_undecided(cell)
+      } else {
+        not trial.marks.is_undecided(cell) and has_right_pencil(trial, marks, room)
+      }
+    }
+  }
+
   if innermost_mistake(puzzle, sheet) is some((cell, trials)) {
     return if trials == 0 { :mistake(cell) } else { :locked_mistake(cell, trials) }
   }
@@ -33,10 +53,47 @@ pub fn hint_for(puzzle: Puzzle, sheet: Worksheet, chosen_log: Size) -> Hint? {
   :step(steps.first_where(step => log_of(step.reason) == chosen_log) else steps[0], sheet.marks)
 }
 
+spec fn is_wrong(marks: Plan, room: Plan, cell: Cell) -> Bool {
+  marks.has(cell) and not marks.is_undecided(cell) and marks.at(cell) != room.at(cell)
+}
+
+// Nothing that has been marked since the trial opened is wrong.
+spec fn has_right_pencil(trial: Trial, marks: Plan, room: Plan) -> Bool {
+  every cell: Cell {
+    not (trial.marks.is_undecided(cell) and is_wrong(marks, room, cell))
+  }
+}
+
+// Pencil gets the very step that the same marks would get if they were sure.
+pub proof fn steps_go_by_marks_alone(puzzle: Puzzle, a: Worksheet, b: Worksheet, chosen_log: Size) {
+  require identical(a.marks, b.marks)
+  claim if hint_for(puzzle, a, chosen_log) returns hint
+      and hint_for(puzzle, b, chosen_log) returns other {
+    if hint is some(:step(_, _)) { hint == other }
+  }
+}
+
 // Finds a wrong mark, and the number of trials that lock it. Looking from the innermost trial
 // outward means that the player is never told to end a trial whose own pencil is wrong.
 fn innermost_mistake(puzzle: Puzzle, sheet: Worksheet) -> (Cell, Size)? {
+  spec room = puzzle.secret()
+  spec marks = sheet.marks
+  spec open = sheet.trials.size
+  claim (result is none) == every cell: Cell { not is_wrong(marks, room, cell) }
+  claim if result is none and marks.width == room.width and marks.height() == room.height() {
+    marks.agrees_with(room)
+  }
+
+  claim if result is some((cell, trials)) {
+    is_wrong(marks, room, cell)
+      and trials <= open
+      and (every at in 0..open - trials { sheet.trials[at].marks.is_undecided(cell) })
+      and every at in open - trials..open { has_right_pencil(sheet.trials[at], marks, room) }
+  }
+
   for trials in 0..sheet.trials.size {
+    invariant every at in open - trials..open { has_right_pencil(sheet.trials[at], marks, room) }
+
     before = sheet.trials[sheet.trials.size - 1 - trials].marks
     pencil = sheet.marks.showing_only(before.cells().filter(cell => before.is_undecided(cell)))
     if puzzle.first_mistake(pencil) is some(cell) { return (cell, trials) }
@@ -148,6 +205,16 @@ pub fn Hint.apply(self, edit sheet: Worksheet) {
       any ring in @rings(old sheet.marks) { ring.cell == cell }
     }
   }
+
+  // No lock gets in a step's way, and its marks are in the innermost trial's pencil.
+  claim if self is :step(_, _) and not sheet.trials.is_empty() {
+    every ring in @rings(old sheet.marks) {
+      sheet.marks.at(ring.cell) == ring.mark and sheet.trial_of(ring.cell) == sheet.trials.size
+    }
+  }
+
+  // Each trial stays open and goes on trying its length, and no length is crossed out or restored.
+  claim sheet.trials == old sheet.trials and sheet.crossed_out == old sheet.crossed_out
 
   // So a true step never adds a wrong mark.
   claim every room: Plan {
