@@ -56,11 +56,6 @@ pub view Help(on.close) {
         "trial inside it, whose pencil is dotted."
       </li>
       <li>
-        <b>"Hints work in a trial too."</b>
-        " The cat reads pencil as any other mark, and writes in the innermost trial's pencil. She "
-        "never crosses a length out. If a wrong mark is locked, she says which trials to end first."
-      </li>
-      <li>
         <b>"Keep or Drop ends it."</b>
         " Keep makes its marks sure, or hands them to the trial outside it. Drop takes them away."
       </li>
@@ -75,6 +70,11 @@ pub view Help(on.close) {
         <b>"Crossing out is only your note,"</b>
         " and nobody checks it. The button beside a length crosses it out or restores it. Notes "
         "that you change in a trial are kept or dropped with it."
+      </li>
+      <li>
+        <b>"Hints work in a trial too."</b>
+        " The cat reads pencil as any other mark, and writes in the innermost trial's pencil. She "
+        "never crosses a length out. If a wrong mark is locked, she says which trials to end first."
       </li>
     </ul>
     <details class="wide-only">
