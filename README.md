@@ -11,6 +11,10 @@ There's a house of twelve rooms that teaches the game, a daily room, and surpris
 
 It's written in Stet, whose pages are experimental. It has only been tried in Chromium.
 
+## An open question
+
+Should the cat be able to erase a wrong mark that a trial has locked? Today she can't, so that Drop still restores everything exactly, and she asks you to end the trial first (rule 23).
+
 ## How to play
 
 - Click or drag to mark cells as floor or furniture, and click a mark to clear it. A right click uses the other brush.
@@ -18,7 +22,7 @@ It's written in Stet, whose pages are experimental. It has only been tried in Ch
 - Each log has a ghost, which follows it as far as your marks allow. Click a log to bring its ghost forward.
 - A piece of furniture loses its dust sheet once you've closed it in with floor.
 - **Hint** rings the easiest next step and explains it. Each ring has the sign of the brush to use: boards for floor, an armchair for furniture. A dotted line and a paw print show the sheet that the cat speaks of. If one of your marks is wrong, it gets a red circle and the eraser instead. A step stays up while you mark its cells as it says, and goes at any other change to the marks.
-- **Try** opens a trial, whose marks are in pencil: hatched for the first trial, and dotted for one inside it. The open trials are listed under the tools, with **Keep** and **Drop** to end the innermost.
+- **Try** opens a trial, whose marks are in pencil: hatched for the first trial, and dotted for one inside it. The open trials are listed under the tools, with **Keep** and **Drop** to end the innermost. **Hint** works there too, and writes in the innermost trial's pencil. If the wrong mark is a locked one, the cat says which trials to end before you erase it.
 - While the chosen ghost waits under a tail, that run's possible lengths are under the logs. Try one to pencil it in, and **Rule it out** if it doesn't work. The button beside a length crosses it out or restores it.
 - On a phone, **Inventory** brings the furniture up next to the room, and a second tap brings the logs back. So does a hint about a log, or another room.
 - In the room, the arrow keys move, F marks floor, X marks furniture and Delete erases. T opens a trial, K keeps it, D drops it and R rules its length out. **How to play** lists the other keys.
@@ -41,7 +45,7 @@ The brief gives the first two. The next four are decisions that it left open, an
 12. On a 390×780 phone, with no scrolling, the whole room can be seen together with a hint and its log, with an objection, or after one tap with the inventory. The open trials and their endings can always be seen with it, and so can the lengths, unless the inventory is up or a long hint needs their space. One tap puts either away. The room doesn't move when the cat speaks, or when trials and lengths come and go.
 13. **Old links last.** A daily or surprise address always leads to the same room, with the same logs, tails and pins.
 14. When two tabs save one room at the same instant, the later save may win.
-15. **A trial's marks are in pencil,** and go only on cells that were undecided when it opened. Earlier marks are locked: a drag passes over them, and a click on one has the cat say why. A second trial can be opened inside the first, but no third. Sure marks and each trial's pencil differ by more than color.
+15. **A trial's marks are in pencil,** and go only on cells that were undecided when it opened. Earlier marks are locked: a drag passes over them, and a click on one has the cat say why. If a hint is up, its rings stay, and its words and buttons come back at the next press in the room or on Hint. A second trial can be opened inside the first, but no third. Sure marks and each trial's pencil differ by more than color.
 16. **Keep** hands the innermost trial's marks and notes to the trial outside it, or makes them sure. **Drop leaves the marks and notes exactly as they were when the trial opened,** even across a reload.
 17. **The lengths under a tail** are listed, smallest first, while the chosen ghost waits in a hidden run. A length is listed if the run stays in the room, crosses no marked furniture and has no marked floor just past its end. That goes by the clues and your marks alone, pencil included, and if your marks are right, the true length is listed.
 18. Trying a length opens a trial, and pencils in just that run and its bump. **Rule it out** drops that trial, and crosses the length out outside it. The trial goes on trying that length even if you change its pencil, or keep a second trial into it.
@@ -63,7 +67,8 @@ The brief gives the first two. The next four are decisions that it left open, an
 - **The solver.** Whatever it marks is true of every room that fits the clues. So if it decides every cell, there's just one answer.
 - **One answer.** Every daily and surprise room has one, which is the secret room. The house's rooms have one if the solver finishes them, and a test runs it on all twelve.
 - **Winning.** A room counts as solved when its shaded cells are exactly the inventory, in pieces that don't touch, and every log is true of it. It counts at no other time. With one answer, that's when just the real furniture is shaded. Filling in the floor then changes only undecided cells, and leaves no trial open.
-- **Hints.** One that calls a mark wrong is right about that. A step is only offered when no mark is wrong, and its cells are true of the room. Following it adds no wrong mark, and accepting it marks just its cells. Accepting gives each ringed cell, unless it's given or locked, the mark that its ring asks for, and fills no cell that isn't ringed. What a hint points out is shaded in your marks. That there's a hint to give, that none is given during a trial, the reason that it gives, which sheet it points out, and how its rings are drawn and spoken are only tested.
+- **Hints.** One that calls a mark wrong is right about that. A step is only offered when no mark is wrong, and its cells are true of the room. Following it adds no wrong mark, and accepting it marks just its cells. Accepting gives each ringed cell, unless it's given or locked, the mark that its ring asks for, and fills no cell that isn't ringed. What a hint points out is shaded in your marks. That there's a hint to give, the reason that it gives, which sheet it points out, and how its rings are drawn and spoken are only tested.
+- **Hints in a trial.** All of that holds of pencil too, and if any mark is wrong, the hint is about a wrong one. A step is the very one that the same marks would get if they were sure, and accepting it puts each ringed cell in the innermost trial's pencil. Accepting a hint changes no note, ends no trial and leaves the length that's being tried, though solving the room then ends the trials. A mistake that's offered for erasing is never locked. For a locked one, the hint counts just the trials that lock it, and none of their pencil is wrong. That following the hints reaches the answer is only tested.
 - **The ride** has each log's runs, from its dock to its last entry, over the room that it's given.
 
 The proofs are about the rules, and stop where the page takes their answers. They cover calls that return, so they don't say that the generator or the solver ever finishes. They take on trust a few lines that the claims share with the code: what's marked at a cell, which cells can be marked, when a length can be tried or a trial ended, where a run ends and the next begins, how pieces are counted, and the table of their sizes. The tests check those against searches with their own vacuum, against a model of the trials as sheets of tracing paper, and against sizes that are written out.
@@ -79,7 +84,7 @@ Two rules are checked each time a room is made, and what's proved is that no roo
 
 ## What's only tested
 
-- That the solver finishes each room of the house, and that hints alone can finish a room from marks that are partly wrong.
+- That the solver finishes each room of the house, and that hints alone can finish a room from marks that are partly wrong, with no trial open, one or two, whether you keep or drop those that the cat says to end.
 - That a room which keeps the rules is accepted, and that the generator finishes and follows its recipe. Outside the tests, it has made all 300,000 surprises and the daily rooms for a hundred years from 2027. The largest rooms took from a tenth to half a second each in Chromium, on the few that were timed.
 - That the page draws the clues as they are. Distances, headings, docks, ghosts' letters, pins and the inventory are read back in the whole house, a daily room and a surprise of each size. Each kind of piece is measured on the screen, both ways round.
 - That addresses keep their rooms. The tests hold fingerprints of the clues of 1,100 surprises of each size, the daily rooms of 2026 to 2029 and the house. slow/every_room.stet has those of all 300,000 surprises and the daily rooms to 2126, and is run by hand.
@@ -87,7 +92,7 @@ Two rules are checked each time a room is made, and what's proved is that no roo
 - That trials and notes are saved exactly. The model's test saves and reloads after every step, and the page's tests add other rooms, a second tab and saves from before there were trials.
 - Which unfinished shapes are crossed out, and the words of the cat, her hints and the ghosts.
 - The labels and announcements for a screen reader, and the letters of up to five ghosts on one cell.
-- What a 390×780 phone shows, in the whole house, daily rooms and surprises of each size, each with its longest hints, and with two trials and up to ten lengths. That's with one set of fonts. With much larger text, the box that holds the cat and the logs scrolls.
+- What a 390×780 phone shows, in the whole house, daily rooms and surprises of each size, each with its longest hints, in a trial and out of one, and with two trials and up to ten lengths. In a trial, a hint of three lines can push a second row of lengths partly out of sight, until **Got it** is tapped. That's with one set of fonts. With much larger text, the box that holds the cat and the logs scrolls.
 - All else that the page draws and does: the ride's timing, the pointer and the keys, double clicks, the question before Start over, undo, saving and two tabs at once.
 
 As a check on what the proofs mean by an answer, a search that shares no logic with the rules counts the answers to the whole house, to 35 daily rooms and to surprises of every size.
