@@ -58,20 +58,25 @@ The brief gives the first two. The next four are decisions that it left open, an
 ## What's proved
 
 - **Distances.** In every puzzle, each readable entry is the length of a run that crosses only floor and has a wall or furniture ahead of it. The runs start at the dock, with a right turn between each and the next.
-- **The ghost.** Whatever the marks, its trail crosses only cells that are marked as floor, and bumps only into walls and furniture that's marked or given. It goes on until the log ends, the next cell is undecided or the marks contradict the log, and it gives the right one of those as its reason.
-- **No false alarms.** If every mark is right, the ghost reports no conflict and stays on the real vacuum's route.
+- **The ghost.** Whatever the marks, its route crosses only cells that are marked as floor, and bumps only into walls and furniture that's marked or given. It goes on until the log ends, the next cell is undecided or the marks contradict the log, and it gives the right one of those as its reason.
+- **No false alarms from a ghost.** If every mark is right, the ghost reports no conflict and stays on the real vacuum's route. That the cat doesn't object to the shape of rightly marked furniture is only tested.
 - **Pieces.** A piece is only uncovered if it has its kind's shape, all of its cells are shaded, it's closed in, and no other shaded cell touches it. The pieces that are found and those that are missing add up to the inventory. That a finished piece does get uncovered before the room is solved is only tested.
 - **Givens.** The docks and the pinned cells are given, and nothing else is. They agree with the room, and no change to the marks can alter one. Marking a cell changes no other.
-- **Trials.** At most two are open, and nothing can change a mark that was there when an open trial began. A trial records the marks and notes as it opens, nothing that's done in it changes that record, and Drop restores it exactly. Rule it out does the same, and crosses out just the length that was tried. Keep changes no mark or note, and a note changes no mark and no other note. That all of this lasts through a reload, and which trial's pencil a cell is shown in, are only tested.
-- **Lengths.** They're listed just when the ghost is waiting in a hidden run, smallest first, and are exactly those that rule 17 gives. If every mark is right, the true length is among them. Trying one opens a trial, marks the run's undecided cells as floor and its undecided bump as furniture, and changes no other cell. It does nothing if the length is unlisted or crossed out, or two trials are open.
+- **Trials.** At most two are open. While one is open, the marks from before it can't be changed. Drop restores the marks and notes exactly as they were when it opened. Rule it out does the same, and crosses out just the length that was tried. Keep changes no mark or note, and a note changes no mark and no other note.
+- **Lengths.** They're listed just when the ghost is waiting in a hidden run, smallest first, and are exactly those that rule 17 gives. If every mark is right, the true length is among them. Trying one opens a trial, marks the run's undecided cells as floor and its undecided bump as furniture, and changes no other cell. That you can't try one while it's crossed out, or while two trials are open, is only tested.
 - **The solver.** Whatever it marks is true of every room that fits the clues. So if it decides every cell, there's just one answer.
-- **One answer.** Every daily and surprise room has one, which is the secret room. The house's rooms have one if the solver finishes them, and a test runs it on all twelve.
-- **Winning.** A room counts as solved when its shaded cells are exactly the inventory, in pieces that don't touch, and every log is true of it. It counts at no other time. With one answer, that's when just the real furniture is shaded. Filling in the floor then changes only undecided cells, and leaves no trial open.
-- **Hints.** One that calls a mark wrong is right about that. A step is only offered when no mark is wrong, and its cells are true of the room. Following it adds no wrong mark, and accepting it marks just its cells. Accepting gives each ringed cell, unless it's given or locked, the mark that its ring asks for, and fills no cell that isn't ringed. What a hint points out is shaded in your marks. That there's a hint to give, the reason that it gives, which sheet it points out, and how its rings are drawn and spoken are only tested.
-- **Hints in a trial.** All of that holds of pencil too, and if any mark is wrong, the hint is about a wrong one. A step is the very one that the same marks would get if they were sure, and accepting it puts each ringed cell in the innermost trial's pencil. Accepting a hint changes no note, ends no trial and leaves the length that's being tried, though solving the room then ends the trials. A mistake that's offered for erasing is never locked. For a locked one, the hint counts just the trials that lock it, and none of their pencil is wrong. That following the hints reaches the answer is only tested.
-- **The ride** has each log's runs, from its dock to its last entry, over the room that it's given.
+- **One answer.** Every daily and surprise room has just one, because the solver checks each room as it's made. The house's rooms have one if the solver finishes them, and a test runs it on all twelve.
+- **Winning.** A room counts as solved just when its shaded cells are exactly the inventory, in pieces that don't touch, and every log is true of it. In a room with one answer, that means shading the real furniture and nothing else. Filling in the floor then changes only undecided cells, and leaves no trial open.
+- **Hints are true,** in a trial or out of one. If any mark is wrong, the hint is about a wrong mark, and the cat never calls a right one wrong. Otherwise, any step that she gives is true of the room, and is the one that the same marks would get if they were all sure. Any furniture that she points out is already shaded. That she always has a hint to give, that her reason is the right one, and that following her reaches the answer are only tested.
+- **Accepting a hint** erases the one wrong mark, or gives each ringed cell the mark that its ring asks for and fills no other. In a trial, those marks go in the innermost trial's pencil. No note changes, and each trial stays open and goes on trying its length, unless the room is then solved.
+- **Locked mistakes.** The cat never offers to erase a locked mark. She asks you to end just the trials that lock it, and only when none of their own pencil is wrong.
+- **The ride's route** has every run of every log, from its dock to its last entry.
 
-The proofs are about the rules, and stop where the page takes their answers. They cover calls that return, so they don't say that the generator or the solver ever finishes. They take on trust a few lines that the claims share with the code: what's marked at a cell, which cells can be marked, when a length can be tried or a trial ended, where a run ends and the next begins, how pieces are counted, and the table of their sizes. The tests check those against searches with their own vacuum, against a model of the trials as sheets of tracing paper, and against sizes that are written out.
+The proofs leave three gaps, which only tests cover.
+
+- **The page.** The proofs are about the rules, and not about what's drawn, spoken or saved. So they don't cover moving a ghost or the vacuum along its route, showing pencil and rings, the cat's words, Undo and Redo, Start over or a reload.
+- **Finishing.** They don't say that the generator or the solver ever finishes.
+- **A few definitions** are taken on trust, since the claims share them with the code: what's marked at a cell, which cells can be marked and which are locked, when a length can be tried or a trial ended, where a run ends and the next begins, how pieces are counted, and the table of their sizes. The tests check those against searches with their own vacuum, against a model of the trials as sheets of tracing paper, and against sizes that are written out.
 
 ## What's checked
 
