@@ -63,6 +63,13 @@ pub fn mark(tab: BrowserTab, drawing: Str) {
   }
 }
 
+// Holds a key down through five repeats.
+pub fn hold(tab: BrowserTab, key: Str) {
+  tab.key_down(key)
+  for _ in 0..5 { tab.key_repeat(key) }
+  tab.key_up(key)
+}
+
 pub fn solve_hallway(tab: BrowserTab) { mark(tab, "????? ????? #???? #???#") }
 
 // Asks for a hint and accepts it, this many times.

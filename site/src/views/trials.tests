@@ -1,7 +1,7 @@
 import test_tabs { BrowserTab, css, open_tab }
 import ../playing {
-  attribute_of, cat_says, cell, mark, open_trials, save_marks, shown_marks, shown_pencil,
-  solve_hallway,
+  attribute_of, cat_says, cell, choose_log, hold, mark, open_trials, save_marks, shown_lengths,
+  shown_marks, shown_pencil, solve_hallway, take_hints,
 }
 
 with test_tabs
@@ -75,6 +75,37 @@ test "a double click ends only one trial" {
   tab = open_two_trials()
   tab.double_click(each("Keep", "Drop"))
   expect open_trials(tab) == ["Trial 1"]
+}
+
+test "a held key ends only the inner trial, and a second press ends the other" {
+  set_time_limit(240s)
+  tab = open_tab("/?room=ballroom")
+  take_hints(tab, 14)
+  choose_log(tab, "A")
+  tab.click("Try 5")
+  first_pencil = shown_pencil(tab)
+  choose_log(tab, "E")
+  tab.click("Try 2")
+
+  key = each("r", "d", "k")
+  hold(tab, key)
+  expect open_trials(tab) == ["Trial 1: A's run 3 is 5"]
+  if key != "k" { expect shown_pencil(tab) == first_pencil }
+  expect shown_lengths(tab).contains("(2)") == (key == "r")
+
+  tab.press("r")
+  choose_log(tab, "A")
+  expect open_trials(tab).is_empty() and shown_lengths(tab) == "3 4 (5) 6 7"
+}
+
+test "a held T or a double click on Try opens one trial, and two presses open two" {
+  tab = open_tab("/")
+  each(hold(tab, "t"), tab.double_click("Try"))
+  expect open_trials(tab) == ["Trial 1"]
+  tab.click("Undo")
+  expect open_trials(tab).is_empty() and tab.is_disabled("Undo")
+  for _ in 0..2 { tab.press("t") }
+  expect open_trials(tab) == ["Trial 1", "Trial 2"]
 }
 
 test "trials last through a reload, another room and a second tab, and are still dropped one by one" {
