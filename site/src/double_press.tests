@@ -1,5 +1,5 @@
 import test_tabs { BrowserTab, css, open_blank_tab, open_tab, wait }
-import ./playing { cell, save_marks, shown_marks }
+import ./playing { cell, choose_log, hold, open_trials, save_marks, shown_marks }
 
 with test_tabs
 
@@ -135,4 +135,89 @@ test "a double press on Start over never erases, even where the yes comes up und
   wait(600ms)
   pointer.press(tab, point)
   expect saved(tab) != before
+}
+
+// Every control that opens or ends a trial, with the number that are open before and after one
+// press.
+table TrialControl | label: Str    | shortcut: Str? | before: Int | after: Int {
+  try_button       | "Try"         | "t"            | 0           | 1
+  length           | "Try 0"       | none           | 0           | 1
+  keep             | "Keep"        | "k"            | 2           | 1
+  drop             | "Drop"        | "d"            | 2           | 1
+  rule_out         | "Rule it out" | "r"            | 2           | 1
+}
+
+// The gallery's log C has two tails in a row, so each control could act twice.
+fn TrialControl.show(self, pointer: Pointer) -> BrowserTab {
+  (width, height) = if pointer == :finger { (390, 780) } else { (1280, 800) }
+  tab = pointer.open("gallery", width, height)
+  save_marks(tab, "gallery", "??????.?? ?.??????? ?.??????? ?.?????.? ?#??????? ?????????")
+  choose_log(tab, "C")
+  for _ in 0..@before { tab.press_in("Try 0", "enter") }
+  expect open_trials(tab).size == @before
+  wait(1s)
+  tab
+}
+
+// The browser doesn't count two clicks together if the mouse slips between them.
+type Gesture = held_shortcut | held_enter | held_space | double_click | slipped_click | double_tap
+
+fn Gesture.make(self, tab: BrowserTab, control: TrialControl, pointer: Pointer) {
+  match self {
+    :held_shortcut => hold(tab, control.shortcut else panic("it has no shortcut"))
+    :held_enter | :held_space => {
+      tab.focus(control.label)
+      hold(tab, if self == :held_enter { "enter" } else { "space" })
+    }
+    :double_click => tab.double_click(control.label)
+    :slipped_click | :double_tap => {
+      point = middle(tab, control.label)
+      pointer.press(tab, point)
+      wait(200ms)
+      pointer.press(
+        tab,
+        if self == :double_tap { point } else { Point { ..point, x: point.x + 8.0 } },
+      )
+    }
+  }
+}
+
+test "however a control is held or pressed twice, one trial opens or ends, and then another can" {
+  set_time_limit(120s)
+  control = TrialControl.all[each(0..TrialControl.all.size)]
+  gesture = Gesture.all[each(0..Gesture.all.size)]
+  if gesture == :held_shortcut and control.shortcut is none { return }
+  pointer = if gesture == :double_tap { Pointer.finger } else { Pointer.mouse }
+  tab = control.show(pointer)
+  gesture.make(tab, control, pointer)
+  expect open_trials(tab).size == control.after
+
+  wait(600ms)
+  gesture.make(tab, control, pointer)
+  expect open_trials(tab).size == 2 - control.before
+}
+
+test "a key counts straight after a double click, and so does a tap on another control" {
+  set_time_limit(120s)
+  tab = Pointer.finger.open("hallway", 390, 780)
+  tab.double_click("Try")
+  each(tab.press("t"), tab.press_in("Try", "enter"))
+  for (label, trials) in [("Keep", 1), ("Try", 2)] {
+    tab.tap(label)
+    expect open_trials(tab).size == trials
+  }
+}
+
+test "held arrows, Undo and Redo go on repeating" {
+  tab = open_tab("/")
+  tab.focus(cell(0, 0))
+  for key in ["t", "t", "f"] { tab.press(key) }
+  hold(tab, "right")
+  expect tab.is_focused(cell(4, 0))
+  tab.key_down("ctrl")
+  hold(tab, "z")
+  expect open_trials(tab).is_empty() and tab.is_disabled("Undo")
+  tab.key_down("shift")
+  hold(tab, "z")
+  expect open_trials(tab).size == 2 and tab.is_disabled("Redo")
 }
