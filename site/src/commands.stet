@@ -31,7 +31,7 @@ pub fn hear(event: KeyEvent) {
     :undo => game.undo_step()
     :redo => game.redo_step()
     :hint => hinting.ask()
-    :open_trial => game.open_trial()
-    :end_trial(ending) => game.end_trial(ending)
+    :open_trial => game.open_trial(:key(event))
+    :end_trial(ending) => game.end_trial(:key(event), ending)
   }
 }

@@ -4,8 +4,9 @@ import browser
 
 const longest_gap_ms = 500.0
 const reach_pixels = 24.0
+const slip_pixels = 10.0
 
-data Release { event: MouseEvent, time_ms: F64, is_second_half: Bool }
+data Release { event: browser.PointerEvent, time_ms: F64, is_second_half: Bool }
 
 var last_release: Release? = none
 
@@ -23,6 +24,18 @@ fn repeats_last(x: F64, y: F64, time_ms: F64) -> Bool {
   time_ms - last.time_ms < longest_gap_ms
     and (x - last.event.client_x).abs() <= reach_pixels
     and (y - last.event.client_y).abs() <= reach_pixels
+}
+
+// Whether two clicks make one double click or tap. The browser's own count goes by the player's
+// settings, but it misses a mouse that has slipped, and some phones don't count taps.
+pub fn are_halves(first: PointerEvent, second: PointerEvent) -> Bool {
+  distance = max((second.client_x - first.client_x).abs(), (second.client_y - first.client_y).abs())
+  is_quick = second.time_stamp - first.time_stamp < longest_gap_ms
+  if @last_release?.event.pointer_type == "mouse" {
+    second.click_count > 1 or (is_quick and 0.0 < distance <= slip_pixels)
+  } else {
+    is_quick and distance <= reach_pixels
+  }
 }
 
 // Whether this press comes just after one in the same place, on something that has since gone.

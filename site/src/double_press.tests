@@ -139,12 +139,12 @@ test "a double press on Start over never erases, even where the yes comes up und
 
 // Every control that opens or ends a trial, with the number that are open before and after one
 // press.
-table TrialControl | label: Str    | shortcut: Str? | before: Int | after: Int {
-  try_button       | "Try"         | "t"            | 0           | 1
-  length           | "Try 0"       | none           | 0           | 1
-  keep             | "Keep"        | "k"            | 2           | 1
-  drop             | "Drop"        | "d"            | 2           | 1
-  rule_out         | "Rule it out" | "r"            | 2           | 1
+table TrialControl | selector: Str              | shortcut: Str? | before: Int | after: Int {
+  try_button       | ".aids button:first-child" | "t"            | 0           | 1
+  length           | ".length:first-child .try" | none           | 0           | 1
+  keep             | ".endings :nth-child(1)"   | "k"            | 2           | 1
+  drop             | ".endings :nth-child(2)"   | "d"            | 2           | 1
+  rule_out         | ".endings :nth-child(3)"   | "r"            | 2           | 1
 }
 
 // The gallery's log C has two tails in a row, so each control could act twice.
@@ -153,7 +153,7 @@ fn TrialControl.show(self, pointer: Pointer) -> BrowserTab {
   tab = pointer.open("gallery", width, height)
   save_marks(tab, "gallery", "??????.?? ?.??????? ?.??????? ?.?????.? ?#??????? ?????????")
   choose_log(tab, "C")
-  for _ in 0..@before { tab.press_in("Try 0", "enter") }
+  for _ in 0..@before { tab.press_in(css(TrialControl.length.selector), "enter") }
   expect open_trials(tab).size == @before
   wait(1s)
   tab
@@ -166,12 +166,12 @@ fn Gesture.make(self, tab: BrowserTab, control: TrialControl, pointer: Pointer) 
   match self {
     :held_shortcut => hold(tab, control.shortcut else panic("it has no shortcut"))
     :held_enter | :held_space => {
-      tab.focus(control.label)
+      tab.focus(css(control.selector))
       hold(tab, if self == :held_enter { "enter" } else { "space" })
     }
-    :double_click => tab.double_click(control.label)
+    :double_click => tab.double_click(css(control.selector))
     :slipped_click | :double_tap => {
-      point = middle(tab, control.label)
+      point = middle(tab, css(control.selector))
       pointer.press(tab, point)
       wait(200ms)
       pointer.press(

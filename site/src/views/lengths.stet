@@ -28,7 +28,7 @@ view Length(hidden: HiddenRun, length: Size) {
       class="plain try"
       aria-label={if @is_crossed_out { "{length}, crossed out" }}
       disabled={not hidden.can_try(game.sheet, length)}
-      on.click={game.try_length(length)}
+      on.click={game.try_length(:click(event), length)}
     >
       if not @is_crossed_out { <span>"Try "</span> }
       <b>{length}</b>

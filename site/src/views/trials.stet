@@ -22,7 +22,9 @@ pub view Trials() {
       // Each trial has buttons of its own, so that a double click can't end both.
       <div class="endings" key={@trials.size}>
         for ending in Ending.all if game.sheet.can_end_trial(ending) {
-          <button class="small" on.click={game.end_trial(ending)}>{ending.label}</button>
+          <button class="small" on.click={game.end_trial(:click(event), ending)}>
+            {ending.label}
+          </button>
         }
       </div>
     }
