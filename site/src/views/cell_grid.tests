@@ -89,6 +89,33 @@ test "a second finger is ignored, and a touch that's canceled keeps its marks" {
   expect shown_marks(tab) == ".?.?? ????? ????? ???.?"
 }
 
+test "a pinch on the room marks nothing, and leaves Undo and Redo as they were" {
+  set_time_limit(120s)
+  tab = open_blank_tab()
+  tab.add_touch_screen()
+  tab.resize(390, 780)
+  tab.visit("/?room=ballroom")
+  fresh = shown_marks(tab)
+  tab.tap("Furniture")
+  tab.tap(cell(0, 0))
+  tab.tap("Undo")
+
+  tab.finger_down(cell(4, 4), 18.0, 18.0)
+  tab.finger_down(cell(5, 4), 18.0, 18.0, finger: 2)
+  tab.finger_move(cell(1, 4), 18.0, 18.0)
+  tab.finger_move(cell(8, 4), 18.0, 18.0, finger: 2)
+  tab.finger_up()
+  tab.finger_up(finger: 2)
+  expect shown_marks(tab) == fresh and tab.is_disabled("Undo")
+  if each(false, true) {
+    tab.reload()
+    expect shown_marks(tab) == fresh
+  } else {
+    tab.click("Redo")
+    expect shown_marks(tab) == "#{fresh[1..]}"
+  }
+}
+
 test "furniture that's given is pinned, and can't be changed" {
   tab = open_tab("/?room=study")
   expect tab.attribute(css(".pin"), "transform") == "translate(250 150)"
