@@ -1,3 +1,4 @@
+import random
 import test_tabs { BrowserTab, css, open_blank_tab, open_tab }
 import ../playing { cell, mark, shown_marks }
 
@@ -114,6 +115,60 @@ test "a pinch on the room marks nothing, and leaves Undo and Redo as they were" 
     tab.click("Redo")
     expect shown_marks(tab) == "#{fresh[1..]}"
   }
+}
+
+// Everything that the room's picture, its labels and the save say about the marks.
+fn marks_everywhere(tab: BrowserTab) -> (Text, Int, Text?) {
+  (shown_marks(tab), tab.count(css(".darkness.lifted")), tab.stored(:local, "cats-cleaning-log"))
+}
+
+test "from a second finger's landing until the last has lifted, nothing is marked, whatever they do" {
+  set_time_limit(120s)
+  var rng = random.new(each(0..16))
+  tab = open_blank_tab()
+  tab.add_touch_screen()
+  tab.resize(390, 780)
+  tab.visit("/")
+
+  // One more cell of furniture would solve the room, and there's a step each to undo and to redo.
+  mark(tab, "????? ????? #???? #????")
+  if rng.chance(0.5) { tab.click("Try") }
+  tab.click(cell(2, 0))
+  tab.click("Undo")
+  tab.click(["Floor", "Furniture", "Erase"][rng.below(3)])
+  before = marks_everywhere(tab)
+  places = [cell(4, 3), cell(0, 2), cell(0, 3), cell(2, 1), cell(3, 3), css("h2")]
+
+  var fingers: List<Int> = [1]
+  tab.finger_down(places[rng.below(places.size)], 10.0, 10.0)
+  if rng.chance(0.5) { tab.finger_move(places[rng.below(places.size)], 10.0, 10.0) }
+  for step in 2..=8 {
+    (place, at) = (places[rng.below(places.size)], rng.below(fingers.size))
+    match if step == 2 { 0 } else { rng.below(3) } {
+      0 => {
+        tab.finger_down(place, 10.0, 12.0, finger: step)
+        fingers.push(step)
+      }
+      1 if fingers.size > 1 => tab.finger_up(finger: fingers.remove(at))
+      else => tab.finger_move(place, 14.0, 10.0, finger: fingers[at])
+    }
+
+    expect marks_everywhere(tab) == before
+  }
+
+  if rng.chance(0.3) {
+    tab.cancel_touch()
+  } else {
+    for finger in fingers { tab.finger_up(finger: finger) }
+  }
+
+  expect marks_everywhere(tab) == before
+  tab.click("Redo")
+  expect shown_marks(tab) == "??#?? ????? #???? #??.?" and tab.is_disabled("Redo")
+  tab.click("Undo")
+  tab.click("Floor")
+  tab.tap(cell(0, 0))
+  expect shown_marks(tab) == ".???? ????? #???? #??.?"
 }
 
 test "furniture that's given is pinned, and can't be changed" {
