@@ -7,6 +7,7 @@ There's a house of twelve rooms that teaches the game, a daily room, and surpris
     stet run --watch    # serves it at http://127.0.0.1:8080
     stet prove          # proves the claims
     stet test           # runs the tests, some of them in Chromium
+    stet test --scripts # also runs the scripts in test/, which need Python and Chromium
     stet release        # writes the site to site/dist
 
 It's written in Stet, whose pages are experimental. It has only been tried in Chromium.
@@ -55,6 +56,7 @@ The brief gives the first two. The next four are decisions that it left open, an
 22. **Hints work in a trial.** The cat reads pencil as any other mark: she rings a wrong one if there is one, and otherwise gives the step that she'd give if the marks were all sure. Accepting a hint is one step for Undo, and changes only the innermost trial's pencil. It crosses out no length and restores none, and the trial stays open and goes on trying its length, unless the room is solved.
 23. **Doing what the hints say always leads to the answer,** whatever trials are open. The cat can't erase a locked mark, as that would break rules 15 and 16. So she looks for a wrong mark in the innermost trial first, then in the one outside it, and then among the sure marks. If the one that she rings is locked, she offers no **Erase it**, and says to keep or drop the trial, or both trials, and then erase it.
 24. **One press opens or ends one trial at most,** however long it's held, and so does one double click or double tap. Two separate presses do two. Held arrow keys, Undo and Redo go on repeating.
+25. **Two fingers zoom, and never leave a mark changed.** Once a second finger lands, on the room or beside it, the marks, Undo and Redo are as they were before the first did. Nothing is marked until all fingers have lifted.
 
 ## What's proved
 
@@ -100,6 +102,7 @@ Two rules are checked each time a room is made, and what's proved is that no roo
 - The labels and announcements for a screen reader, and the letters of up to five ghosts on one cell.
 - What a 390×780 phone shows, in the whole house, daily rooms and surprises of each size, each with its longest hints, in a trial and out of one, and with two trials and up to ten lengths. In a trial, a hint of three lines can push a second row of lengths partly out of sight, until **Got it** is tapped. That's with one set of fonts. With much larger text, the box that holds the cat and the logs scrolls.
 - That one press opens or ends one trial. Each of the trials' controls is tried with held keys, a double click, one that slips and a double tap.
+- That two fingers zoom and mark nothing, in random gestures with several fingers on the room and beside it.
 - All else that the page draws and does: the ride's timing, the pointer and the keys, double clicks, the question before Start over, undo, saving and two tabs at once.
 
 As a check on what the proofs mean by an answer, a search that shares no logic with the rules counts the answers to the whole house, to 35 daily rooms and to surprises of every size.

@@ -124,6 +124,11 @@ pub fn end_stroke() {
   settle()
 }
 
+// Nothing has been recorded or saved until a stroke ends, so Undo and Redo stay as they were.
+pub fn cancel_stroke() {
+  if @stroke.take() is some(canceled) { @sheet = canceled.before }
+}
+
 pub fn undo_step() {
   end_stroke()
   hinting.dismiss()

@@ -3,7 +3,7 @@
   inset: var(--thickness);
   display: grid;
   grid-auto-rows: minmax(0, 1fr);
-  touch-action: none;
+  touch-action: pinch-zoom;
   user-select: none;
   -webkit-user-select: none;
   -webkit-tap-highlight-color: transparent;

@@ -1,4 +1,5 @@
 // A clear grid of buttons that lies over the room's picture, and takes the pointer and the keys.
+import browser
 import ../double_press
 import ../game
 import ../hinting
@@ -12,8 +13,8 @@ const right_button = 2
 // The one cell that Tab stops at.
 var cursor = Cell { x: 0, y: 0 }
 
-// The pointer that's making a stroke. Any other finger is ignored meanwhile.
-var pointer_id: Int? = none
+// The press that began the stroke. No finger can begin another meanwhile.
+var pointer: PointerEvent? = none
 
 pub view CellGrid() {
   live marks = game.sheet.marks
@@ -23,9 +24,12 @@ pub view CellGrid() {
     class="cells"
     role="grid"
     aria-label="The room"
-    on.mount={double_press.watch_releases()}
+    on.mount={
+      double_press.watch_releases()
+      watch_fingers()
+    }
     on.pointerdown={}
-    on.pointermove={if @pointer_id == event.id { game.drag_to(cell_under(event)) }}
+    on.pointermove={if @pointer?.id == event.id { game.drag_to(cell_under(event)) }}
     on.pointerup={if lifts_pointer(event) { game.release() }}
     on.pointercancel={if lifts_pointer(event) { game.end_stroke() }}
     on.contextmenu.prevent={}
@@ -69,10 +73,10 @@ fn label(cell: Cell) -> Text {
 }
 
 fn press(event: PointerEvent, cell: Cell) {
-  if event.touch and @pointer_id is not none { return }
+  if event.touch and @pointer is not none { return }
   if event.button != main_button and event.button != right_button { return }
   if double_press.is_stray(event) { return }
-  @pointer_id = event.id
+  @pointer = event
   game.press(cell, if event.button == right_button { other_brush(game.brush) } else { game.brush })
 }
 
@@ -81,9 +85,21 @@ fn other_brush(brush: Mark) -> Mark {
 }
 
 fn lifts_pointer(event: PointerEvent) -> Bool {
-  if @pointer_id != event.id { return false }
-  @pointer_id = none
+  if @pointer?.id != event.id { return false }
+  @pointer = none
   true
+}
+
+// Two fingers are for zooming, wherever the other one is. A finger's touchstart comes straight
+// after its pointerdown, so this also takes back any stroke that a later one begins. Pointer events
+// wouldn't do, since they forget the fingers that the browser has taken over.
+fn watch_fingers() {
+  document.on_touchstart(event => {
+    if event.touches.size > 1 and @pointer?.touch == true {
+      @pointer = none
+      game.cancel_stroke()
+    }
+  })
 }
 
 // Past the edge of the room, this is a cell of the wall.

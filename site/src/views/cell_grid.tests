@@ -75,14 +75,11 @@ test "a drag is one step, and ends when it's let go outside the room" {
   expect shown_marks(tab) == blank
 }
 
-test "a second finger is ignored, and a touch that's canceled keeps its marks" {
+test "a touch that's canceled keeps its marks" {
   tab = open_blank_tab()
   tab.add_touch_screen()
   tab.visit("/")
   tab.finger_down(cell(0, 0), 10.0, 10.0)
-  tab.finger_down(cell(4, 2), 10.0, 10.0, finger: 2)
-  tab.finger_move(cell(4, 1), 10.0, 10.0, finger: 2)
-  tab.finger_up(finger: 2)
   tab.finger_move(cell(2, 0), 10.0, 10.0)
   tab.cancel_touch()
   expect shown_marks(tab) == "...?? ????? ????? ???.?"
