@@ -1,7 +1,8 @@
 // What a 390×780 phone shows with no scrolling.
 import test_tabs { BoundingBox, BrowserTab, css, open_blank_tab, wait }
 import ./playing {
-  answer_to, cell, clues_of, open_trials, sample_slugs, save_marks, shown_lengths, take_hints,
+  answer_to, cell, clues_of, encloses, open_trials, sample_slugs, save_marks, shown_lengths,
+  take_hints,
 }
 import ./rules/catalog { RoomId }
 import ./rules/hints { hint_for }
@@ -19,11 +20,6 @@ fn open_phone(slug: Str) -> BrowserTab {
 }
 
 fn room_box(tab: BrowserTab) -> BoundingBox { tab.bounding_box(css(".walls")) }
-
-fn encloses(outer: BoundingBox, inner: BoundingBox) -> Bool {
-  outer.x <= inner.x <= outer.x + outer.width - inner.width
-    and outer.y <= inner.y <= outer.y + outer.height - inner.height
-}
 
 // The page hasn't scrolled, and all of these are on the screen with the whole room and its tools.
 // None covers another, and the box round the cat and the logs cuts none off.

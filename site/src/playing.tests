@@ -1,5 +1,5 @@
 // Helpers that play the page as a person would.
-import test_tabs { BrowserTab, css }
+import test_tabs { BoundingBox, BrowserTab, css }
 import ./rules/backtracking { search_answers }
 import ./rules/catalog { RoomId }
 import ./rules/puzzle { Clues }
@@ -106,3 +106,8 @@ pub fn attribute_of(tab: BrowserTab, selector: Str, name: Str) -> Text {
 }
 
 pub fn middle_of(x: Int, y: Int) -> Text { "translate({100 * x + 50} {100 * y + 50})" }
+
+pub fn encloses(outer: BoundingBox, inner: BoundingBox) -> Bool {
+  outer.x <= inner.x <= outer.x + outer.width - inner.width
+    and outer.y <= inner.y <= outer.y + outer.height - inner.height
+}

@@ -45,7 +45,10 @@ pub view Toolbar() {
     </div>
     <div class="aids">
       // With `disabled`, it would lose the focus as it opened the last trial.
-      <button aria-disabled={not game.sheet.can_open_trial()} on.click={game.open_trial(:click(event))}>
+      <button
+        aria-disabled={not game.sheet.can_open_trial()}
+        on.click={game.open_trial(:click(event))}
+      >
         <Icon name={icons.pencil}/>"Try"
       </button>
       <button on.click={hinting.ask()}><Icon name={icons.lightbulb}/>"Hint"</button>
