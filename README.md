@@ -25,7 +25,7 @@ Should the cat be able to erase a wrong mark that a trial has locked? Today she 
 - **Hint** rings the easiest next step and explains it. Each ring has the sign of the brush to use: boards for floor, an armchair for furniture. A dotted line and a paw print show the sheet that the cat speaks of. If one of your marks is wrong, it gets a red circle and the eraser instead. A step stays up while you mark its cells as it says, and goes at any other change to the marks.
 - **Try** opens a trial, whose marks are in pencil: hatched for the first trial, and dotted for one inside it. The open trials are listed under the tools, with **Keep** and **Drop** to end the innermost. **Hint** works there too, and writes in the innermost trial's pencil. If the wrong mark is a locked one, the cat says which trials to end before you erase it.
 - While the chosen ghost waits under a tail, that run's possible lengths are under the logs. Try one to pencil it in, and **Rule it out** if it doesn't work. The button beside a length crosses it out or restores it.
-- On a phone, **Inventory** brings the furniture up next to the room, and a second tap brings the logs back. So does a hint about a log, or another room.
+- On an upright phone, **Inventory** brings the furniture up next to the room, and a second tap brings the logs back. So does a hint about a log, or another room.
 - In the room, the arrow keys move, F marks floor, X marks furniture and Delete erases. T opens a trial, K keeps it, D drops it and R rules its length out. **How to play** lists the other keys.
 
 ## The rules that it keeps
@@ -57,6 +57,7 @@ The brief gives the first two. The next four are decisions that it left open, an
 23. **Doing what the hints say always leads to the answer,** whatever trials are open. The cat can't erase a locked mark, as that would break rules 15 and 16. So she looks for a wrong mark in the innermost trial first, then in the one outside it, and then among the sure marks. If the one that she rings is locked, she offers no **Erase it**, and says to keep or drop the trial, or both trials, and then erase it.
 24. **One press opens or ends one trial at most,** however long it's held, and so does one double click or double tap. Two separate presses do two. Held arrow keys, Undo and Redo go on repeating.
 25. **Two fingers zoom, and never leave a mark changed.** Once a second finger lands, on the room or beside it, the marks, Undo and Redo are as they were before the first did. Nothing is marked until all fingers have lifted.
+26. **On a sideways phone,** such as 844×390 or 844×340, the whole room, the tools, the open trials and their endings are in sight together. The cat, the logs, the lengths and the inventory scroll beside the room, which keeps still. The cat scrolls back into sight for a hint, a locked mark or another room. This layout is for windows from 560 to 992 pixels wide and up to 480 high.
 
 ## What's proved
 
@@ -101,6 +102,7 @@ Two rules are checked each time a room is made, and what's proved is that no roo
 - Which unfinished shapes are crossed out, and the words of the cat, her hints and the ghosts.
 - The labels and announcements for a screen reader, and the letters of up to five ghosts on one cell.
 - What a 390×780 phone shows, in the whole house, daily rooms and surprises of each size, each with its longest hints, in a trial and out of one, and with two trials and up to ten lengths. In a trial, a hint of three lines can push a second row of lengths partly out of sight, until **Got it** is tapped. That's with one set of fonts. With much larger text, the box that holds the cat and the logs scrolls.
+- What a sideways phone shows at 844×390 and 844×340, in the whole house, a daily room and a surprise of each size, and the Ballroom from 640×300 to 932×430.
 - That one press opens or ends one trial. Each of the trials' controls is tried with held keys, a double click, one that slips and a double tap.
 - That two fingers zoom and mark nothing, in random gestures with several fingers on the room and beside it.
 - All else that the page draws and does: the ride's timing, the pointer and the keys, double clicks, the question before Start over, undo, saving and two tabs at once.

@@ -19,7 +19,7 @@ def labels(tab):
 
 
 with open_tab() as tab:
-    for size in [(390, 780)]:
+    for size in [(390, 780), (844, 340)]:
         for first, second, drag in [
             (".bubble", ".logs", 0),
             ("#cell-4-4", "#cell-5-4", 0),
@@ -35,7 +35,8 @@ with open_tab() as tab:
                 touch(tab, "touchMove", (x1 - left, y1))
             assert (labels(tab) != before) == first.startswith("#cell"), "one finger marks the room"
             touch(tab, "touchStart", (x1, y1), (x2, y2))
-            for spread in range(10, 160, 10):
+            for step in range(10, 160, 10):
+                spread = step if x1 < x2 else -step
                 touch(tab, "touchMove", (x1 - spread, y1), (x2 + spread, y2))
             touch(tab, "touchEnd")
             case = f"{first} and {second} at {size}, after a drag of {drag}"

@@ -29,7 +29,8 @@ hgroup p { margin: 0; color: var(--muted-foreground); font-size: 0.9rem }
 .desk, .notes { display: flex; flex-direction: column; gap: 1rem }
 .raise { display: none }
 
-@media (max-width: 56rem) {
+/* A phone, either way up. */
+@media (max-width: 56rem), (max-width: 62rem) and (max-height: 30rem) {
   .page { max-width: 36rem; padding-inline: 0.6rem }
   header { height: 2.75rem; gap: 0 }
   header button { width: 2.3rem; min-width: 0; padding-inline: 0 }
@@ -65,4 +66,33 @@ hgroup p { margin: 0; color: var(--muted-foreground); font-size: 0.9rem }
   /* And they take back what a raised inventory gives up during a trial. */
   main { --inventory-squeeze: 0.6rem }
   .raised .notes.trying { height: calc(var(--height) - var(--trials-height) + var(--inventory-squeeze)) }
+}
+
+/* On a sideways phone the room fills the height, and only the desk beside it scrolls. */
+@media (min-width: 35rem) and (max-width: 62rem) and (max-height: 30rem) {
+  .page {
+    grid-template:
+      "room heading header"
+      "room tools tools"
+      "room trials trials"
+      "room desk desk" minmax(0, 1fr)
+      / auto minmax(0, 1fr) auto;
+    height: 100dvh;
+    max-width: none;
+    padding: 0 0.5rem;
+  }
+
+  main, .room { display: contents }
+  header { grid-area: header }
+  .heading { grid-area: heading }
+  h2 { overflow: hidden; text-overflow: ellipsis }
+  hgroup p { flex: 1 }
+
+  /* The room's name takes the title's place, but a screen reader still hears that. */
+  h1 { position: absolute; left: 0; clip-path: inset(50%) }
+
+  .desk { grid-area: desk; position: relative; margin: 0.3rem -4px 0; padding: 0 4px 0.4rem; overflow-y: auto }
+  .notes, .notes.trying, .raised .notes.trying { flex: none; height: auto; overflow: visible }
+  .raise { display: none }
+  .raised { flex-direction: column }
 }

@@ -63,7 +63,7 @@ view Page() {
         if game.is_solved { <SolvedBar/> } else { <Toolbar/> }
         <Trials/>
       </section>
-      <div class="desk" class.raised={game.is_inventory_raised}>
+      <div id="desk" class="desk" class.raised={game.is_inventory_raised}>
         <div class="notes" class.trying={game.is_in_trial} style.--logs="{game.clues.logs.size}">
           <Speech/>
           <Logs/>

@@ -57,7 +57,11 @@ pub fn enter(next: RoomId) {
   @brush = :floor
   @is_inventory_raised = false
   load_marks()
+  show_cat()
 }
+
+// On a sideways phone, she may have been scrolled out of sight.
+pub fn show_cat() { Window.scroll("desk", 0, 0) }
 
 // Another tab has saved something, which may be marks for this room.
 pub fn take_saved_marks() {
@@ -105,7 +109,11 @@ pub fn drag_to(cell: Cell) {
 
 pub fn release() {
   if @stroke is some(stroke) { stroke.finish(edit @sheet) }
-  if @stroke?.tapped() is some(cell) and @sheet.is_locked(cell) { @refusal = cell }
+  if @stroke?.tapped() is some(cell) and @sheet.is_locked(cell) {
+    @refusal = cell
+    show_cat()
+  }
+
   end_stroke()
 }
 

@@ -10,6 +10,7 @@ pub fn ask() {
   game.end_stroke()
   if game.is_solved { return }
   game.forget_refusal()
+  game.show_cat()
   @shown = hint_for(game.puzzle, game.sheet, game.chosen_log)
   if @shown?.log() is some(log) {
     game.choose_log(log)

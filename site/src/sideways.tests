@@ -60,6 +60,7 @@ fn expect_playable(slug: Str, width: Int, height: Int) {
   room = tab.bounding_box(css(".walls"))
   expect_in_place(tab, width, height)
   expect tab.bounding_box(cell(0, 0)).width >= 24.0
+  expect (tab.bounding_box("Hint").y - tab.bounding_box("Floor").y).abs() < 10.0
   for key in ["t", "t", "h"] { tab.press(key) }
   expect open_trials(tab).size == 2 and tab.is_visible("Mark it for me")
   expect_all_in_reach(tab)
@@ -94,4 +95,21 @@ test "two lengths on trial fit beside the room, and so do a solved room's button
   solve_hallway(tab)
   expect tab.is_visible("Next room")
   expect_in_place(tab, width, height)
+}
+
+test "the cat scrolls back into sight for a hint, a locked mark or another room" {
+  set_time_limit(120s)
+  tab = open_sideways("ballroom", 844, 340)
+  tab.tap(cell(0, 0))
+  tab.tap("Try")
+  tab.scroll_by(css(".desk"), 0.0, 2000.0)
+  (desk, words) = (css(".desk"), css(".bubble p"))
+  expect not tab.bounding_box(desk).overlaps(tab.bounding_box(words))
+  match each(0..3) {
+    0 => tab.tap("Hint")
+    1 => tab.tap(cell(0, 0))
+    else => for target in ["Rooms", "The Attic"] { tab.click(target) }
+  }
+
+  expect encloses(tab.bounding_box(desk), tab.bounding_box(words))
 }

@@ -31,6 +31,17 @@ svg { display: block; width: 100%; overflow: visible }
 /* The lights come on. */
 .solved { background: #d99a5b; box-shadow: inset 0 0 0 3px #f6c98f, 0 0 5rem #ffc46b55 }
 
-@media (max-width: 56rem) {
+@media (max-width: 56rem), (max-width: 62rem) and (max-height: 30rem) {
   .walls { --thickness: 0.45rem; --cell: 4.5rem; border-radius: 0.6rem }
+}
+
+/* On a sideways phone, it leaves enough of the width for the tools. */
+@media (min-width: 35rem) and (max-width: 62rem) and (max-height: 30rem) {
+  .walls {
+    --cell: min((100dvh - 1.5rem) / var(--rows), (100vw - 24.5rem) / var(--columns), 4.5rem);
+    grid-area: room;
+    align-self: center;
+    width: calc(var(--cell) * var(--columns) + 2 * var(--thickness));
+    margin-right: 0.5rem;
+  }
 }

@@ -23,7 +23,7 @@ li { position: relative; display: grid; justify-items: center; gap: 0.1rem; marg
   font-size: 0.8rem;
 }
 
-@media (max-width: 56rem) {
+@media (max-width: 56rem), (max-width: 62rem) and (max-height: 30rem) {
   section { padding: 0.4rem 0.7rem; border-radius: 0.8rem }
   h3 { margin-bottom: 0.2rem }
   ul { --unit: 1.15rem; gap: 0.2rem 0.6rem }

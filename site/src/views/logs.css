@@ -53,7 +53,7 @@
 .ghost-status { min-height: 1.4em; margin: 0.1rem 0 0; color: var(--muted-foreground); font-size: 0.85rem }
 .ghost-status.clashing { color: #ff9daa }
 
-@media (max-width: 56rem) {
+@media (max-width: 56rem), (max-width: 62rem) and (max-height: 30rem) {
   /* The strips get thinner where they have to, so that they and the lengths all stay on the screen. */
   .logs { position: relative; display: flex; flex: 1; flex-direction: column; gap: 0.2rem; min-height: 0 }
   .strip { flex: 0 1 2.9rem; height: auto; min-height: 1.5rem; container-type: size }
@@ -67,6 +67,10 @@
 
   /* A hint's buttons take this line's space, and so do the lengths in a trial, but a screen reader still hears it. */
   .ghost-status.yielding { position: absolute; top: 0; clip-path: inset(50%) }
+}
+
+@media (min-width: 35rem) and (max-width: 62rem) and (max-height: 30rem) {
+  .strip { flex: none; height: 1.9rem }
 }
 
 /* The thinnest strips have each arrow beside its number. */

@@ -33,7 +33,7 @@ p { margin: 0; font-size: 0.95rem; line-height: 1.4 }
 .hinting .bubble { --edge: #ffd23f }
 
 /* On a phone there's space for three lines, so that the logs keep still when she objects. */
-@media (max-width: 56rem) {
+@media (max-width: 56rem), (max-width: 62rem) and (max-height: 30rem) {
   .speech { flex: none; grid-template-columns: 2.9rem 1fr; gap: 0.5rem }
   .bubble { gap: 0.25rem; min-height: 4.2rem; padding: 0.35rem 0.6rem; border-radius: 0.8rem }
   p { font-size: 0.85rem; line-height: 1.3 }
