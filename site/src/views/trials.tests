@@ -217,6 +217,28 @@ test "a click or a key on a locked mark has the cat say why, until the next chan
   expect shown_pencil(tab) == "----- ----- ----- 1----"
 }
 
+test "the cat asks for both trials to be ended if both lock a mark, and otherwise for just this one" {
+  set_time_limit(120s)
+  tab = open_tab("/")
+  for place in [cell(0, 3), cell(0, 0)] {
+    tab.click(place)
+    tab.click("Try")
+  }
+
+  tab.click(cell(0, 3))
+  expect cat_says(tab)
+    == "You marked row 4, column 1 before these trials, so it's locked. Keep or drop both trials first."
+  tab.click(cell(0, 0))
+  expect cat_says(tab)
+    == "You marked row 1, column 1 before this trial, so it's locked. Keep or drop this trial first."
+
+  tab.click("Keep")
+  tab.click(cell(0, 0))
+  expect shown_marks(tab) == "????? ????? ????? .??.?"
+  tab.click(cell(0, 3))
+  expect cat_says(tab).ends_with("Keep or drop this trial first.")
+}
+
 test "the eraser can be dragged from a locked mark or to one, and takes only the trial's own" {
   set_time_limit(120s)
   tab = open_two_trials()
