@@ -239,6 +239,28 @@ test "the cat asks for both trials to be ended if both lock a mark, and otherwis
   expect cat_says(tab).ends_with("Keep or drop this trial first.")
 }
 
+test "ending the trials that the cat names unlocks the cell, and ending fewer doesn't" {
+  set_time_limit(120s)
+  (marked_in, open) = each((0, 1), (0, 2), (1, 2))
+  (mark_key, asks_for_hint) = each(("x", false), ("f", false), ("f", true))
+  (tab, loveseat) = (open_tab("/"), cell(0, 3))
+  for trials in 0..open {
+    if trials == marked_in { tab.press_in(loveseat, mark_key) }
+    tab.press("t")
+  }
+
+  if asks_for_hint { tab.press("h") } else { tab.press_in(loveseat, "delete") }
+  expect cat_says(tab).contains("row 4, column 1")
+  named = if cat_says(tab).contains("or drop both trials") { 2 } else { 1 }
+  for _ in 0..named {
+    expect tab.name_of(loveseat).contains("locked")
+    tab.press(each("k", "d"))
+  }
+
+  tab.press_in(loveseat, "delete")
+  expect shown_marks(tab) == blank
+}
+
 test "the eraser can be dragged from a locked mark or to one, and takes only the trial's own" {
   set_time_limit(120s)
   tab = open_two_trials()
