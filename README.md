@@ -46,7 +46,7 @@ The brief gives the first two. The next four are decisions that it left open, an
 12. On a 390×780 phone, with no scrolling, the whole room can be seen together with a hint and its log, with an objection, or after one tap with the inventory. The open trials and their endings can always be seen with it, and so can the lengths, unless the inventory is up or a long hint needs their space. One tap puts either away. The room doesn't move when the cat speaks, or when trials and lengths come and go.
 13. **Old links last.** A daily or surprise address always leads to the same room, with the same logs, tails and pins.
 14. When two tabs save one room at the same instant, the later save may win.
-15. **A trial's marks are in pencil,** and go only on cells that were undecided when it opened. Earlier marks are locked: a drag passes over them, and a click on one has the cat say why. If a hint is up, its rings stay, and its words and buttons come back at the next press in the room or on Hint. A second trial can be opened inside the first, but no third. Sure marks and each trial's pencil differ by more than color.
+15. **A trial's marks are in pencil,** and go only on cells that were undecided when it opened. Earlier marks are locked: a drag passes over them, and a click on one has the cat say why, and whether to end this trial or both. Ending the trials that she names always unlocks it. If a hint is up, its rings stay, and its words and buttons come back at the next press in the room or on Hint. A second trial can be opened inside the first, but no third. Sure marks and each trial's pencil differ by more than color.
 16. **Keep** hands the innermost trial's marks and notes to the trial outside it, or makes them sure. **Drop leaves the marks and notes exactly as they were when the trial opened,** even across a reload.
 17. **The lengths under a tail** are listed, smallest first, while the chosen ghost waits in a hidden run. A length is listed if the run stays in the room, crosses no marked furniture and has no marked floor just past its end. That goes by the clues and your marks alone, pencil included, and if your marks are right, the true length is listed.
 18. Trying a length opens a trial, and pencils in just that run and its bump. **Rule it out** drops that trial, and crosses the length out outside it. The trial goes on trying that length even if you change its pencil, or keep a second trial into it.
@@ -74,6 +74,7 @@ The brief gives the first two. The next four are decisions that it left open, an
 - **Hints are true,** in a trial or out of one. If any mark is wrong, the hint is about a wrong mark, and the cat never calls a right one wrong. Otherwise, any step that she gives is true of the room, and is the one that the same marks would get if they were all sure. Any furniture that she points out is already shaded. That she always has a hint to give, that her reason is the right one, and that following her reaches the answer are only tested.
 - **Accepting a hint** erases the one wrong mark, or gives each ringed cell the mark that its ring asks for and fills no other. In a trial, those marks go in the innermost trial's pencil. No note changes, and each trial stays open and goes on trying its length, unless the room is then solved.
 - **Locked mistakes.** The cat never offers to erase a locked mark. She asks you to end just the trials that lock it, and only when none of their own pencil is wrong.
+- **Unlocking.** A click and a hint count the same trials as locking a mark. Ending that many, in any way, unlocks it, and ending fewer doesn't. That the cat's words give that count is only tested.
 - **The ride's route** has every run of every log, from its dock to its last entry.
 
 The proofs leave three gaps, which only tests cover.

@@ -5,7 +5,8 @@ import ./ghost { Leg, completes, follow }
 import ./logbook { Logbook }
 import ./plan { Plan }
 import ./puzzle { Clues }
-import ./wording { direction, log_letter, place }
+import ./wording { direction, log_letter, place, trials_to_end }
+import ./worksheet { Worksheet }
 
 pub fn ghost_status(index: Size, log: Logbook, legs: [Leg]) -> Text {
   name = "Ghost {log_letter(index)}"
@@ -42,6 +43,8 @@ pub fn objection(clues: Clues, marks: Plan) -> Text? {
   "That looks like all of the furniture, but log {log_letter(log)} doesn't fit it. Mark its floor to see why."
 }
 
-pub fn why_locked(cell: Cell) -> Text {
-  "You marked {place(cell)} before this trial, so it's locked. Keep or drop the trial first."
+pub fn why_locked(sheet: Worksheet, cell: Cell) -> Text {
+  trials = sheet.trials_locking(cell)
+  these = if trials == 1 { "this trial" } else { "these trials" }
+  "You marked {place(cell)} before {these}, so it's locked. Keep or drop {trials_to_end(trials)} first."
 }

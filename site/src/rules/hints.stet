@@ -4,7 +4,7 @@ import ./geometry { Cell, Heading }
 import ./plan { Mark, Plan }
 import ./puzzle { Puzzle }
 import ./solver { next_round }
-import ./wording { advice, log_letter, place }
+import ./wording { advice, log_letter, place, trials_to_end }
 import ./worksheet { Trial, Worksheet }
 
 // A locked mistake can't be erased until that many trials have ended. A step keeps the marks that
@@ -44,6 +44,9 @@ pub fn hint_for(puzzle: Puzzle, sheet: Worksheet, chosen_log: Size) -> Hint? {
       }
     }
   }
+
+  // So she names the same trials as when that mark is clicked.
+  claim if result is some(:locked_mistake(cell, trials)) { trials == sheet.trials_locking(cell) }
 
   if innermost_mistake(puzzle, sheet) is some((cell, trials)) {
     return if trials == 0 { :mistake(cell) } else { :locked_mistake(cell, trials) }
@@ -237,10 +240,8 @@ pub fn Hint.apply(self, edit sheet: Worksheet) {
 pub fn Hint.explanation(self) -> Text {
   match self {
     :mistake(cell) => "I'd look again at {place(cell)}. That's not how I remember it."
-    :locked_mistake(cell, trials) => {
-      which = if trials == 1 { "this trial" } else { "both trials" }
-      "I'd look again at {place(cell)}. It's locked, so keep or drop {which}, and then erase it."
-    }
+    :locked_mistake(cell, trials) =>
+      "I'd look again at {place(cell)}. It's locked, so keep or drop {trials_to_end(trials)}, and then erase it."
     :step(step, _) => explain(step.reason)
   }
 }

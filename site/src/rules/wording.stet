@@ -69,6 +69,10 @@ pub fn trial_name(number: Size, trial: Trial) -> Text {
   "Trial {number}: {log_letter(guess.log)}'s run {guess.run + 1} is {guess.length}"
 }
 
+pub fn trials_to_end(count: Size) -> Str {
+  if count == 1 { "this trial" } else { "both trials" }
+}
+
 pub fn trials_aloud(trials: [Trial]) -> Text {
   if trials.is_empty() { return "No trial is open." }
   var words = "{trials.size.with_noun("trial is", "trials are")} open."

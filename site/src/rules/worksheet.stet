@@ -52,6 +52,13 @@ pub fn Worksheet.is_locked(self, cell: Cell) -> Bool {
   @givens.is_undecided(cell) and not @can_mark(cell)
 }
 
+// How many trials have to end before the player's mark on the cell can be changed.
+pub fn Worksheet.trials_locking(self, cell: Cell) -> Size {
+  claim if @givens.is_undecided(cell) { @can_mark(cell) == (result == 0) }
+
+  @trials.count(trial => not trial.marks.is_undecided(cell))
+}
+
 // The trial whose pencil is on the cell, counting the outermost as 1.
 pub fn Worksheet.trial_of(self, cell: Cell) -> Size? {
   number = @trials.count(trial => trial.marks.is_undecided(cell))
@@ -146,6 +153,13 @@ pub fn Worksheet.end_trial(edit self, ending: Ending) {
       :rule_out => @marks == ended.marks and every guess: Guess {
         @crossed_out.has(guess) == (ended.crossed_out.has(guess) or ended.guess == guess)
       }
+    }
+  }
+
+  // However it ends, each locked mark is one trial nearer to being free.
+  claim if old @can_end_trial(ending) {
+    every cell: Cell {
+      @trials_locking(cell) == max(old @trials_locking(cell) - 1, 0)
     }
   }
 

@@ -85,6 +85,7 @@ test "trials and notes behave as a pile of tracing paper would, and can be saved
       expect sheet.marks.at(cell) == pile[owner else 0].marks[i]
       expect sheet.trial_of(cell) == if owner == 0 { none } else { owner }
       expect sheet.is_locked(cell) == (owner is some(paper) and paper < pile.size - 1)
+      expect sheet.trials_locking(cell) == pile.size - 1 - (owner else pile.size - 1)
       expect sheet.crossed_out.has(guess_of(i))
         == (pile.filter_map(paper => paper.notes[i]).last() == true)
     }
