@@ -49,6 +49,11 @@ class Tab:
     def settle(self):
         self.run("new Promise(done => requestAnimationFrame(() => requestAnimationFrame(done)))")
 
+    def set_media(self, features):
+        """Motion is always reduced, so that pictures of the page can be compared."""
+        features = {"prefers-reduced-motion": "reduce", **features}
+        self.call("Emulation.setEmulatedMedia", features=[{"name": k, "value": v} for k, v in features.items()])
+
     def open_fresh(self, room, width=1280, height=800, is_phone=False):
         """Replaces the tab with one that has no history or storage."""
         self.session = None
@@ -59,6 +64,7 @@ class Tab:
         self.session = self.call("Target.attachToTarget", flatten=True, **target)["sessionId"]
         self.call("Emulation.setDeviceMetricsOverride", width=width, height=height, deviceScaleFactor=1, mobile=is_phone)
         self.call("Emulation.setTouchEmulationEnabled", enabled=is_phone, maxTouchPoints=5)
+        self.set_media({})
         self.call("Page.navigate", url=f"{self.origin}/?room={room}")
         deadline = time.monotonic() + 60
         while not self.run("!!document.querySelector('.cells')"):
