@@ -58,6 +58,7 @@ The brief gives the first two. The next four are decisions that it left open, an
 24. **One press opens or ends one trial at most,** however long it's held, and so does one double click or double tap. Two separate presses do two. Held arrow keys, Undo and Redo go on repeating.
 25. **Two fingers zoom, and never leave a mark changed.** Once a second finger lands, on the room or beside it, the marks, Undo and Redo are as they were before the first did. Nothing is marked until all fingers have lifted.
 26. **On a sideways phone,** such as 844×390 or 844×340, the whole room, the tools, the open trials and their endings are in sight together. The cat, the logs, the lengths and the inventory scroll beside the room, which keeps still. The cat scrolls back into sight for a hint, a locked mark or another room. This layout is for windows from 560 to 992 pixels wide and up to 480 high.
+27. **Nothing loses its meaning in high contrast.** A crossed-out length is struck through, and the room keeps its own colors. In a log, a line runs under the runs that are done, a bar lies under the one in hand, and a clash is red.
 
 ## What's proved
 
@@ -106,6 +107,7 @@ Two rules are checked each time a room is made, and what's proved is that no roo
 - What a sideways phone shows at 844×390 and 844×340, in the whole house, a daily room and a surprise of each size, and the Ballroom from 640×300 to 932×430.
 - That one press opens or ends one trial. Each of the trials' controls is tried with held keys, a double click, one that slips and a double tap.
 - That two fingers zoom and mark nothing, in random gestures with several fingers on the room and beside it.
+- What can be seen in Chromium's light and dark high contrast. A script compares pictures of the room, the lengths, the logs' entries, whatever is chosen, and the main screen's icons and focus rings.
 - All else that the page draws and does: the ride's timing, the pointer and the keys, double clicks, the question before Start over, undo, saving and two tabs at once.
 
 As a check on what the proofs mean by an answer, a search that shares no logic with the rules counts the answers to the whole house, to 35 daily rooms and to surprises of every size.

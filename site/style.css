@@ -46,3 +46,8 @@ body {
 @media (max-width: 56rem) {
   dialog.confirm { margin-block: auto 1rem }
 }
+
+/* High contrast leaves a pressed button its own colors, and so its ring would be too faint. */
+@media (forced-colors: active) {
+  :focus-visible { outline-color: Highlight }
+}

@@ -96,3 +96,7 @@ hgroup p { margin: 0; color: var(--muted-foreground); font-size: 0.9rem }
   .raise { display: none }
   .raised { flex-direction: column }
 }
+
+@media (forced-colors: active) {
+  header button[aria-pressed="true"]:not(:hover), .raise[aria-pressed="true"] { background: Highlight; color: HighlightText }
+}

@@ -31,6 +31,11 @@ svg { display: block; width: 100%; overflow: visible }
 /* The lights come on. */
 .solved { background: #d99a5b; box-shadow: inset 0 0 0 3px #f6c98f, 0 0 5rem #ffc46b55 }
 
+/* The room is a picture, whose colors are its meaning. */
+@media (forced-colors: active) {
+  .walls { box-shadow: none; forced-color-adjust: none }
+}
+
 @media (max-width: 56rem), (max-width: 62rem) and (max-height: 30rem) {
   .walls { --thickness: 0.45rem; --cell: 4.5rem; border-radius: 0.6rem }
 }

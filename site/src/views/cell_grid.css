@@ -17,3 +17,8 @@ button:focus-visible { outline: 3px solid white; outline-offset: -3px; box-shado
 @media (hover: hover) {
   button:hover { background: #ffffff24 }
 }
+
+/* High contrast gives buttons borders, which would cover a hint's dotted line. */
+@media (forced-colors: active) {
+  button { border-color: transparent }
+}

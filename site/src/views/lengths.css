@@ -17,9 +17,13 @@ b { font: 700 1.1rem/1 var(--font-log) }
 
 .crossed-out { background: var(--muted); color: var(--foreground) }
 .crossed-out .note { background: var(--border) }
-.crossed-out b { padding-inline: 0.6rem; background: linear-gradient(to top left, transparent 45%, #ff7d90 47% 53%, transparent 55%) }
+.crossed-out b { --stroke: #ff7d90; padding-inline: 0.6rem; background: linear-gradient(to top left, transparent 45%, var(--stroke) 47% 53%, transparent 55%) }
 
 @media (max-width: 56rem), (max-width: 62rem) and (max-height: 30rem) {
   .lengths { height: auto; margin-block: -0.2rem 0 }
   .choices { grid-auto-rows: 2rem; margin-top: 0.3rem }
+}
+
+@media (forced-colors: active) {
+  .crossed-out b { --stroke: CanvasText; color: GrayText; forced-color-adjust: none }
 }

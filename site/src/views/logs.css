@@ -80,6 +80,19 @@
   .arrow { align-self: start; margin: 0.15rem 0 0 0.2rem }
 }
 
+/* High contrast drops tints and shadows, so a line runs under the runs that are done, and a bar under the one in hand. */
+@media (forced-colors: active) {
+  .entry::after { content: ""; position: absolute; inset: auto 0 0; color: ButtonText }
+  .entry[data-outcome="bumped"]::after { border-top: 2px solid }
+  .entry[data-outcome="waiting"]::after { border-top: 6px solid }
+  .entry[data-outcome="bumped_early"], .entry[data-outcome="missed_bump"] { forced-color-adjust: none }
+  .revealed { outline: 1px solid }
+
+  /* The chosen strip keeps its own colors and its ring. */
+  .strip[aria-pressed="true"] .entry::after { color: var(--pen) }
+  .strip[aria-pressed="true"]:focus-visible { outline: 3px solid var(--pen); outline-offset: -4px }
+}
+
 @media (prefers-reduced-motion: no-preference) {
   .revealed { animation: reveal 0.45s cubic-bezier(0.3, 1.8, 0.6, 1) }
 }

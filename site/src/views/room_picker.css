@@ -46,3 +46,7 @@ header p { margin: 0 auto 0 0; color: var(--muted-foreground); font-size: 0.9rem
   background: var(--fur);
   color: var(--pen);
 }
+
+@media (forced-colors: active) {
+  .tile[aria-current] { background: Highlight; color: HighlightText }
+}

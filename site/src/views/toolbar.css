@@ -21,3 +21,8 @@
   .toolbar { grid-area: tools }
   .segmented button, .aids button { min-width: 2.6rem }
 }
+
+@media (forced-colors: active) {
+  .segmented button[aria-pressed="true"] { background: Highlight; color: HighlightText }
+  .swatch { border-radius: 0.25rem; background: Canvas }
+}
