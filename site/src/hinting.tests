@@ -156,6 +156,19 @@ test "a hint that's accepted is one step to undo" {
   expect shown_marks(tab) == "????? ????? ????? ???.?" and tab.is_disabled("Undo")
 }
 
+test "with a hint up, pressing Hint again changes nothing, whichever log has been chosen since" {
+  set_time_limit(120s)
+  tab = open_tab("/?room=ballroom")
+  tab.resize(390, 780)
+  tab.click("Hint")
+  if each(false, true) { tab.click(cell(4, 4)) }
+  choose_log(tab, each("A", "C"))
+  tab.click("Inventory")
+  before = (tab.screen(), drawn_rings(tab))
+  tab.click("Hint")
+  expect (tab.screen(), drawn_rings(tab)) == before and tab.is_visible("Mark it for me")
+}
+
 test "a wrong mark is pointed out before anything else" {
   tab = open_tab("/")
   mark(tab, "????? ??#??")
