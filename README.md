@@ -25,7 +25,7 @@ Should the cat be able to erase a wrong mark that a trial has locked? Today she 
 - **Hint** rings the easiest next step and explains it. Each ring has the sign of the brush to use: boards for floor, an armchair for furniture. A dotted line and a paw print show the sheet that the cat speaks of. If one of your marks is wrong, it gets a red circle and the eraser instead. A step stays up while you mark its cells as it says, and goes at any other change to the marks.
 - **Try** opens a trial, whose marks are in pencil: hatched for the first trial, and dotted for one inside it. The open trials are listed under the tools, with **Keep** and **Drop** to end the innermost. **Hint** works there too, and writes in the innermost trial's pencil. If the wrong mark is a locked one, the cat says which trials to end before you erase it.
 - While the chosen ghost waits under a tail, that run's possible lengths are under the logs. Try one to pencil it in, and **Rule it out** if it doesn't work. The button beside a length crosses it out or restores it.
-- On an upright phone, **Inventory** brings the furniture up next to the room, and a second tap brings the logs back. So does a hint about a log, or another room.
+- On an upright phone, **Inventory** brings the furniture up next to the room, and a second tap brings the logs back. So does a new hint about a log, or another room.
 - In the room, the arrow keys move, F marks floor, X marks furniture and Delete erases. T opens a trial, K keeps it, D drops it and R rules its length out. **How to play** lists the other keys.
 
 ## The rules that it keeps
@@ -59,6 +59,7 @@ The brief gives the first two. The next four are decisions that it left open, an
 25. **Two fingers zoom, and never leave a mark changed.** Once a second finger lands, on the room or beside it, the marks, Undo and Redo are as they were before the first did. Nothing is marked until all fingers have lifted.
 26. **On a sideways phone,** such as 844×390 or 844×340, the whole room, the tools, the open trials and their endings are in sight together. The cat, the logs, the lengths and the inventory scroll beside the room, which keeps still. The cat scrolls back into sight for a hint, a locked mark or another room. This layout is for windows from 560 to 992 pixels wide and up to 480 high.
 27. **Nothing loses its meaning in high contrast.** A crossed-out length is struck through, and the room keeps its own colors. In a log, a line runs under the runs that are done, a bar lies under the one in hand, and a clash is red.
+28. **Each press of Hint announces the hint once,** with the cells that are still ringed and their marks. If one is already up, it's that same hint, even if you've chosen another log, and nothing else changes.
 
 ## What's proved
 
@@ -102,7 +103,7 @@ Two rules are checked each time a room is made, and what's proved is that no roo
 - That until a hint is asked for, the page shows and speaks only what the clues and the marks say, whether the marks are right or wrong.
 - That trials and notes are saved exactly. The model's test saves and reloads after every step, and the page's tests add other rooms, a second tab and saves from before there were trials.
 - Which unfinished shapes are crossed out, and the words of the cat, her hints and the ghosts.
-- The labels and announcements for a screen reader, and the letters of up to five ghosts on one cell.
+- The labels and announcements for a screen reader, that each press of Hint puts the hint into the live regions afresh, and the letters of up to five ghosts on one cell.
 - What a 390×780 phone shows, in the whole house, daily rooms and surprises of each size, each with its longest hints, in a trial and out of one, and with two trials and up to ten lengths. In a trial, a hint of three lines can push a second row of lengths partly out of sight, until **Got it** is tapped. That's with one set of fonts. With much larger text, the box that holds the cat and the logs scrolls.
 - What a sideways phone shows at 844×390 and 844×340, in the whole house, a daily room and a surprise of each size, and the Ballroom from 640×300 to 932×430.
 - That one press opens or ends one trial. Each of the trials' controls is tried with held keys, a double click, one that slips and a double tap.

@@ -30,7 +30,7 @@ pub fn hear(event: KeyEvent) {
     :next_log => game.choose_log((game.chosen_log + 1) % game.clues.logs.size)
     :undo => game.undo_step()
     :redo => game.redo_step()
-    :hint => hinting.ask()
+    :hint => if not event.repeat { hinting.ask() }
     :open_trial => game.open_trial(:key(event))
     :end_trial(ending) => game.end_trial(:key(event), ending)
   }

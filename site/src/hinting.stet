@@ -3,14 +3,18 @@ import ./game
 import ./rules/hints { Hint, hint_for }
 
 pub var shown: Hint? = none
+pub var times_asked = 0
 pub live rings = @shown?.rings(game.sheet.marks) else []
 pub live subject = @shown?.subject(game.sheet.marks) else []
 
+// With a hint up, this only has the cat say it again.
 pub fn ask() {
   game.end_stroke()
   if game.is_solved { return }
   game.forget_refusal()
   game.show_cat()
+  @times_asked += 1
+  if @shown is not none { return }
   @shown = hint_for(game.puzzle, game.sheet, game.chosen_log)
   if @shown?.log() is some(log) {
     game.choose_log(log)

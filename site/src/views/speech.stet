@@ -34,7 +34,8 @@ pub view Speech() {
   >
     <Portrait mood={@mood}/>
     <div class="bubble" tabindex="-1">
-      <p role="status">{@words}</p>
+      // A screen reader only announces what's new, so each press of Hint gets new paragraphs.
+      <div role="status"><p key={hinting.times_asked}>{@words}</p></div>
       // While she speaks of a locked mark, "Erase it" would seem to mean that one.
       if game.refusal is none and hinting.shown is some(hint) {
         <div class="answers">
@@ -48,6 +49,8 @@ pub view Speech() {
       }
     </div>
     // This is apart from her words, so that they aren't read again as each ring goes.
-    <p class="rings sr-only" role="status">{rings_aloud(hinting.rings)}</p>
+    <div class="rings sr-only" role="status">
+      <p key={hinting.times_asked}>{rings_aloud(hinting.rings)}</p>
+    </div>
   </div>
 }
