@@ -12,10 +12,6 @@ There's a house of twelve rooms that teaches the game, a daily room, and surpris
 
 It's written in Stet, whose pages are experimental. It has only been tried in Chromium.
 
-## An open question
-
-Should the cat be able to erase a wrong mark that a trial has locked? Today she can't, so that Drop still restores everything exactly, and she asks you to end the trial first (rule 23).
-
 ## How to play
 
 - Click or drag to mark cells as floor or furniture, and click a mark to clear it. A right click uses the other brush.
@@ -60,6 +56,14 @@ The brief gives the first two. The next four are decisions that it left open, an
 26. **On a sideways phone,** such as 844×390 or 844×340, the whole room, the tools, the open trials and their endings are in sight together. The cat, the logs, the lengths and the inventory scroll beside the room, which keeps still. The cat scrolls back into sight for a hint, a locked mark or another room. This layout is for windows from 560 to 992 pixels wide and up to 480 high.
 27. **Nothing loses its meaning in high contrast.** A crossed-out length is struck through, and the room keeps its own colors. In a log, a line runs under the runs that are done, a bar lies under the one in hand, and a clash is red.
 28. **Each press of Hint announces the hint once,** with the cells that are still ringed and their marks. If one is already up, it's that same hint, even if you've chosen another log, and nothing else changes.
+
+## Its limits
+
+- Undo lasts only while you stay in the room, after Start over too.
+- With reduced motion, the ride waits for its button.
+- A hint's "could be" may name a length that the log rules out after a later tail.
+- The layout needs a screen 360 pixels wide, and the letter keys need a Latin layout.
+- A damaged save is set aside, and the rooms open blank.
 
 ## What's proved
 
@@ -122,6 +126,8 @@ Nothing checks how the sounds sound, and nobody has tried the page with a screen
 | rules/ | Plain types and functions, with all of the claims that are proved. Begin with vacuum, logbook, ghost and puzzle, and go on to solver and generator. Trials and notes are in worksheet, lengths and workings. The longer lemmas are in rules/proofs/ |
 | The top folder | The page's state: the game, the ride, hints, the address and what's saved |
 | views/ | The HTML and SVG, each file with its own style sheet |
+
+The scripts in test/ drive Chromium themselves, for what a page test can't see: the zoom, high contrast, and when a live region changes.
 
 A change to the generator or the solver can change the room that an old link leads to. The tests that watch for that are in rules/published.tests. After any change to the generator, the recipes or the solver, run slow/every_room.stet too, as its first lines say.
 

@@ -1,5 +1,7 @@
 # Reviews
 
+The owner has since settled the questions in the two reviews of 2027-01-09. README.md has the rules and limits that came of them.
+
 ## 2027-01-09, after hints were allowed during a trial
 
 **No bug found.** The built page was tried in headless Chromium, at 1280×800 and as a 390×780 phone.
