@@ -26,6 +26,7 @@ faults = []
 
 def set_contrast(tab, scheme):
     tab.set_media({"forced-colors": "active", "prefers-color-scheme": scheme})
+    tab.settle()
 
 
 def picture(tab, box):
@@ -110,6 +111,21 @@ def check_ballroom(tab, scheme):
         check_state(tab, scheme, entry, "data-outcome", None, "missed_bump")
 
 
+def check_changes(tab, scheme):
+    """Chromium can leave stale colors in an element that has just begun or ceased to keep its own."""
+    tab.open_fresh("ballroom")
+    set_contrast(tab, scheme)
+    for target in [".strip.log-3", "Furniture", "#cell-4-4", ".strip.log-0", "Undo"]:
+        tab.click(target)
+        box = tab.box("main")
+        changed = picture(tab, box)
+        tab.set_media({})
+        tab.settle()
+        set_contrast(tab, scheme)
+        if differ(tab, changed, picture(tab, box)):
+            faults.append(f"{scheme}: some colors are stale after {target}")
+
+
 def check_solved_room(tab, scheme):
     tab.open_fresh("boot-room", 390, 780, is_phone=True)
     set_contrast(tab, scheme)
@@ -133,6 +149,7 @@ def check_solved_room(tab, scheme):
 with open_tab() as tab:
     for scheme in ["light", "dark"]:
         check_ballroom(tab, scheme)
+        check_changes(tab, scheme)
         check_solved_room(tab, scheme)
 
 assert not faults, "\n".join(["", *faults])
