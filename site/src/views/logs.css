@@ -88,9 +88,10 @@
   .entry[data-outcome="bumped_early"], .entry[data-outcome="missed_bump"] { forced-color-adjust: none }
   .revealed { outline: 1px solid }
 
-  /* The chosen strip keeps its own colors and its ring. */
-  .strip[aria-pressed="true"] .entry::after { color: var(--pen) }
-  .strip[aria-pressed="true"]:focus-visible { outline: 3px solid var(--pen); outline-offset: -4px }
+  /* The look would have the chosen strip keep its own colors, and Chromium leaves those stale in its letter. */
+  .strip { forced-color-adjust: auto }
+  .letter { background: none; color: ButtonText; forced-color-adjust: none }
+  .strip[aria-pressed="true"] .letter { background: Highlight; color: HighlightText }
 }
 
 @media (prefers-reduced-motion: no-preference) {
