@@ -240,8 +240,7 @@ pub fn Hint.apply(self, edit sheet: Worksheet) {
 pub fn Hint.explanation(self) -> Text {
   match self {
     :mistake(cell) => "I'd look again at {place(cell)}. That's not how I remember it."
-    :locked_mistake(cell, trials) =>
-      "I'd look again at {place(cell)}. It's locked, so keep or drop {trials_to_end(trials)}, and then erase it."
+    :locked_mistake(cell, trials) => "I'd look again at {place(cell)}. It's locked, so keep or drop {trials_to_end(trials)}, and then erase it."
     :step(step, _) => explain(step.reason)
   }
 }
