@@ -15,6 +15,8 @@ It's written in Stet, whose pages are experimental. It has only been tried in Ch
 ## How to play
 
 - Click or drag to mark cells as floor or furniture, and click a mark to clear it. A right click uses the other brush.
+- A drag passes over earlier marks and fills only undecided cells, unless it's with the eraser. The whole drag is one step for Undo.
+- Every click on Undo counts, so a double click is two steps.
 - A double click that closes a dialog or opens a room doesn't also mark the cell that's left under the pointer.
 - Each log has a ghost, which follows it as far as your marks allow. Click a log to bring its ghost forward.
 - A piece of furniture loses its dust sheet once you've closed it in with floor.
