@@ -1,5 +1,5 @@
-import test_tabs { css, open_blank_tab, open_tab }
-import ./playing { cell, save_marks, shown_marks, solve_hallway }
+import test_tabs { css, open_tab }
+import ./playing { cell, phone, save_marks, shown_marks, solve_hallway }
 
 with test_tabs
 
@@ -46,10 +46,7 @@ test "the help opens and closes, and the shortcuts wait meanwhile" {
 }
 
 test "the largest room fits a small phone, with its tools in one row" {
-  tab = open_blank_tab()
-  tab.add_touch_screen()
-  tab.resize(360, 700)
-  tab.visit("/?room=ballroom")
+  tab = phone.resized(360, 700).open("ballroom", has_motion: true)
   expect not tab.overflows_horizontally(css("html"))
   expect (tab.bounding_box("Hint").y - tab.bounding_box("Floor").y).abs() < 10.0
   expect tab.bounding_box(cell(9, 8)).width > 32.0

@@ -1,5 +1,7 @@
-import test_tabs { BrowserTab, css, open_blank_tab, open_tab, wait }
-import ./playing { cell, choose_log, hold, open_trials, save_marks, shown_marks }
+import test_tabs { BrowserTab, css, open_tab, wait }
+import ./playing {
+  Device, cell, choose_log, desktop, hold, open_trials, phone, save_marks, saved, shown_marks,
+}
 
 with test_tabs
 
@@ -10,8 +12,6 @@ test "a double click on a room in the picker opens it, and marks nothing" {
   expect shown_marks(tab) == "????? .???? ?.??? ????? ?????"
 }
 
-type Pointer = mouse | finger
-
 // A point in the window.
 data Point { x: F64, y: F64 }
 
@@ -20,21 +20,12 @@ fn middle(tab: BrowserTab, target: Str) -> Point {
   Point { x: box.x + box.width / 2.0, y: box.y + box.height / 2.0 }
 }
 
-fn Pointer.open(self, slug: Str, width: Int, height: Int) -> BrowserTab {
-  tab = open_blank_tab()
-  if self == :finger { tab.add_touch_screen() }
-  tab.set_reduced_motion(true)
-  tab.resize(width, height)
-  tab.visit("/?room={slug}")
-  tab
-}
-
 // Presses whatever is at the point.
-fn Pointer.press(self, tab: BrowserTab, point: Point) {
+fn press_at(tab: BrowserTab, point: Point, device: Device) {
   front = css(if tab.count(css("dialog")) > 0 { "dialog" } else { "html" })
   box = tab.bounding_box(front)
   (x, y) = (point.x - box.x, point.y - box.y)
-  match self {
+  match device.pointer {
     :mouse => {
       tab.point_at(front, x, y)
       tab.pointer_down()
@@ -51,31 +42,31 @@ fn Pointer.press(self, tab: BrowserTab, point: Point) {
 type Cover = room_tile | close_button | backdrop | next_room | keep_button
 
 // Opens a page that shows the cover, and finds a point on it that will be over an undecided cell.
-fn Cover.show(self, pointer: Pointer) -> (BrowserTab, Point) {
+fn Cover.show(self, device: Device) -> (BrowserTab, Point) {
   match self {
     :room_tile => {
-      tab = pointer.open("hallway", 390, 800)
+      tab = device.resized(390, 800).open("hallway")
       tab.click("Rooms")
       (tab, middle(tab, "The Boot Room"))
     }
     :close_button => {
-      tab = pointer.open("ballroom", 600, 1200)
+      tab = device.resized(600, 1200).open("ballroom")
       tab.click("How to play")
       (tab, middle(tab, "Close"))
     }
     :backdrop => {
-      tab = pointer.open("ballroom", 1280, 800)
+      tab = device.resized(1280, 800).open("ballroom")
       uncovered = middle(tab, cell(0, 4))
       tab.click("How to play")
       (tab, uncovered)
     }
     :next_room => {
-      tab = pointer.open("hallway", 390, 800)
+      tab = device.resized(390, 800).open("hallway")
       save_marks(tab, "hallway", "..... ..... #.... #...#")
       (tab, middle(tab, "Next room"))
     }
     :keep_button => {
-      tab = pointer.open("ballroom", 600, 600)
+      tab = device.resized(600, 600).open("ballroom")
       tab.click(cell(0, 0))
       tab.click("Start over")
       (tab, middle(tab, "Keep my marks"))
@@ -83,37 +74,35 @@ fn Cover.show(self, pointer: Pointer) -> (BrowserTab, Point) {
   }
 }
 
-fn saved(tab: BrowserTab) -> Text? { tab.stored(:local, "cats-cleaning-log") }
-
 test "a press only marks a cell that the player has had time to see" {
   set_time_limit(120s)
-  (cover, pointer) = (Cover.all[each(0..Cover.all.size)], each(Pointer.mouse, Pointer.finger))
-  (tab, point) = cover.show(pointer)
+  (cover, device) = (Cover.all[each(0..Cover.all.size)], each(desktop, phone))
+  (tab, point) = cover.show(device)
   before = saved(tab)
-  pointer.press(tab, point)
+  press_at(tab, point, device)
   wait(200ms)
-  pointer.press(tab, Point { x: point.x + 3.0, y: point.y - 2.0 })
+  press_at(tab, Point { x: point.x + 3.0, y: point.y - 2.0 }, device)
   expect saved(tab) == before
 
   wait(600ms)
-  pointer.press(tab, point)
+  press_at(tab, point, device)
   expect saved(tab) != before
 }
 
 test "quick presses all count if they're on the room, or away from what has gone" {
   set_time_limit(120s)
-  pointer = each(Pointer.mouse, Pointer.finger)
-  tab = pointer.open("hallway", 390, 800)
+  device = each(desktop, phone)
+  tab = device.resized(390, 800).open("hallway")
   tab.click("Rooms")
-  pointer.press(tab, middle(tab, "The Boot Room"))
-  for (x, y) in [(0, 4), (1, 4), (1, 4), (2, 4)] { pointer.press(tab, middle(tab, cell(x, y))) }
+  press_at(tab, middle(tab, "The Boot Room"), device)
+  for (x, y) in [(0, 4), (1, 4), (1, 4), (2, 4)] { press_at(tab, middle(tab, cell(x, y)), device) }
   expect shown_marks(tab) == "????? .???? ?.??? ????? .?.??"
 }
 
 test "a double press on Start over never erases, even where the yes comes up under it" {
   set_time_limit(120s)
-  pointer = each(Pointer.mouse, Pointer.finger)
-  tab = pointer.open("ballroom", 390, 780)
+  device = each(desktop, phone)
+  tab = device.resized(390, 780).open("ballroom")
   tab.click(cell(0, 0))
   before = saved(tab)
   tab.click("Start over")
@@ -125,15 +114,15 @@ test "a double press on Start over never erases, even where the yes comes up und
   expect yes.y - point.y > 100.0
   tab.resize(390, 780 - (yes.y - point.y).to_int_clamped(0, 780))
   wait(1s)
-  pointer.press(tab, point)
+  press_at(tab, point, device)
   box = tab.bounding_box("Erase my marks")
   expect box.x < point.x < box.x + box.width and box.y < point.y < box.y + box.height
   wait(200ms)
-  pointer.press(tab, point)
+  press_at(tab, point, device)
   expect saved(tab) == before and tab.is_visible("Keep my marks")
 
   wait(600ms)
-  pointer.press(tab, point)
+  press_at(tab, point, device)
   expect saved(tab) != before
 }
 
@@ -148,9 +137,8 @@ table TrialControl | selector: Str              | shortcut: Str? | before: Int |
 }
 
 // The gallery's log C has two tails in a row, so each control could act twice.
-fn TrialControl.show(self, pointer: Pointer) -> BrowserTab {
-  (width, height) = if pointer == :finger { (390, 780) } else { (1280, 800) }
-  tab = pointer.open("gallery", width, height)
+fn TrialControl.show(self, device: Device) -> BrowserTab {
+  tab = device.open("gallery")
   save_marks(tab, "gallery", "??????.?? ?.??????? ?.??????? ?.?????.? ?#??????? ?????????")
   choose_log(tab, "C")
   for _ in 0..@before { tab.press_in(css(TrialControl.length.selector), "enter") }
@@ -162,7 +150,7 @@ fn TrialControl.show(self, pointer: Pointer) -> BrowserTab {
 // The browser doesn't count two clicks together if the mouse slips between them.
 type Gesture = held_shortcut | held_enter | held_space | double_click | slipped_click | double_tap
 
-fn Gesture.make(self, tab: BrowserTab, control: TrialControl, pointer: Pointer) {
+fn Gesture.make(self, tab: BrowserTab, control: TrialControl, device: Device) {
   match self {
     :held_shortcut => hold(tab, control.shortcut else panic("it has no shortcut"))
     :held_enter | :held_space => {
@@ -172,12 +160,10 @@ fn Gesture.make(self, tab: BrowserTab, control: TrialControl, pointer: Pointer) 
     :double_click => tab.double_click(css(control.selector))
     :slipped_click | :double_tap => {
       point = middle(tab, css(control.selector))
-      pointer.press(tab, point)
+      press_at(tab, point, device)
       wait(200ms)
-      pointer.press(
-        tab,
-        if self == :double_tap { point } else { Point { ..point, x: point.x + 8.0 } },
-      )
+      slip = if self == :double_tap { 0.0 } else { 8.0 }
+      press_at(tab, Point { ..point, x: point.x + slip }, device)
     }
   }
 }
@@ -187,19 +173,19 @@ test "however a control is held or pressed twice, one trial opens or ends, and t
   control = TrialControl.all[each(0..TrialControl.all.size)]
   gesture = Gesture.all[each(0..Gesture.all.size)]
   if gesture == :held_shortcut and control.shortcut is none { return }
-  pointer = if gesture == :double_tap { Pointer.finger } else { Pointer.mouse }
-  tab = control.show(pointer)
-  gesture.make(tab, control, pointer)
+  device = if gesture == :double_tap { phone } else { desktop }
+  tab = control.show(device)
+  gesture.make(tab, control, device)
   expect open_trials(tab).size == control.after
 
   wait(600ms)
-  gesture.make(tab, control, pointer)
+  gesture.make(tab, control, device)
   expect open_trials(tab).size == 2 - control.before
 }
 
 test "a key counts straight after a double click, and so does a tap on another control" {
   set_time_limit(120s)
-  tab = Pointer.finger.open("hallway", 390, 780)
+  tab = phone.open("hallway")
   tab.double_click("Try")
   each(tab.press("t"), tab.press_in("Try", "enter"))
   for (label, trials) in [("Keep", 1), ("Try", 2)] {

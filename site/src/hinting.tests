@@ -1,24 +1,22 @@
 import test_tabs { BrowserTab, css, open_tab }
 import ./playing {
-  answer_to, cell, choose_log, drawn, mark, middle_of, open_trials, save_marks, shown_lengths,
-  shown_marks, shown_pencil, take_hints,
+  answer_to, blank_hallway, cat_says, cell, choose_log, drawn, mark, middle_of, open_trials,
+  save_marks, shown_lengths, shown_marks, shown_pencil, take_hints,
 }
 import ./rules/helpers { plan_of }
 import ./rules/plan { Plan }
 
 with test_tabs
 
-fn said(tab: BrowserTab) -> Text { tab.texts(css(".bubble p")).join("") }
-
 test "a hint lights its cells and marks nothing, and goes once they've been marked by hand" {
   tab = open_tab("/")
   tab.click("Hint")
-  expect said(tab) == "Run 1 of log A is 2: that much floor, and then a bump."
-  expect tab.count(css(".light")) == 3 and shown_marks(tab) == "????? ????? ????? ???.?"
+  expect cat_says(tab) == "Run 1 of log A is 2: that much floor, and then a bump."
+  expect tab.count(css(".light")) == 3 and shown_marks(tab) == blank_hallway
   mark(tab, "????? ????? ????? ?..??")
   expect tab.attribute(css(".light"), "transform") == "translate(50 350)"
   tab.click(cell(0, 3))
-  expect tab.count(css(".light")) == 0 and said(tab).starts_with("Where's the furniture?")
+  expect tab.count(css(".light")) == 0 and cat_says(tab).starts_with("Where's the furniture?")
 }
 
 // Draws the room with the sign that's in each ring, where x is the eraser and ? is no ring. A
@@ -123,7 +121,7 @@ test "of the ballroom's many sheets, the cat points out and names the one that s
   tab = open_tab("/?room=ballroom")
   take_hints(tab, 14)
   tab.click("Hint")
-  expect said(tab)
+  expect cat_says(tab)
     == "Pieces never touch, and what I've ringed would touch the one at row 2, column 9 however it lies."
   expect tab.count(css(".light")) == 1 and shown_rings(tab).words().list()[2] == "???????.??"
   expect tab.count(css(".outline")) == 1 and outlined(tab).words().list()[1] == "????????#?"
@@ -138,7 +136,7 @@ test "a sheet that has to grow is outlined whole, and the outline grows with it"
   tab = open_tab("/?room=nook")
   save_marks(tab, "nook", "..###. ...... .##... .??..# ......")
   tab.click("Hint")
-  expect said(tab)
+  expect cat_says(tab)
     == "Every piece that could fit the dust sheet at row 3, column 2 covers what I've ringed too."
   expect outlined(tab) == "?????? ?????? ?##??? ?????? ??????"
   tab.press_in(cell(2, 3), "x")
@@ -153,7 +151,7 @@ test "a hint that's accepted is one step to undo" {
   tab.click("Mark it for me")
   expect shown_marks(tab) == "????? ????? ????? #...?" and not tab.is_visible("Mark it for me")
   tab.click("Undo")
-  expect shown_marks(tab) == "????? ????? ????? ???.?" and tab.is_disabled("Undo")
+  expect shown_marks(tab) == blank_hallway and tab.is_disabled("Undo")
 }
 
 test "with a hint up, pressing Hint again changes nothing, whichever log has been chosen since" {
@@ -173,9 +171,9 @@ test "a wrong mark is pointed out before anything else" {
   tab = open_tab("/")
   mark(tab, "????? ??#??")
   tab.click("Hint")
-  expect said(tab).starts_with("I'd look again at row 2, column 3.")
+  expect cat_says(tab).starts_with("I'd look again at row 2, column 3.")
   tab.click("Erase it")
-  expect shown_marks(tab) == "????? ????? ????? ???.?"
+  expect shown_marks(tab) == blank_hallway
 }
 
 test "a hint doesn't outlive an undo, or follow the player to another room" {
@@ -187,7 +185,7 @@ test "a hint doesn't outlive an undo, or follow the player to another room" {
   tab.click("Hint")
   tab.click("Rooms")
   tab.click("The Den")
-  expect tab.count(css(".light")) == 0 and said(tab).starts_with("Seven pieces")
+  expect tab.count(css(".light")) == 0 and cat_says(tab).starts_with("Seven pieces")
 }
 
 test "hints alone lead to the ride" {
@@ -210,25 +208,25 @@ test "the cat objects to marks that are plainly wrong" {
 
   tab = open_tab("/")
   mark(tab, marks)
-  expect said(tab).starts_with(words)
+  expect cat_says(tab).starts_with(words)
 }
 
 test "a step isn't still offered after a wrong mark, and doesn't silence the cat" {
   tab = open_tab("/")
   tab.click("Hint")
   mark(tab, "????? ????? ????? ??#??")
-  expect said(tab).starts_with("That can't be right.") and not tab.is_visible("Mark it for me")
+  expect cat_says(tab).starts_with("That can't be right.") and not tab.is_visible("Mark it for me")
 }
 
 test "a step goes when a mark that it rests on is erased" {
   tab = open_tab("/?room=boot-room")
   save_marks(tab, "boot-room", "?.??? ..??? ?.... ?.??. #....")
   tab.click("Hint")
-  expect said(tab).starts_with("Run 1 of log A has to be 1. No other length fits your marks")
+  expect cat_says(tab).starts_with("Run 1 of log A has to be 1. No other length fits your marks")
 
   // If that cell may be furniture, then a length of 0 fits too.
   tab.click(cell(3, 4))
-  expect said(tab).starts_with("Oh, is my tail in the way?")
+  expect cat_says(tab).starts_with("Oh, is my tail in the way?")
 }
 
 test "whatever is marked next, a step is only on offer over right marks that keep its reasons" {
@@ -252,13 +250,11 @@ fn is_part_of(part: Plan, whole: Plan) -> Bool {
   part.cells().all(place => part.is_undecided(place) or part.at(place) == whole.at(place))
 }
 
-const blank_hallway = "????? ????? ????? ???.?"
-
 test "in a trial, a step is marked in pencil, and is dropped with it" {
   tab = open_tab("/")
   tab.click("Try")
   tab.click("Hint")
-  expect said(tab) == "Run 1 of log A is 2: that much floor, and then a bump."
+  expect cat_says(tab) == "Run 1 of log A is 2: that much floor, and then a bump."
   expect shown_rings(tab) == "????? ????? ????? #..??"
   tab.click("Mark it for me")
   expect shown_marks(tab) == "????? ????? ????? #...?"
@@ -282,7 +278,7 @@ test "a step goes on from a length that's being tried, and is one step to undo a
   tab = open_boot_room_trying(1)
   before = shown_marks(tab)
   tab.press("h")
-  expect said(tab) == "Run 2 of log A is 3: that much floor, and then a bump."
+  expect cat_says(tab) == "Run 2 of log A is 3: that much floor, and then a bump."
   tab.click("Mark it for me")
   for _ in 0..2 {
     expect top_row(shown_marks(tab)) == "....#"
@@ -367,7 +363,7 @@ test "a wrong mark that's locked is ringed, and the cat says which trials to end
   tab.click("Erase it")
   tab.click("Hint")
   expect shown_rings(tab) == "????? ??x?? ????? ?????"
-  expect said(tab)
+  expect cat_says(tab)
     == "I'd look again at row 2, column 3. It's locked, so keep or drop {which}, and then erase it."
   expect tab.texts(css(".answers button")) == ["Got it"]
 
@@ -385,12 +381,12 @@ test "a click on a locked mark has the cat say why even over a hint, whose rings
   tab.click("Try")
   tab.click("Hint")
   tab.click(cell(0, 0))
-  expect said(tab).starts_with("You marked row 1, column 1 before this trial, so it's locked.")
+  expect cat_says(tab).starts_with("You marked row 1, column 1 before this trial, so it's locked.")
   expect shown_rings(tab) == "????? ????? ????? #..??" and tab.count(css(".answers")) == 0
   each(tab.click("Hint"), tab.press_in(cell(2, 3), "f"))
-  expect said(tab).starts_with("Run 1 of log A is 2") and tab.is_visible("Mark it for me")
+  expect cat_says(tab).starts_with("Run 1 of log A is 2") and tab.is_visible("Mark it for me")
   tab.click("Got it")
-  expect said(tab).starts_with("Where's the furniture?")
+  expect cat_says(tab).starts_with("Where's the furniture?")
 }
 
 test "How to play says what the cat does during a trial" {

@@ -1,7 +1,7 @@
 // What a 390×780 phone shows with no scrolling.
-import test_tabs { BoundingBox, BrowserTab, css, open_blank_tab, wait }
+import test_tabs { BoundingBox, BrowserTab, css, wait }
 import ./playing {
-  answer_to, cell, clues_of, encloses, open_trials, sample_slugs, save_marks, shown_lengths,
+  answer_to, cell, clues_of, encloses, open_trials, phone, sample_slugs, save_marks, shown_lengths,
   take_hints,
 }
 import ./rules/catalog { RoomId }
@@ -9,15 +9,6 @@ import ./rules/hints { hint_for }
 import ./rules/worksheet { Worksheet }
 
 with test_tabs
-
-fn open_phone(slug: Str) -> BrowserTab {
-  tab = open_blank_tab()
-  tab.add_touch_screen()
-  tab.set_reduced_motion(true)
-  tab.resize(390, 780)
-  tab.visit("/?room={slug}")
-  tab
-}
 
 fn room_box(tab: BrowserTab) -> BoundingBox { tab.bounding_box(css(".walls")) }
 
@@ -37,7 +28,7 @@ fn expect_in_sight(tab: BrowserTab, selector: Str) {
 
 test "a hint about log D can be read with that log and the whole ballroom" {
   set_time_limit(120s)
-  tab = open_phone("ballroom")
+  tab = phone.open("ballroom")
   before = room_box(tab)
   take_hints(tab, 8)
   tab.click("Hint")
@@ -48,7 +39,7 @@ test "a hint about log D can be read with that log and the whole ballroom" {
 
 test "an objection is seen as it's raised, and one tap shows all nine pieces" {
   set_time_limit(120s)
-  tab = open_phone("ballroom")
+  tab = phone.open("ballroom")
   before = room_box(tab)
   tab.tap("Furniture")
   tab.tap(cell(4, 4))
@@ -87,7 +78,7 @@ test "in every room, the longest hints, an objection and the inventory are all i
   // grand-477 has a hint that lists all ten lengths, and no hint about a log can be longer.
   slugs = sample_slugs + ["grand-477", "2027-09-28"]
   slug = slugs[each(0..slugs.size)]
-  tab = open_phone(slug)
+  tab = phone.open(slug)
   before = room_box(tab)
   expect_in_sight(tab, ".bubble, .strip, .ghost-status")
   tab.click("Inventory")
@@ -113,7 +104,7 @@ test "in every room, the longest hints, an objection and the inventory are all i
 test "even at the foot of the page, the room keeps still whatever the cat says, and as trials come and go" {
   set_time_limit(120s)
   (slug, height) = each(("hallway", 600), ("ballroom", 780))
-  tab = open_phone(slug)
+  tab = phone.open(slug)
   tab.resize(390, height)
   tab.scroll_by(css(".toolbar"), 0.0, 2000.0)
   expect tab.bounding_box(css("header")).y < -50.0
@@ -139,7 +130,7 @@ test "even at the foot of the page, the room keeps still whatever the cat says, 
 
 test "it keeps still as trials come and go with the inventory raised, too" {
   set_time_limit(120s)
-  tab = open_phone("ballroom")
+  tab = phone.open("ballroom")
   tab.tap("Inventory")
   tab.scroll_by(css(".toolbar"), 0.0, 2000.0)
   expect tab.bounding_box(css("header")).y < -50.0
@@ -151,7 +142,7 @@ test "it keeps still as trials come and go with the inventory raised, too" {
 }
 
 test "a wide window shows the inventory anyway, and has no button for it" {
-  tab = open_phone("ballroom")
+  tab = phone.open("ballroom")
   expect tab.is_visible("Inventory")
   tab.resize(1280, 800)
   expect not tab.is_visible("Inventory")
@@ -170,7 +161,7 @@ fn expect_pencil_tools_in_sight(tab: BrowserTab) {
 
 test "two lengths are tried in the ballroom, with the lengths and the endings always in sight" {
   set_time_limit(240s)
-  tab = open_phone("ballroom")
+  tab = phone.open("ballroom")
   before = room_box(tab)
   take_hints(tab, 14)
   (a, c, e) = (css(".strip.log-0"), css(".strip.log-2"), css(".strip.log-4"))
@@ -203,7 +194,7 @@ test "in every room, each log's lengths are in sight with two trials, and the en
   set_time_limit(5m)
   slugs = sample_slugs + ["grand-477"]
   slug = slugs[each(0..slugs.size)]
-  tab = open_phone(slug)
+  tab = phone.open(slug)
   before = room_box(tab)
   var most_lengths = 0
   for keys in ["", "t t"] {
@@ -231,7 +222,7 @@ test "in every room, a hint in two trials is in sight, and only a long one hides
   set_time_limit(5m)
   slugs = sample_slugs + ["grand-477", "2027-09-28"]
   slug = slugs[each(0..slugs.size)]
-  tab = open_phone(slug)
+  tab = phone.open(slug)
   before = room_box(tab)
   hint_and_trials = ".trials li, .endings button, .bubble p, .answers button"
 

@@ -1,8 +1,28 @@
 // Helpers that play the page as a person would.
-import test_tabs { BoundingBox, BrowserTab, css }
+import test_tabs { BoundingBox, BrowserTab, css, open_blank_tab }
 import ./rules/backtracking { search_answers }
 import ./rules/catalog { RoomId }
 import ./rules/puzzle { Clues }
+
+pub type Pointer = mouse | finger
+pub data Device { pointer: Pointer, width: Int, height: Int }
+
+pub const desktop = Device { pointer: :mouse, width: 1280, height: 800 }
+pub const phone = Device { pointer: :finger, width: 390, height: 780 }
+
+pub fn Device.resized(self, width: Int, height: Int) -> Device { Device { ..self, width, height } }
+
+// Motion is reduced unless it's asked for, so that whatever is measured has come to rest.
+pub fn Device.open(self, slug: Str, has_motion: Bool = false) -> BrowserTab {
+  tab = open_blank_tab()
+  if @pointer == :finger { tab.add_touch_screen() }
+  tab.set_reduced_motion(not has_motion)
+  tab.resize(@width, @height)
+  tab.visit("/?room={slug}")
+  tab
+}
+
+pub const blank_hallway = "????? ????? ????? ???.?"
 
 pub fn cell(x: Int, y: Int) -> Text { css("#cell-{x}-{y}") }
 
@@ -80,9 +100,14 @@ pub fn take_hints(tab: BrowserTab, count: Int) {
   }
 }
 
+// This is typed apart from the page's own, since old saves are lost if that ever changes.
+pub const save_key = "cats-cleaning-log"
+
+pub fn saved(tab: BrowserTab) -> Text? { tab.stored(:local, save_key) }
+
 // Gives the page these marks for a room, as though another tab had saved them.
 pub fn save_marks(tab: BrowserTab, slug: Str, drawing: Str) {
-  tab.store(:local, "cats-cleaning-log", "\{\"marks\":\{\"{slug}\":\"{drawing}\"}}")
+  tab.store(:local, save_key, "\{\"marks\":\{\"{slug}\":\"{drawing}\"}}")
 }
 
 // The whole house, a daily room and a surprise of each size.

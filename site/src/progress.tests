@@ -1,5 +1,7 @@
 import test_tabs { css, open_tab }
-import ./playing { attribute_of, cell, mark, save_marks, shown_marks, solve_hallway }
+import ./playing {
+  attribute_of, blank_hallway, cell, mark, save_key, save_marks, shown_marks, solve_hallway,
+}
 
 with test_tabs
 
@@ -41,7 +43,7 @@ test "a solved room can be started over, and still counts as clean" {
   tab = open_tab("/")
   solve_hallway(tab)
   tab.click("Start over")
-  expect shown_marks(tab) == "????? ????? ????? ???.?"
+  expect shown_marks(tab) == blank_hallway
   tab.click("Rooms")
   expect tab.is_visible("1 of 12 rooms clean")
     and tab.count(css("a[href='?room=hallway'] .clean")) == 1
@@ -68,9 +70,9 @@ test "saved marks that are damaged, or that cover a dock, do no harm" {
     `{"marks":{"hallway":"## ##"}}`,
     `{"marks":{"hallway":"????? ????? ????? ???#?"}}`,
   )
-  tab.store(:local, "cats-cleaning-log", text)
+  tab.store(:local, save_key, text)
   tab.reload()
-  expect shown_marks(tab) == "????? ????? ????? ???.?" and tab.count(css(".sheet")) == 0
+  expect shown_marks(tab) == blank_hallway and tab.count(css(".sheet")) == 0
 }
 
 test "the room can still be solved when nothing can be saved" {

@@ -1,22 +1,13 @@
 // What a phone shows when it's held sideways.
-import test_tabs { BoundingBox, BrowserTab, css, open_blank_tab, wait }
-import ./playing { cell, encloses, open_trials, sample_slugs, solve_hallway }
+import test_tabs { BoundingBox, BrowserTab, css, wait }
+import ./playing { cell, encloses, open_trials, phone, sample_slugs, solve_hallway }
 
 with test_tabs
-
-fn open_sideways(slug: Str, width: Int, height: Int) -> BrowserTab {
-  tab = open_blank_tab()
-  tab.add_touch_screen()
-  tab.set_reduced_motion(true)
-  tab.resize(width, height)
-  tab.visit("/?room={slug}")
-  tab
-}
 
 test "the ballroom's cells, the brushes and Undo are all on the screen" {
   set_time_limit(120s)
   height = each(390, 340)
-  tab = open_sideways("ballroom", 844, height)
+  tab = phone.resized(844, height).open("ballroom")
   screen = BoundingBox { x: 0.0, y: 0.0, width: 844.0, height: F64(height) }
   boxes = tab.bounding_boxes(css("[role=gridcell], .segmented button, [aria-label=Undo]"))
   expect boxes.size == 94 and boxes.all(box => encloses(screen, box))
@@ -56,7 +47,7 @@ fn expect_all_in_reach(tab: BrowserTab) {
 }
 
 fn expect_playable(slug: Str, width: Int, height: Int) {
-  tab = open_sideways(slug, width, height)
+  tab = phone.resized(width, height).open(slug)
   room = tab.bounding_box(css(".walls"))
   expect_in_place(tab, width, height)
   expect tab.bounding_box(cell(0, 0)).width >= 24.0
@@ -82,7 +73,7 @@ test "so does the largest, on smaller and larger phones" {
 test "two lengths on trial fit beside the room, and so do a solved room's buttons" {
   set_time_limit(120s)
   (width, height) = each((640, 300), (844, 340), (932, 430))
-  tab = open_sideways("ballroom", width, height)
+  tab = phone.resized(width, height).open("ballroom")
   for log in [3, 4] {
     tab.click(css(".strip.log-{log}"))
     tab.click(css(".length:first-child .try"))
@@ -99,7 +90,7 @@ test "two lengths on trial fit beside the room, and so do a solved room's button
 
 test "the cat scrolls back into sight for a hint, a locked mark or another room" {
   set_time_limit(120s)
-  tab = open_sideways("ballroom", 844, 340)
+  tab = phone.resized(844, 340).open("ballroom")
   tab.tap(cell(0, 0))
   tab.tap("Try")
   tab.scroll_by(css(".desk"), 0.0, 2000.0)

@@ -1,10 +1,8 @@
 import random
-import test_tabs { BrowserTab, css, open_blank_tab, open_tab }
-import ../playing { cell, mark, shown_marks }
+import test_tabs { BrowserTab, css, open_tab }
+import ../playing { blank_hallway, cell, mark, phone, saved, shown_marks }
 
 with test_tabs
-
-const blank = "????? ????? ????? ???.?"
 
 test "a click marks a cell with the brush, and a second click clears it" {
   tab = open_tab("/")
@@ -15,7 +13,7 @@ test "a click marks a cell with the brush, and a second click clears it" {
   tab.click(cell(4, 1))
   tab.click("Erase")
   tab.click(cell(1, 0))
-  expect shown_marks(tab) == blank
+  expect shown_marks(tab) == blank_hallway
 }
 
 test "a right click uses the other brush" {
@@ -31,7 +29,7 @@ test "a dock can't be marked, and trying leaves nothing to undo" {
   for brush in ["Floor", "Furniture", "Erase"] {
     tab.click(brush)
     tab.click(cell(3, 3))
-    expect shown_marks(tab) == blank and tab.is_disabled("Undo")
+    expect shown_marks(tab) == blank_hallway and tab.is_disabled("Undo")
   }
 }
 
@@ -52,7 +50,7 @@ test "undo, redo and starting over go a step at a time" {
   mark(tab, ".#")
   tab.click("Start over")
   tab.click("Erase my marks")
-  expect shown_marks(tab) == blank
+  expect shown_marks(tab) == blank_hallway
   tab.click("Undo")
   tab.click("Undo")
   expect shown_marks(tab) == ".???? ????? ????? ???.?"
@@ -72,13 +70,11 @@ test "a drag is one step, and ends when it's let go outside the room" {
   point_at(tab, 0, 2)
   expect shown_marks(tab) == "....? ???.? ???.? ???.?"
   tab.click("Undo")
-  expect shown_marks(tab) == blank
+  expect shown_marks(tab) == blank_hallway
 }
 
 test "a touch that's canceled keeps its marks" {
-  tab = open_blank_tab()
-  tab.add_touch_screen()
-  tab.visit("/")
+  tab = phone.resized(1280, 800).open("hallway", has_motion: true)
   tab.finger_down(cell(0, 0), 10.0, 10.0)
   tab.finger_move(cell(2, 0), 10.0, 10.0)
   tab.cancel_touch()
@@ -89,10 +85,7 @@ test "a touch that's canceled keeps its marks" {
 
 test "a pinch on the room marks nothing, and leaves Undo and Redo as they were" {
   set_time_limit(120s)
-  tab = open_blank_tab()
-  tab.add_touch_screen()
-  tab.resize(390, 780)
-  tab.visit("/?room=ballroom")
+  tab = phone.open("ballroom", has_motion: true)
   fresh = shown_marks(tab)
   tab.tap("Furniture")
   tab.tap(cell(0, 0))
@@ -116,16 +109,13 @@ test "a pinch on the room marks nothing, and leaves Undo and Redo as they were" 
 
 // Everything that the room's picture, its labels and the save say about the marks.
 fn marks_everywhere(tab: BrowserTab) -> (Text, Int, Text?) {
-  (shown_marks(tab), tab.count(css(".darkness.lifted")), tab.stored(:local, "cats-cleaning-log"))
+  (shown_marks(tab), tab.count(css(".darkness.lifted")), saved(tab))
 }
 
 test "from a second finger's landing until the last has lifted, nothing is marked, whatever they do" {
   set_time_limit(120s)
   var rng = random.new(each(0..16))
-  tab = open_blank_tab()
-  tab.add_touch_screen()
-  tab.resize(390, 780)
-  tab.visit("/")
+  tab = phone.open("hallway", has_motion: true)
 
   // One more cell of furniture would solve the room, and there's a step each to undo and to redo.
   mark(tab, "????? ????? #???? #????")
@@ -191,5 +181,6 @@ test "an undo or a change of room in the middle of a drag ends the drag" {
   if undoes { tab.press("ctrl+z") } else { tab.back() }
   point_at(tab, 4, 0)
   tab.pointer_up()
-  expect shown_marks(tab) == (if undoes { blank } else { ballroom }) and tab.is_disabled("Undo")
+  expect shown_marks(tab) == (if undoes { blank_hallway } else { ballroom })
+    and tab.is_disabled("Undo")
 }

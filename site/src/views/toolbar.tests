@@ -1,9 +1,8 @@
 import test_tabs { BrowserTab, css, open_tab }
-import ../playing { cell, mark, save_marks, shown_marks, solve_hallway }
+import ../playing { blank_hallway, cell, mark, save_marks, saved, shown_marks, solve_hallway }
 
 with test_tabs
 
-const blank = "????? ????? ????? ???.?"
 const marked = "????? ????? ????? ??..?"
 
 fn ask_to_start_over(tab: BrowserTab) {
@@ -13,7 +12,7 @@ fn ask_to_start_over(tab: BrowserTab) {
 }
 
 fn saved_hallway(tab: BrowserTab, marks: Str) -> Bool {
-  (tab.stored(:local, "cats-cleaning-log") else "").contains("\"hallway\":\"{marks}\"")
+  (saved(tab) else "").contains("\"hallway\":\"{marks}\"")
 }
 
 test "Start over asks first, and anything but a yes keeps the marks" {
@@ -31,7 +30,7 @@ test "a yes erases them, and Undo brings them back" {
   tab = open_tab("/")
   ask_to_start_over(tab)
   tab.click("Erase my marks")
-  expect shown_marks(tab) == blank and saved_hallway(tab, blank)
+  expect shown_marks(tab) == blank_hallway and saved_hallway(tab, blank_hallway)
   each(tab.click("Undo"), tab.press("ctrl+z"))
   expect shown_marks(tab) == marked and saved_hallway(tab, marked)
 }
@@ -67,5 +66,5 @@ test "a solved room starts over without a question" {
   tab = open_tab("/")
   solve_hallway(tab)
   tab.click("Start over")
-  expect tab.count(css("dialog")) == 0 and shown_marks(tab) == blank
+  expect tab.count(css("dialog")) == 0 and shown_marks(tab) == blank_hallway
 }

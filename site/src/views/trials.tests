@@ -1,12 +1,11 @@
 import test_tabs { BrowserTab, css, open_tab }
 import ../playing {
-  attribute_of, cat_says, cell, choose_log, hold, mark, open_trials, save_marks, shown_lengths,
-  shown_marks, shown_pencil, solve_hallway, take_hints,
+  attribute_of, blank_hallway, cat_says, cell, choose_log, hold, mark, open_trials, save_marks,
+  shown_lengths, shown_marks, shown_pencil, solve_hallway, take_hints,
 }
 
 with test_tabs
 
-const blank = "????? ????? ????? ???.?"
 const no_pencil = "----- ----- ----- -----"
 
 // Opens the hallway, with one cell of its loveseat in each of two trials.
@@ -51,7 +50,7 @@ test "Keep hands the pencil to the trial outside, and pencil can solve the room"
   tab.click("Keep")
   expect shown_pencil(tab) == "----- ----- 1---- 1----" and open_trials(tab) == ["Trial 1"]
   tab.click("Drop")
-  expect shown_marks(tab) == blank
+  expect shown_marks(tab) == blank_hallway
   tab.click("Undo")
   tab.click(cell(4, 3))
   expect tab.is_visible("Skip ride") and open_trials(tab).is_empty()
@@ -125,7 +124,7 @@ test "trials last through a reload, another room and a second tab, and are still
   second.click("Drop")
   expect shown_marks(first) == "????? ????? #???? ???.?" and open_trials(first) == ["Trial 1"]
   first.click("Drop")
-  expect shown_marks(second) == blank and open_trials(second).is_empty()
+  expect shown_marks(second) == blank_hallway and open_trials(second).is_empty()
 }
 
 test "marks that were saved before there were trials open as sure ones" {
@@ -140,7 +139,7 @@ test "Start over asks before it erases even an empty trial, and Undo brings the 
   tab = open_two_trials()
   tab.click("Start over")
   tab.click("Erase my marks")
-  expect shown_marks(tab) == blank and open_trials(tab).is_empty()
+  expect shown_marks(tab) == blank_hallway and open_trials(tab).is_empty()
   tab.click("Undo")
   expect_two_trials(tab)
 
@@ -258,7 +257,7 @@ test "ending the trials that the cat names unlocks the cell, and ending fewer do
   }
 
   tab.press_in(loveseat, "delete")
-  expect shown_marks(tab) == blank
+  expect shown_marks(tab) == blank_hallway
 }
 
 test "the eraser can be dragged from a locked mark or to one, and takes only the trial's own" {
