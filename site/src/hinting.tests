@@ -1,9 +1,9 @@
 import test_tabs { BrowserTab, css, open_tab }
 import ./playing {
-  answer_to, blank_hallway, cat_says, cell, choose_log, drawn, mark, middle_of, open_trials,
-  save_marks, shown_lengths, shown_marks, shown_pencil, take_hints,
+  blank_hallway, cat_says, cell, choose_log, drawn, mark, middle_of, open_trials, save_marks,
+  shown_lengths, shown_marks, shown_pencil, take_hints,
 }
-import ./rules/helpers { plan_of }
+import ./rules/helpers { answer_to, plan_of }
 import ./rules/plan { Plan }
 
 with test_tabs

@@ -1,10 +1,9 @@
 // What a 390×780 phone shows with no scrolling.
 import test_tabs { BoundingBox, BrowserTab, css, wait }
 import ./playing {
-  answer_to, cell, clues_of, encloses, open_trials, phone, sample_slugs, save_marks, shown_lengths,
-  take_hints,
+  cell, encloses, open_trials, phone, sample_slugs, save_marks, shown_lengths, take_hints,
 }
-import ./rules/catalog { RoomId }
+import ./rules/helpers { answer_to, clues_of, room_at }
 import ./rules/hints { hint_for }
 import ./rules/worksheet { Worksheet }
 
@@ -58,7 +57,7 @@ test "an objection is seen as it's raised, and one tap shows all nine pieces" {
 
 // Finds the marks that get a room's longest hint about a log, or its longest other hint.
 fn before_longest_hint(slug: Str, is_about_log: Bool) -> Text? {
-  puzzle = (RoomId.read(slug) else panic("no such room")).puzzle()
+  puzzle = room_at(slug).puzzle()
   var sheet = Worksheet(puzzle.clues.givens), found = List<(Size, Text)>()
   while not puzzle.clues.are_met_by(sheet.marks) {
     hint = hint_for(puzzle, sheet, 0) else panic("it has no hint")

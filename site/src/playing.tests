@@ -1,8 +1,5 @@
 // Helpers that play the page as a person would.
 import test_tabs { BoundingBox, BrowserTab, css, open_blank_tab }
-import ./rules/backtracking { search_answers }
-import ./rules/catalog { RoomId }
-import ./rules/puzzle { Clues }
 
 pub type Pointer = mouse | finger
 pub data Device { pointer: Pointer, width: Int, height: Int }
@@ -117,12 +114,6 @@ pub const sample_slugs: List<Text> = [
 ]
 
 pub const letters: List<Text> = ["A", "B", "C", "D", "E"]
-
-pub fn clues_of(slug: Str) -> Clues {
-  (RoomId.read(slug) else panic("no such room")).puzzle().clues
-}
-
-pub fn answer_to(slug: Str) -> Text { search_answers(clues_of(slug))[0] }
 
 // Reads an attribute of just one element, which has to have it.
 pub fn attribute_of(tab: BrowserTab, selector: Str, name: Str) -> Text {

@@ -3,15 +3,14 @@
 import random
 import test_tabs { BrowserTab, css, open_tab, wait }
 import ./playing {
-  answer_to, attribute_of, choose_log, clues_of, letters, middle_of, sample_slugs, save_marks,
-  shown_lengths, shown_marks,
+  attribute_of, choose_log, letters, middle_of, sample_slugs, save_marks, shown_lengths,
+  shown_marks,
 }
-import ./rules/catalog { RoomId }
 import ./rules/commentary { ghost_status, objection }
 import ./rules/furniture { survey }
 import ./rules/geometry { Cell }
 import ./rules/ghost { follow }
-import ./rules/helpers { plan_of }
+import ./rules/helpers { answer_to, clues_of, plan_of, room_at }
 import ./rules/logbook { Logbook }
 import ./rules/plan { Mark, Plan }
 import ./rules/puzzle { Clues }
@@ -196,8 +195,7 @@ test "whether the marks are right or wrong, the page shows and speaks only what 
   expect_room(tab, clues, marks)
   expect_labels(tab, clues, marks)
   for index, log in clues.logs { expect_ghost(tab, index, log, marks) }
-  room = RoomId.read(slug) else panic("no such room")
-  expect tab.texts(css(".bubble")) == [objection(clues, marks) else room.greeting()]
+  expect tab.texts(css(".bubble")) == [objection(clues, marks) else room_at(slug).greeting()]
   status = ghost_status(0, clues.logs[0], follow(marks, clues.logs[0]))
   expect tab.texts(css(".ghost-status"))
     == ["{status} It's at {place(walk(marks, clues.logs[0]).at)}."]

@@ -1,6 +1,9 @@
+import ./backtracking { search_answers }
+import ./catalog { RoomId }
 import ./geometry { Cell, Heading, Pose }
 import ./logbook { Entry, Logbook }
 import ./plan { Plan }
+import ./puzzle { Clues }
 
 pub fn plan_of(drawing: Str) -> Plan { Plan.read(drawing) else panic("that isn't a plan") }
 
@@ -15,3 +18,10 @@ fn entry_of(word: Str) -> Entry {
   if word == "~" { return :hidden }
   :readable(Size(word.to_int() else panic("that isn't an entry")))
 }
+
+pub fn room_at(slug: Str) -> RoomId { RoomId.read(slug) else panic("no such room") }
+
+pub fn clues_of(slug: Str) -> Clues { room_at(slug).puzzle().clues }
+
+// This doesn't ask the solver, so that a fault there can't hide in what a test expects.
+pub fn answer_to(slug: Str) -> Text { search_answers(clues_of(slug))[0] }

@@ -1,6 +1,7 @@
 // An address has to lead to the same room for ever, since links and saved marks both rely on it.
 // These fingerprints are of the rooms as they were published. If one stops matching, undo the
 // change or give the new rooms new slugs. Never record a fingerprint again.
+import ./helpers { answer_to, clues_of }
 import ./house
 
 test "the first and last surprises of each size are as they were published" {
@@ -24,6 +25,27 @@ test "so are the daily rooms of these years, and those at the ends of the calend
 
 test "so is the house" {
   expect fingerprint(house.rooms.map(room => room.slug)) == "ffe3b8cbdaf02013"
+}
+
+// A fingerprint can't show what has changed, so a few rooms are written out too.
+test "a room of each kind has the furniture that it was published with" {
+  expect answer_to("cozy-0") == "..###. ...... #....# #.##.. ..##.. ......"
+  expect answer_to("roomy-0").starts_with("..###... ........ .#..#..# ....#..#")
+  expect answer_to("grand-0").starts_with("..##..#... ..##...... ......##..")
+  expect answer_to("2027-01-08").starts_with("..#.#..# ....#... .##.....")
+}
+
+test "and the logs" {
+  expect logs_of("cozy-0") == "34111 ~5115 ~~1~5"
+  expect logs_of("roomy-0") == "15~~~11 ~521711 2~76~11 1~071~7"
+  expect logs_of("grand-0") == "63~~~317 ~~393~~1 13306~~1 3212 ~~113~~1"
+  expect logs_of("2027-01-08") == "420~3~1 16~1~~7 1~47~11 ~11707"
+}
+
+fn logs_of(slug: Str) -> Text {
+  clues_of(slug).logs
+    .map(log => log.entries.map(entry => if entry is :readable(n) { "{n}" } else { "~" }).join(""))
+    .join(" ")
 }
 
 // It took several tries to make this room, so it shows when the generator starts to give pins.

@@ -1,5 +1,6 @@
 import test_tabs { css, open_tab }
-import ../playing { attribute_of, clues_of, letters, middle_of, sample_slugs, shown_marks }
+import ../playing { attribute_of, letters, middle_of, sample_slugs, shown_marks }
+import ../rules/helpers { clues_of }
 
 with test_tabs
 

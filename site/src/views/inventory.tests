@@ -1,5 +1,6 @@
 import test_tabs { css, open_tab }
-import ../playing { attribute_of, cell, clues_of, mark, sample_slugs }
+import ../playing { attribute_of, cell, mark, sample_slugs }
+import ../rules/helpers { clues_of }
 
 with test_tabs
 

@@ -1,5 +1,6 @@
 import test_tabs { BrowserTab, css, open_tab }
-import ../playing { answer_to, attribute_of, clues_of, letters, sample_slugs, save_marks }
+import ../playing { attribute_of, letters, sample_slugs, save_marks }
+import ../rules/helpers { answer_to, clues_of }
 
 with test_tabs
 

@@ -1,5 +1,6 @@
-import test_tabs { BoundingBox, BrowserTab, css, open_tab }
-import ../playing { answer_to, cell, clues_of, save_marks }
+import test_tabs { BrowserTab, css, open_tab }
+import ../playing { save_marks }
+import ../rules/helpers { answer_to, clues_of }
 
 with test_tabs
 
