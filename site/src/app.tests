@@ -88,3 +88,9 @@ test "the boot room's lesson points to the pencil, and the help explains it and 
     expect tab.has_text(css("dialog"), words)
   }
 }
+
+test "How to play says what the cat does during a trial" {
+  tab = open_tab("/")
+  tab.click("How to play")
+  expect tab.is_visible("Hints work in a trial too.")
+}

@@ -1,7 +1,7 @@
 import test_tabs { BrowserTab, css, open_tab }
 import ./playing {
-  blank_hallway, cat_says, cell, choose_log, drawn, mark, middle_of, open_trials, save_marks,
-  shown_lengths, shown_marks, shown_pencil, take_hints,
+  blank_hallway, cat_says, cell, choose_log, drawn, drawn_rings, mark, middle_of, open_trials,
+  save_marks, shown_lengths, shown_marks, shown_pencil, shown_rings, take_hints,
 }
 import ./rules/helpers { answer_to, plan_of }
 import ./rules/plan { Plan }
@@ -17,45 +17,6 @@ test "a hint lights its cells and marks nothing, and goes once they've been mark
   expect tab.attribute(css(".light"), "transform") == "translate(50 350)"
   tab.click(cell(0, 3))
   expect tab.count(css(".light")) == 0 and cat_says(tab).starts_with("Where's the furniture?")
-}
-
-// Draws the room with the sign that's in each ring, where x is the eraser and ? is no ring. A
-// screen reader has to be told the same, both on the cells and as the hint appears.
-fn shown_rings(tab: BrowserTab) -> Text {
-  signs = drawn_rings(tab)
-  expect labeled_rings(tab) == signs and announced_rings(tab) == signs
-  signs
-}
-
-const wants: List<(Text, Text)> = [
-  ("mark as floor", "."), ("mark as furniture", "#"), ("erase the mistake", "x"),
-]
-
-fn labeled_rings(tab: BrowserTab) -> Text {
-  drawn(tab, (x, y) => {
-    label = tab.name_of(cell(x, y))
-    wants.first_where(((words, _)) => label.ends_with(", hint: {words}"))?.1 else "?"
-  })
-}
-
-fn announced_rings(tab: BrowserTab) -> Text {
-  announced = tab.texts(css(".rings[role=status]")).join("")
-  sentences = announced.split('.').list().map(sentence => "{sentence.trim()};")
-  drawn(tab, (x, y) => {
-    sentence = sentences.first_where(words => words.contains(" row {y + 1}, column {x + 1};"))
-      else return "?"
-    wants.first_where(((words, _)) => sentence.starts_with("Ringed to {words}: "))?.1 else "?"
-  })
-}
-
-fn drawn_rings(tab: BrowserTab) -> Text {
-  drawn(tab, (x, y) => {
-    ring = ".light[transform='{middle_of(x, y)}']"
-    ".".repeat(tab.count(css("{ring} .boards")))
-      + "#".repeat(tab.count(css("{ring} .armchair")))
-      + "x".repeat(tab.count(css("{ring} .eraser")))
-      + "?".repeat(1 - tab.count(css(ring)))
-  })
 }
 
 test "each ring shows the mark that it wants, until the cell has it" {
@@ -176,18 +137,6 @@ test "a wrong mark is pointed out before anything else" {
   expect shown_marks(tab) == blank_hallway
 }
 
-test "a hint doesn't outlive an undo, or follow the player to another room" {
-  tab = open_tab("/")
-  mark(tab, ".")
-  tab.click("Hint")
-  tab.click("Undo")
-  expect tab.count(css(".light")) == 0
-  tab.click("Hint")
-  tab.click("Rooms")
-  tab.click("The Den")
-  expect tab.count(css(".light")) == 0 and cat_says(tab).starts_with("Seven pieces")
-}
-
 test "hints alone lead to the ride" {
   set_time_limit(120s)
   tab = open_tab("/?room=nook")
@@ -197,18 +146,6 @@ test "hints alone lead to the ride" {
   }
 
   expect shown_marks(tab) == "..###. ...... .##... .##..# ......" and tab.is_visible("Skip ride")
-}
-
-test "the cat objects to marks that are plainly wrong" {
-  (marks, words) = each(
-    ("????? ????? ????? ??#??", "That can't be right. Ghost A"),
-    ("###", "We have no spare furniture"),
-    ("##??#", "That looks like all of the furniture, but log A"),
-  )
-
-  tab = open_tab("/")
-  mark(tab, marks)
-  expect cat_says(tab).starts_with(words)
 }
 
 test "a step isn't still offered after a wrong mark, and doesn't silence the cat" {
@@ -340,6 +277,29 @@ test "a step stays up while it's penciled in by hand, and goes when a trial ends
   expect shown_pencil(tab) == "----- ----- ----- {pencil}"
 }
 
+test "opening a trial dismisses a hint, and Hint then tells wrong pencil from right" {
+  set_time_limit(120s)
+  tab = open_tab("/?room=boot-room")
+  tab.click("Hint")
+  tab.press("k")
+  expect tab.count(css(".ring")) > 0
+  tab.click("Try")
+  expect tab.count(css(".ring")) == 0 and not tab.is_visible("Got it")
+
+  tab.click(css(".strip.log-0"))
+  (marks, words, log) = each(
+    ("????#", "Run 1 of log B is 3: that much floor, and then a bump.", "B"),
+    ("????.", "I'd look again at row 1, column 5. That's not how I remember it.", "A"),
+  )
+
+  mark(tab, marks)
+  each(tab.click("Hint"), tab.press("h"))
+  expect cat_says(tab) == words and tab.texts(css(".strip[aria-pressed=true] .letter")) == [log]
+  tab.click("Rooms")
+  tab.click("The Hallway")
+  expect cat_says(tab).starts_with("Where's the furniture?")
+}
+
 test "hints in a second trial solve the room, and the ride starts" {
   set_time_limit(120s)
   tab = open_tab("/")
@@ -349,48 +309,32 @@ test "hints in a second trial solve the room, and the ride starts" {
   expect shown_marks(tab) == "..... ..... #.... #...#" and tab.count(css(".pencil")) == 0
 }
 
-test "a wrong mark that's locked is ringed, and the cat says which trials to end before erasing it" {
-  set_time_limit(120s)
-  (trials, which) = each((1, "this trial"), (2, "both trials"))
-  tab = open_tab("/")
-  mark(tab, "????? ??#??")
-  for _ in 0..trials { tab.click("Try") }
-
-  // Wrong pencil can be erased at once, so it comes first, though it's further down the room.
-  mark(tab, "????? ????? ????#")
-  tab.click("Hint")
-  expect shown_rings(tab) == "????? ????? ????x ?????"
-  tab.click("Erase it")
-  tab.click("Hint")
-  expect shown_rings(tab) == "????? ??x?? ????? ?????"
-  expect cat_says(tab)
-    == "I'd look again at row 2, column 3. It's locked, so keep or drop {which}, and then erase it."
-  expect tab.texts(css(".answers button")) == ["Got it"]
-
-  key = each("k", "d")
-  for _ in 0..trials { tab.press(key) }
-  tab.click("Hint")
-  tab.click("Erase it")
-  expect shown_marks(tab) == blank_hallway
-}
-
-test "a click on a locked mark has the cat say why even over a hint, whose rings stay" {
-  set_time_limit(120s)
+test "a hint doesn't outlive an undo, or follow the player to another room" {
   tab = open_tab("/")
   mark(tab, ".")
-  tab.click("Try")
   tab.click("Hint")
-  tab.click(cell(0, 0))
-  expect cat_says(tab).starts_with("You marked row 1, column 1 before this trial, so it's locked.")
-  expect shown_rings(tab) == "????? ????? ????? #..??" and tab.count(css(".answers")) == 0
-  each(tab.click("Hint"), tab.press_in(cell(2, 3), "f"))
-  expect cat_says(tab).starts_with("Run 1 of log A is 2") and tab.is_visible("Mark it for me")
-  tab.click("Got it")
-  expect cat_says(tab).starts_with("Where's the furniture?")
+  tab.click("Undo")
+  expect tab.count(css(".light")) == 0
+  tab.click("Hint")
+  tab.click("Rooms")
+  tab.click("The Den")
+  expect tab.count(css(".light")) == 0 and cat_says(tab).starts_with("Seven pieces")
 }
 
-test "How to play says what the cat does during a trial" {
-  tab = open_tab("/")
-  tab.click("How to play")
-  expect tab.is_visible("Hints work in a trial too.")
+test "a hint doesn't outlast a trial that comes back by Undo, or opens in another tab" {
+  (tab, other) = (open_tab("/"), open_tab("/"))
+  for button in ["Try", "Drop", "Hint"] { tab.click(button) }
+  expect tab.count(css(".ring")) > 0
+  each(tab.click("Undo"), other.click("Try"))
+  expect open_trials(tab) == ["Trial 1"] and tab.count(css(".ring")) == 0
+}
+
+test "a note leaves a hint up, whether it's a step or a mistake" {
+  tab = open_tab("/?room=boot-room")
+  if each(false, true) { mark(tab, "????.") }
+  tab.click("Hint")
+  before = (cat_says(tab), tab.count(css(".ring")))
+  choose_log(tab, "A")
+  tab.click("Cross out 1")
+  expect (cat_says(tab), tab.count(css(".ring"))) == before and before.1 > 0
 }

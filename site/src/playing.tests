@@ -1,5 +1,5 @@
 // Helpers that play the page as a person would.
-import test_tabs { BoundingBox, BrowserTab, css, open_blank_tab }
+import test_tabs { BoundingBox, BrowserTab, css, open_blank_tab, open_tab }
 
 pub type Pointer = mouse | finger
 pub data Device { pointer: Pointer, width: Int, height: Int }
@@ -54,6 +54,45 @@ pub fn shown_pencil(tab: BrowserTab) -> Text {
   drawing
 }
 
+// Draws the room with the sign that's in each ring, where x is the eraser and ? is no ring. A
+// screen reader has to be told the same, both on the cells and as the hint appears.
+pub fn shown_rings(tab: BrowserTab) -> Text {
+  signs = drawn_rings(tab)
+  expect labeled_rings(tab) == signs and announced_rings(tab) == signs
+  signs
+}
+
+const wants: List<(Text, Text)> = [
+  ("mark as floor", "."), ("mark as furniture", "#"), ("erase the mistake", "x"),
+]
+
+fn labeled_rings(tab: BrowserTab) -> Text {
+  drawn(tab, (x, y) => {
+    label = tab.name_of(cell(x, y))
+    wants.first_where(((words, _)) => label.ends_with(", hint: {words}"))?.1 else "?"
+  })
+}
+
+fn announced_rings(tab: BrowserTab) -> Text {
+  announced = tab.texts(css(".rings[role=status]")).join("")
+  sentences = announced.split('.').list().map(sentence => "{sentence.trim()};")
+  drawn(tab, (x, y) => {
+    sentence = sentences.first_where(words => words.contains(" row {y + 1}, column {x + 1};"))
+      else return "?"
+    wants.first_where(((words, _)) => sentence.starts_with("Ringed to {words}: "))?.1 else "?"
+  })
+}
+
+pub fn drawn_rings(tab: BrowserTab) -> Text {
+  drawn(tab, (x, y) => {
+    ring = ".light[transform='{middle_of(x, y)}']"
+    ".".repeat(tab.count(css("{ring} .boards")))
+      + "#".repeat(tab.count(css("{ring} .armchair")))
+      + "x".repeat(tab.count(css("{ring} .eraser")))
+      + "?".repeat(1 - tab.count(css(ring)))
+  })
+}
+
 pub fn open_trials(tab: BrowserTab) -> List<Text> { tab.texts(css(".trials li")) }
 
 pub fn choose_log(tab: BrowserTab, letter: Str) { tab.click(css(".strip .letter", text: letter)) }
@@ -95,6 +134,22 @@ pub fn take_hints(tab: BrowserTab, count: Int) {
     tab.click("Hint")
     tab.click("Mark it for me")
   }
+}
+
+// Opens the hallway, with one cell of its loveseat in each of two trials.
+pub fn open_two_trials() -> BrowserTab {
+  tab = open_tab("/")
+  tab.click("Try")
+  mark(tab, "????? ????? #")
+  tab.click("Try")
+  mark(tab, "????? ????? ????? #")
+  tab
+}
+
+pub fn expect_two_trials(tab: BrowserTab) {
+  expect open_trials(tab) == ["Trial 1", "Trial 2"]
+  expect shown_marks(tab) == "????? ????? #???? #??.?"
+  expect shown_pencil(tab) == "----- ----- 1---- 2----"
 }
 
 // This is typed apart from the page's own, since old saves are lost if that ever changes.

@@ -108,16 +108,6 @@ test "notes can be changed with two trials open, in either tab, and are kept or 
   expect shown_lengths(tab) == "(0) 1" and shown_lengths(other) == "(0) 1"
 }
 
-test "a note leaves a hint up, whether it's a step or a mistake" {
-  tab = open_tab("/?room=boot-room")
-  if each(false, true) { mark(tab, "????.") }
-  tab.click("Hint")
-  before = (cat_says(tab), tab.count(css(".ring")))
-  choose_log(tab, "A")
-  tab.click("Cross out 1")
-  expect (cat_says(tab), tab.count(css(".ring"))) == before and before.1 > 0
-}
-
 test "by keyboard, each note, try and ending is one step, and the focus isn't lost" {
   tab = open_tab("/?room=boot-room")
   tab.press_in("Cross out 1", "enter")

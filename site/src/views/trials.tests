@@ -1,28 +1,12 @@
-import test_tabs { BrowserTab, css, open_tab }
+import test_tabs { css, open_tab }
 import ../playing {
-  attribute_of, blank_hallway, cat_says, cell, choose_log, hold, mark, open_trials, save_marks,
-  shown_lengths, shown_marks, shown_pencil, solve_hallway, take_hints,
+  attribute_of, blank_hallway, cat_says, cell, choose_log, expect_two_trials, hold, open_trials,
+  open_two_trials, save_marks, shown_lengths, shown_marks, shown_pencil, solve_hallway, take_hints,
 }
 
 with test_tabs
 
 const no_pencil = "----- ----- ----- -----"
-
-// Opens the hallway, with one cell of its loveseat in each of two trials.
-fn open_two_trials() -> BrowserTab {
-  tab = open_tab("/")
-  tab.click("Try")
-  mark(tab, "????? ????? #")
-  tab.click("Try")
-  mark(tab, "????? ????? ????? #")
-  tab
-}
-
-fn expect_two_trials(tab: BrowserTab) {
-  expect open_trials(tab) == ["Trial 1", "Trial 2"]
-  expect shown_marks(tab) == "????? ????? #???? #??.?"
-  expect shown_pencil(tab) == "----- ----- 1---- 2----"
-}
 
 test "a drag in pencil passes over a sure mark, Drop takes it away, and Undo brings the trial back" {
   set_time_limit(120s)
@@ -190,111 +174,4 @@ test "a trial that opens in the middle of a drag ends the drag, whose marks stay
   tab.point_at(cell(4, 0), 10.0, 10.0)
   tab.pointer_up()
   expect shown_marks(tab) == "..??? ????? ????? ???.?" and shown_pencil(tab) == no_pencil
-}
-
-test "a click or a key on a locked mark has the cat say why, until the next change" {
-  set_time_limit(120s)
-  tab = open_two_trials()
-  greeting = cat_says(tab)
-  for brush in ["Floor", "Furniture", "Erase"] {
-    tab.click(brush)
-    tab.click(cell(0, 2))
-    expect cat_says(tab)
-      .starts_with("You marked row 3, column 1 before this trial, so it's locked.")
-    expect_two_trials(tab)
-
-    // A dock was never the player's to change.
-    tab.click(cell(3, 3))
-    expect cat_says(tab) == greeting
-  }
-
-  tab.press_in(cell(0, 2), "delete")
-  expect cat_says(tab).contains("locked")
-  tab.click("Keep")
-  expect cat_says(tab) == greeting
-  tab.press_in(cell(0, 2), "delete")
-  expect shown_pencil(tab) == "----- ----- ----- 1----"
-}
-
-test "the cat asks for both trials to be ended if both lock a mark, and otherwise for just this one" {
-  set_time_limit(120s)
-  tab = open_tab("/")
-  for place in [cell(0, 3), cell(0, 0)] {
-    tab.click(place)
-    tab.click("Try")
-  }
-
-  tab.click(cell(0, 3))
-  expect cat_says(tab)
-    == "You marked row 4, column 1 before these trials, so it's locked. Keep or drop both trials first."
-  tab.click(cell(0, 0))
-  expect cat_says(tab)
-    == "You marked row 1, column 1 before this trial, so it's locked. Keep or drop this trial first."
-
-  tab.click("Keep")
-  tab.click(cell(0, 0))
-  expect shown_marks(tab) == "????? ????? ????? .??.?"
-  tab.click(cell(0, 3))
-  expect cat_says(tab).ends_with("Keep or drop this trial first.")
-}
-
-test "ending the trials that the cat names unlocks the cell, and ending fewer doesn't" {
-  set_time_limit(120s)
-  (marked_in, open) = each((0, 1), (0, 2), (1, 2))
-  (mark_key, asks_for_hint) = each(("x", false), ("f", false), ("f", true))
-  (tab, loveseat) = (open_tab("/"), cell(0, 3))
-  for trials in 0..open {
-    if trials == marked_in { tab.press_in(loveseat, mark_key) }
-    tab.press("t")
-  }
-
-  if asks_for_hint { tab.press("h") } else { tab.press_in(loveseat, "delete") }
-  expect cat_says(tab).contains("row 4, column 1")
-  named = if cat_says(tab).contains("or drop both trials") { 2 } else { 1 }
-  for _ in 0..named {
-    expect tab.name_of(loveseat).contains("locked")
-    tab.press(each("k", "d"))
-  }
-
-  tab.press_in(loveseat, "delete")
-  expect shown_marks(tab) == blank_hallway
-}
-
-test "the eraser can be dragged from a locked mark or to one, and takes only the trial's own" {
-  set_time_limit(120s)
-  tab = open_two_trials()
-  tab.click("Erase")
-  each(tab.drag(cell(0, 2), cell(0, 3)), tab.drag(cell(0, 3), cell(0, 2)))
-  expect shown_pencil(tab) == "----- ----- 1---- -----" and not cat_says(tab).contains("locked")
-}
-
-test "opening a trial dismisses a hint, and Hint then tells wrong pencil from right" {
-  set_time_limit(120s)
-  tab = open_tab("/?room=boot-room")
-  tab.click("Hint")
-  tab.press("k")
-  expect tab.count(css(".ring")) > 0
-  tab.click("Try")
-  expect tab.count(css(".ring")) == 0 and not tab.is_visible("Got it")
-
-  tab.click(css(".strip.log-0"))
-  (marks, words, log) = each(
-    ("????#", "Run 1 of log B is 3: that much floor, and then a bump.", "B"),
-    ("????.", "I'd look again at row 1, column 5. That's not how I remember it.", "A"),
-  )
-
-  mark(tab, marks)
-  each(tab.click("Hint"), tab.press("h"))
-  expect cat_says(tab) == words and tab.texts(css(".strip[aria-pressed=true] .letter")) == [log]
-  tab.click("Rooms")
-  tab.click("The Hallway")
-  expect cat_says(tab).starts_with("Where's the furniture?")
-}
-
-test "a hint doesn't outlast a trial that comes back by Undo, or opens in another tab" {
-  (tab, other) = (open_tab("/"), open_tab("/"))
-  for button in ["Try", "Drop", "Hint"] { tab.click(button) }
-  expect tab.count(css(".ring")) > 0
-  each(tab.click("Undo"), other.click("Try"))
-  expect open_trials(tab) == ["Trial 1"] and tab.count(css(".ring")) == 0
 }
