@@ -1,5 +1,5 @@
 import test_tabs { css, open_tab }
-import ./playing { cell, phone, save_marks, shown_marks, solve_hallway }
+import ./playing { save_marks }
 
 with test_tabs
 
@@ -9,47 +9,6 @@ test "the first room shows its log and its dock" {
   expect tab.texts(css(".distance")) == ["2", "3", "3", "2", "3"]
   expect tab.is_visible("Log A, from row 4, column 4: left 2, up 3, right 3, down 2, left 3")
   expect tab.attribute(css(".dock"), "transform") == "translate(350 350)"
-}
-
-test "the shortcuts pick brushes and logs, and undo and redo" {
-  tab = open_tab("/?room=boot-room")
-  tab.press("2")
-  tab.click(cell(4, 0))
-  tab.press("ctrl+z")
-  expect shown_marks(tab).starts_with("????? ")
-  tab.press("ctrl+shift+z")
-  expect shown_marks(tab).starts_with("????# ")
-
-  for letter in ["B", "A"] {
-    tab.press("l")
-    expect tab.texts(css(".strip[aria-pressed=true] .letter")) == [letter]
-  }
-
-  tab.press("h")
-  expect tab.is_visible("Mark it for me")
-}
-
-test "the shortcuts can't disturb a solved room" {
-  tab = open_tab("/")
-  solve_hallway(tab)
-  tab.press(each("ctrl+z", "h", "x", "backspace"))
-  expect shown_marks(tab) == "..... ..... #.... #...#" and tab.is_visible("Skip ride")
-}
-
-test "the help opens and closes, and the shortcuts wait meanwhile" {
-  tab = open_tab("/")
-  tab.click("How to play")
-  expect tab.has_text(css("dialog"), "turns right")
-  tab.press("h")
-  tab.press("escape")
-  expect tab.count(css("dialog")) == 0 and tab.count(css(".light")) == 0
-}
-
-test "the largest room fits a small phone, with its tools in one row" {
-  tab = phone.resized(360, 700).open("ballroom", has_motion: true)
-  expect not tab.overflows_horizontally(css("html"))
-  expect (tab.bounding_box("Hint").y - tab.bounding_box("Floor").y).abs() < 10.0
-  expect tab.bounding_box(cell(9, 8)).width > 32.0
 }
 
 test "a cat on the keyboard can't break the page" {

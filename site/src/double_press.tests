@@ -1,6 +1,7 @@
 import test_tabs { BrowserTab, css, open_tab, wait }
 import ./playing {
-  Device, cell, choose_log, desktop, hold, open_trials, phone, save_marks, saved, shown_marks,
+  Device, cell, choose_log, desktop, hold, open_trials, open_two_trials, phone, save_marks, saved,
+  shown_lengths, shown_marks, shown_pencil, take_hints,
 }
 
 with test_tabs
@@ -99,6 +100,14 @@ test "quick presses all count if they're on the room, or away from what has gone
   expect shown_marks(tab) == "????? .???? ?.??? ????? .?.??"
 }
 
+test "a double click on Start over leaves the question open" {
+  tab = open_tab("/")
+  tab.click(cell(2, 3))
+  tab.double_click("Start over")
+  expect tab.is_visible("Keep my marks")
+  expect (saved(tab) else "").contains(`"hallway":"????? ????? ????? ??..?"`)
+}
+
 test "a double press on Start over never erases, even where the yes comes up under it" {
   set_time_limit(120s)
   device = each(desktop, phone)
@@ -181,6 +190,43 @@ test "however a control is held or pressed twice, one trial opens or ends, and t
   wait(600ms)
   gesture.make(tab, control, device)
   expect open_trials(tab).size == 2 - control.before
+}
+
+test "a double click ends only one trial" {
+  tab = open_two_trials()
+  tab.double_click(each("Keep", "Drop"))
+  expect open_trials(tab) == ["Trial 1"]
+}
+
+test "a held T or a double click on Try opens one trial, and two presses open two" {
+  tab = open_tab("/")
+  each(hold(tab, "t"), tab.double_click("Try"))
+  expect open_trials(tab) == ["Trial 1"]
+  tab.click("Undo")
+  expect open_trials(tab).is_empty() and tab.is_disabled("Undo")
+  for _ in 0..2 { tab.press("t") }
+  expect open_trials(tab) == ["Trial 1", "Trial 2"]
+}
+
+test "a held key ends only the inner trial, and a second press ends the other" {
+  set_time_limit(240s)
+  tab = open_tab("/?room=ballroom")
+  take_hints(tab, 14)
+  choose_log(tab, "A")
+  tab.click("Try 5")
+  first_pencil = shown_pencil(tab)
+  choose_log(tab, "E")
+  tab.click("Try 2")
+
+  key = each("r", "d", "k")
+  hold(tab, key)
+  expect open_trials(tab) == ["Trial 1: A's run 3 is 5"]
+  if key != "k" { expect shown_pencil(tab) == first_pencil }
+  expect shown_lengths(tab).contains("(2)") == (key == "r")
+
+  tab.press("r")
+  choose_log(tab, "A")
+  expect open_trials(tab).is_empty() and shown_lengths(tab) == "3 4 (5) 6 7"
 }
 
 test "a key counts straight after a double click, and so does a tap on another control" {

@@ -25,6 +25,13 @@ fn expect_in_sight(tab: BrowserTab, selector: Str) {
   expect tab.bounding_boxes(css(".bubble, .strip")).all(box => encloses(notes, box))
 }
 
+test "the largest room fits a small phone, with its tools in one row" {
+  tab = phone.resized(360, 700).open("ballroom", has_motion: true)
+  expect not tab.overflows_horizontally(css("html"))
+  expect (tab.bounding_box("Hint").y - tab.bounding_box("Floor").y).abs() < 10.0
+  expect tab.bounding_box(cell(9, 8)).width > 32.0
+}
+
 test "a hint about log D can be read with that log and the whole ballroom" {
   set_time_limit(120s)
   tab = phone.open("ballroom")

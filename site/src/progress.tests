@@ -1,6 +1,7 @@
 import test_tabs { css, open_tab }
 import ./playing {
-  attribute_of, blank_hallway, cell, mark, save_key, save_marks, shown_marks, solve_hallway,
+  attribute_of, blank_hallway, cell, expect_two_trials, mark, open_trials, open_two_trials,
+  save_key, save_marks, shown_marks, shown_pencil, solve_hallway,
 }
 
 with test_tabs
@@ -109,4 +110,32 @@ test "the picker's pictures keep their size and their givens, whatever was saved
   expect tab.count(css("{picture} .lit")) == 1
     and tab.count(css("{picture} .lit[x='300'][y='300']")) == 1
   expect tab.count(css("{picture} .sheet")) == 0 and tab.count(css("{picture} .piece")) == 0
+}
+
+test "trials last through a reload, another room and a second tab, and are still dropped one by one" {
+  set_time_limit(120s)
+  first = open_two_trials()
+  first.reload()
+  expect_two_trials(first)
+  first.click("Rooms")
+  expect first.count(css(".thumbnail .pencil")) == 2
+  first.click("The Boot Room")
+  expect open_trials(first).is_empty()
+  first.back()
+  expect_two_trials(first)
+
+  second = open_tab("/")
+  expect_two_trials(second)
+  second.click("Drop")
+  expect shown_marks(first) == "????? ????? #???? ???.?" and open_trials(first) == ["Trial 1"]
+  first.click("Drop")
+  expect shown_marks(second) == blank_hallway and open_trials(second).is_empty()
+}
+
+test "marks that were saved before there were trials open as sure ones" {
+  tab = open_tab("/")
+  save_marks(tab, "hallway", "????? ????? ????? #...?")
+  tab.reload()
+  expect shown_marks(tab) == "????? ????? ????? #...?"
+    and shown_pencil(tab) == "----- ----- ----- -----"
 }

@@ -1,7 +1,7 @@
 import test_tabs { css, open_tab }
 import ../playing {
-  attribute_of, blank_hallway, cat_says, cell, choose_log, expect_two_trials, hold, open_trials,
-  open_two_trials, save_marks, shown_lengths, shown_marks, shown_pencil, solve_hallway, take_hints,
+  attribute_of, blank_hallway, cat_says, cell, expect_two_trials, open_trials, open_two_trials,
+  shown_marks, shown_pencil, solve_hallway,
 }
 
 with test_tabs
@@ -52,85 +52,6 @@ test "the two trials' pencils differ in shape, and there's no third trial" {
   expect_two_trials(tab)
   tab.click("Undo")
   expect shown_pencil(tab) == "----- ----- 1---- -----"
-}
-
-test "a double click ends only one trial" {
-  tab = open_two_trials()
-  tab.double_click(each("Keep", "Drop"))
-  expect open_trials(tab) == ["Trial 1"]
-}
-
-test "a held key ends only the inner trial, and a second press ends the other" {
-  set_time_limit(240s)
-  tab = open_tab("/?room=ballroom")
-  take_hints(tab, 14)
-  choose_log(tab, "A")
-  tab.click("Try 5")
-  first_pencil = shown_pencil(tab)
-  choose_log(tab, "E")
-  tab.click("Try 2")
-
-  key = each("r", "d", "k")
-  hold(tab, key)
-  expect open_trials(tab) == ["Trial 1: A's run 3 is 5"]
-  if key != "k" { expect shown_pencil(tab) == first_pencil }
-  expect shown_lengths(tab).contains("(2)") == (key == "r")
-
-  tab.press("r")
-  choose_log(tab, "A")
-  expect open_trials(tab).is_empty() and shown_lengths(tab) == "3 4 (5) 6 7"
-}
-
-test "a held T or a double click on Try opens one trial, and two presses open two" {
-  tab = open_tab("/")
-  each(hold(tab, "t"), tab.double_click("Try"))
-  expect open_trials(tab) == ["Trial 1"]
-  tab.click("Undo")
-  expect open_trials(tab).is_empty() and tab.is_disabled("Undo")
-  for _ in 0..2 { tab.press("t") }
-  expect open_trials(tab) == ["Trial 1", "Trial 2"]
-}
-
-test "trials last through a reload, another room and a second tab, and are still dropped one by one" {
-  set_time_limit(120s)
-  first = open_two_trials()
-  first.reload()
-  expect_two_trials(first)
-  first.click("Rooms")
-  expect first.count(css(".thumbnail .pencil")) == 2
-  first.click("The Boot Room")
-  expect open_trials(first).is_empty()
-  first.back()
-  expect_two_trials(first)
-
-  second = open_tab("/")
-  expect_two_trials(second)
-  second.click("Drop")
-  expect shown_marks(first) == "????? ????? #???? ???.?" and open_trials(first) == ["Trial 1"]
-  first.click("Drop")
-  expect shown_marks(second) == blank_hallway and open_trials(second).is_empty()
-}
-
-test "marks that were saved before there were trials open as sure ones" {
-  tab = open_tab("/")
-  save_marks(tab, "hallway", "????? ????? ????? #...?")
-  tab.reload()
-  expect shown_marks(tab) == "????? ????? ????? #...?" and shown_pencil(tab) == no_pencil
-}
-
-test "Start over asks before it erases even an empty trial, and Undo brings the trials back" {
-  set_time_limit(120s)
-  tab = open_two_trials()
-  tab.click("Start over")
-  tab.click("Erase my marks")
-  expect shown_marks(tab) == blank_hallway and open_trials(tab).is_empty()
-  tab.click("Undo")
-  expect_two_trials(tab)
-
-  tab.click("Redo")
-  tab.click("Try")
-  tab.click("Start over")
-  expect tab.is_visible("Keep my marks")
 }
 
 test "the keys open and end trials, a step at a time, and each is announced" {

@@ -1,5 +1,8 @@
 import test_tabs { BrowserTab, css, open_tab }
-import ../playing { blank_hallway, cell, mark, save_marks, saved, shown_marks, solve_hallway }
+import ./playing {
+  blank_hallway, cell, expect_two_trials, mark, open_trials, open_two_trials, save_marks, saved,
+  shown_marks, solve_hallway,
+}
 
 with test_tabs
 
@@ -35,13 +38,6 @@ test "a yes erases them, and Undo brings them back" {
   expect shown_marks(tab) == marked and saved_hallway(tab, marked)
 }
 
-test "a double click on Start over leaves the question open" {
-  tab = open_tab("/")
-  tab.click(cell(2, 3))
-  tab.double_click("Start over")
-  expect tab.is_visible("Keep my marks") and saved_hallway(tab, marked)
-}
-
 test "the question doesn't follow the player back to another room" {
   tab = open_tab("/?room=boot-room")
   mark(tab, "#")
@@ -60,6 +56,21 @@ test "marks that another tab makes during the question can be brought back too" 
   tab.click("Erase my marks")
   tab.click("Undo")
   expect shown_marks(tab) == "????? ????? ????? #...?"
+}
+
+test "Start over asks before it erases even an empty trial, and Undo brings the trials back" {
+  set_time_limit(120s)
+  tab = open_two_trials()
+  tab.click("Start over")
+  tab.click("Erase my marks")
+  expect shown_marks(tab) == blank_hallway and open_trials(tab).is_empty()
+  tab.click("Undo")
+  expect_two_trials(tab)
+
+  tab.click("Redo")
+  tab.click("Try")
+  tab.click("Start over")
+  expect tab.is_visible("Keep my marks")
 }
 
 test "a solved room starts over without a question" {
