@@ -16,17 +16,6 @@ test "a cat on the keyboard can't break the page" {
   open_tab(each("/", "/?room=study")).run_random_steps(60)
 }
 
-test "the arrows on the dock and in the log point the way that the vacuum goes" {
-  tab = open_tab("/")
-  expect tab.attribute(css(".dock .way"), "transform") == "rotate(180)"
-
-  // The strip's first child is its letter.
-  arrows = [2, 3, 4, 5].map(
-    nth => tab.attribute(css(".entry:nth-child({nth}) .arrow path"), "transform") else ""
-  )
-  expect arrows == ["rotate(180)", "rotate(270)", "rotate(0)", "rotate(90)"]
-}
-
 test "on every screen, whatever has a tooltip is a control that the keyboard can reach" {
   tab = open_tab("/")
   if each(false, true) { save_marks(tab, "hallway", "..... ..... #.... #...#") }

@@ -192,12 +192,6 @@ test "however a control is held or pressed twice, one trial opens or ends, and t
   expect open_trials(tab).size == 2 - control.before
 }
 
-test "a double click ends only one trial" {
-  tab = open_two_trials()
-  tab.double_click(each("Keep", "Drop"))
-  expect open_trials(tab) == ["Trial 1"]
-}
-
 test "a held T or a double click on Try opens one trial, and two presses open two" {
   tab = open_tab("/")
   each(hold(tab, "t"), tab.double_click("Try"))

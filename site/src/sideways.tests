@@ -1,17 +1,9 @@
 // What a phone shows when it's held sideways.
 import test_tabs { BoundingBox, BrowserTab, css, wait }
 import ./playing { cell, encloses, open_trials, phone, sample_slugs, solve_hallway }
+import ./rules/helpers { clues_of }
 
 with test_tabs
-
-test "the ballroom's cells, the brushes and Undo are all on the screen" {
-  set_time_limit(120s)
-  height = each(390, 340)
-  tab = phone.resized(844, height).open("ballroom")
-  screen = BoundingBox { x: 0.0, y: 0.0, width: 844.0, height: F64(height) }
-  boxes = tab.bounding_boxes(css("[role=gridcell], .segmented button, [aria-label=Undo]"))
-  expect boxes.size == 94 and boxes.all(box => encloses(screen, box))
-}
 
 // The whole room and its tools are on the screen, clear of each other and of the part that scrolls.
 fn expect_in_place(tab: BrowserTab, width: Int, height: Int) {
@@ -50,7 +42,10 @@ fn expect_playable(slug: Str, width: Int, height: Int) {
   tab = phone.resized(width, height).open(slug)
   room = tab.bounding_box(css(".walls"))
   expect_in_place(tab, width, height)
-  expect tab.bounding_box(cell(0, 0)).width >= 24.0
+  cells = tab.bounding_boxes(css("[role=gridcell]"))
+  expect cells.size == clues_of(slug).givens.cells().size
+  expect cells.all(box => encloses(room, box) and box.width >= 24.0)
+  expect tab.bounding_boxes(css(".segmented button, [aria-label=Undo]")).size == 4
   expect (tab.bounding_box("Hint").y - tab.bounding_box("Floor").y).abs() < 10.0
   for key in ["t", "t", "h"] { tab.press(key) }
   expect open_trials(tab).size == 2 and tab.is_visible("Mark it for me")

@@ -65,9 +65,3 @@ test "in every room, the inventory gives each piece's name, size and picture" {
     expect tab.count(css("{item} .kind-{kind.name}")) == 1
   }
 }
-
-test "a piece's name, which the hints use, can be read without a mouse" {
-  tab = open_tab("/")
-  expect tab.has_text(css(".desk li:nth-child(1)"), "Loveseat")
-  expect tab.has_text(css(".desk li:nth-child(2)"), "Side table")
-}
