@@ -1,5 +1,8 @@
+import json
 import test_tabs { BrowserTab, css, open_blank_tab, open_tab }
-import ./playing { mark, shown_marks, solve_hallway }
+import ./playing { mark, save_key, shown_marks, solve_hallway }
+import ./rules/catalog { house_rooms }
+import ./rules/helpers { answer_to }
 
 with test_tabs
 
@@ -30,6 +33,24 @@ test "the next room is the next one that's unsolved" {
   solve_hallway(tab)
   tab.click("Next room")
   expect heading(tab) == ["The Reading Nook", "Room 3 of 12"]
+}
+
+test "after the last room comes the first that's unsolved, and after the house a surprise" {
+  set_time_limit(120s)
+  house = house_rooms().map(room => room.slug())
+  cases: List<(Text, List<Text>, Text)> = [
+    ("ballroom", ["ballroom"], "The Hallway"),
+    ("ballroom", house, "A Grand Room"),
+    ("2027-01-08", [], "A Roomy Room"),
+    ("cozy-1", [], "A Cozy Room"),
+  ]
+
+  (slug, solved, next) = cases[each(0..cases.size)]
+  tab = open_tab("/?room={slug}")
+  marks = "\{\"{slug}\":\"{answer_to(slug)}\"}"
+  tab.store(:local, save_key, "\{\"marks\":{marks},\"solved\":{json.encode(solved)}}")
+  tab.click("Next room")
+  expect heading(tab)[0] == next and tab.is_visible("Hint")
 }
 
 test "a friend who follows a surprise's link gets the same logs" {

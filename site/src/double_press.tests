@@ -1,6 +1,6 @@
 import test_tabs { BrowserTab, css, open_tab, wait }
 import ./playing {
-  Device, cell, choose_log, desktop, hold, open_trials, open_two_trials, phone, save_marks, saved,
+  Device, blank_hallway, cell, choose_log, desktop, hold, open_trials, phone, save_marks, saved,
   shown_lengths, shown_marks, shown_pencil, take_hints,
 }
 
@@ -192,6 +192,19 @@ test "however a control is held or pressed twice, one trial opens or ends, and t
   expect open_trials(tab).size == 2 - control.before
 }
 
+test "two quick clicks are one if the mouse has slipped a little, and two taps even if further apart" {
+  set_time_limit(120s)
+  (device, apart, trials) =
+    each((desktop, 8.0, 1), (desktop, 16.0, 2), (desktop, 0.0, 2), (phone, 16.0, 1))
+
+  tab = device.open("hallway")
+  point = middle(tab, "Try")
+  press_at(tab, point, device)
+  wait(200ms)
+  press_at(tab, Point { ..point, x: point.x + apart }, device)
+  expect open_trials(tab).size == trials
+}
+
 test "a held T or a double click on Try opens one trial, and two presses open two" {
   tab = open_tab("/")
   each(hold(tab, "t"), tab.double_click("Try"))
@@ -246,4 +259,21 @@ test "held arrows, Undo and Redo go on repeating" {
   tab.key_down("shift")
   hold(tab, "z")
   expect open_trials(tab).size == 2 and tab.is_disabled("Redo")
+}
+
+test "a double click on Undo is two steps" {
+  tab = open_tab("/")
+  for _ in 0..2 { tab.press("t") }
+  tab.double_click("Undo")
+  expect open_trials(tab).is_empty() and tab.is_disabled("Undo")
+}
+
+test "a held F or X marks its cell once" {
+  (key, symbol) = each(("f", "."), ("x", "#"))
+  tab = open_tab("/")
+  tab.focus(cell(0, 0))
+  hold(tab, key)
+  expect shown_marks(tab) == "{symbol}{blank_hallway[1..]}"
+  tab.click("Undo")
+  expect shown_marks(tab) == blank_hallway and tab.is_disabled("Undo")
 }

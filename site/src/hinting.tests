@@ -1,7 +1,7 @@
 import test_tabs { BrowserTab, css, open_tab }
 import ./playing {
   blank_hallway, cat_says, cell, choose_log, drawn, drawn_rings, mark, middle_of, open_trials,
-  save_marks, shown_lengths, shown_marks, shown_pencil, shown_rings, take_hints,
+  phone, save_marks, shown_lengths, shown_marks, shown_pencil, shown_rings, take_hints,
 }
 import ./rules/helpers { answer_to, plan_of }
 import ./rules/plan { Plan }
@@ -337,4 +337,15 @@ test "a note leaves a hint up, whether it's a step or a mistake" {
   choose_log(tab, "A")
   tab.click("Cross out 1")
   expect (cat_says(tab), tab.count(css(".ring"))) == before and before.1 > 0
+}
+
+test "two fingers on the room leave a hint up, even if the first marked a cell against it" {
+  set_time_limit(120s)
+  tab = phone.open("hallway")
+  tab.tap("Hint")
+  tab.finger_down(cell(0, 3), 10.0, 10.0)
+  tab.finger_down(cell(2, 1), 10.0, 10.0, finger: 2)
+  for finger in [1, 2] { tab.finger_up(finger: finger) }
+  expect shown_marks(tab) == blank_hallway and tab.is_disabled("Undo")
+  expect shown_rings(tab) == "????? ????? ????? #..??" and tab.is_visible("Mark it for me")
 }

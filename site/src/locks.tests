@@ -1,8 +1,8 @@
 // The marks that a trial locks, and what the cat says of them after a click or in a hint.
 import test_tabs { css, open_tab }
 import ./playing {
-  blank_hallway, cat_says, cell, expect_two_trials, mark, open_two_trials, shown_marks,
-  shown_pencil, shown_rings,
+  blank_hallway, cat_says, cell, expect_two_trials, mark, open_trials, open_two_trials,
+  shown_lengths, shown_marks, shown_pencil, shown_rings,
 }
 
 with test_tabs
@@ -74,6 +74,24 @@ test "a click on a locked mark has the cat say why even over a hint, whose rings
   expect cat_says(tab).starts_with("Run 1 of log A is 2") and tab.is_visible("Mark it for me")
   tab.click("Got it")
   expect cat_says(tab).starts_with("Where's the furniture?")
+}
+
+test "she goes on saying why after a note, until Undo takes the note back" {
+  tab = open_tab("/?room=boot-room")
+  for target in [cell(4, 4), "Try", cell(4, 4), "Cross out 0"] { tab.click(target) }
+  expect cat_says(tab).contains("it's locked") and shown_lengths(tab) == "(0) 1"
+  tab.click("Undo")
+  expect cat_says(tab).starts_with("Oh, is my tail in the way?")
+  expect shown_lengths(tab) == "0 1" and open_trials(tab) == ["Trial 1"]
+}
+
+test "Undo or Redo with no step to take puts a hint away, but she goes on saying why" {
+  tab = open_two_trials()
+  tab.reload()
+  for target in ["Hint", cell(0, 2)] { tab.click(target) }
+  expect tab.count(css(".ring")) > 0
+  tab.press(each("ctrl+z", "ctrl+shift+z"))
+  expect tab.count(css(".ring")) == 0 and cat_says(tab).contains("it's locked")
 }
 
 test "a wrong mark that's locked is ringed, and the cat says which trials to end before erasing it" {

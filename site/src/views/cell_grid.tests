@@ -73,6 +73,17 @@ test "a drag is one step, and ends when it's let go outside the room" {
   expect shown_marks(tab) == blank_hallway
 }
 
+test "a drag passes over earlier marks, and is undone without them" {
+  set_time_limit(120s)
+  tab = open_tab("/")
+  mark(tab, "#?#")
+  tab.click("Floor")
+  tab.drag(cell(0, 0), cell(4, 0))
+  expect shown_marks(tab) == "..#.. ????? ????? ???.?"
+  tab.click("Undo")
+  expect shown_marks(tab) == "#?#?? ????? ????? ???.?"
+}
+
 test "a touch that's canceled keeps its marks" {
   tab = phone.resized(1280, 800).open("hallway", has_motion: true)
   tab.finger_down(cell(0, 0), 10.0, 10.0)
