@@ -1,11 +1,28 @@
-// The keyboard shortcuts that work anywhere on the page. The room's own keys are in its grid.
+// What the keys do. The shortcuts work anywhere on the page, and the room's grid hears its own.
 import widgets/shortcuts { Command }
 import ./game
 import ./hinting
+import ./rules/geometry { Cell }
 import ./rules/plan { Mark }
 import ./rules/worksheet { Ending }
 
-pub type Action = brush(Mark) | next_log | undo | redo | hint | open_trial | end_trial(Ending)
+pub type Action =
+  | brush(Mark)
+  | tap(Cell, Mark)
+  | next_log
+  | undo
+  | redo
+  | hint
+  | open_trial
+  | end_trial(Ending)
+
+// Whether a held key goes on acting. A second tap would clear the mark that the first one made.
+fn Action.repeats(self) -> Bool {
+  match self {
+    :tap(_, :floor | :furniture) | :hint | :open_trial | :end_trial(_) => false
+    :tap(_, :undecided) | :brush(_) | :next_log | :undo | :redo => true
+  }
+}
 
 pub const all: List<Command<Action>> = [
   Command { id: :brush(:floor), label: "Floor brush", keys: "1" },
@@ -24,14 +41,19 @@ pub const all: List<Command<Action>> = [
 var listener = shortcuts.Listener()
 
 pub fn hear(event: KeyEvent) {
-  pressed = @listener.press(event, all) else return
+  if @listener.press(event, all) is some(pressed) { perform(pressed, event) }
+}
+
+pub fn perform(pressed: Action, event: KeyEvent) {
+  if event.repeat and not pressed.repeats() { return }
   match pressed {
     :brush(mark) => game.choose_brush(mark)
+    :tap(cell, mark) => game.tap(cell, mark)
     :next_log => game.choose_log((game.chosen_log + 1) % game.clues.logs.size)
     :undo => game.undo_step()
     :redo => game.redo_step()
-    :hint => if not event.repeat { hinting.ask() }
-    :open_trial => game.open_trial(:key(event))
-    :end_trial(ending) => game.end_trial(:key(event), ending)
+    :hint => hinting.ask()
+    :open_trial => game.open_trial()
+    :end_trial(ending) => game.end_trial(ending)
   }
 }

@@ -2,10 +2,9 @@
 import extra/undo
 import widgets/dialog
 import ./address
-import ./double_press
 import ./frames { prefers_stillness }
 import ./hinting
-import ./press { Press, counts }
+import ./presses
 import ./progress
 import ./ride
 import ./rules/catalog { RoomId }
@@ -156,22 +155,18 @@ pub fn replace_marks(next: Worksheet) {
   settle()
 }
 
-pub fn open_trial(cause: Press) { change_trials(cause, (edit sheet) => sheet.open_trial()) }
+pub fn open_trial() { change_trials((edit sheet) => sheet.open_trial()) }
 
-pub fn end_trial(cause: Press, ending: Ending) {
-  change_trials(cause, (edit sheet) => sheet.end_trial(ending))
-}
+pub fn end_trial(ending: Ending) { change_trials((edit sheet) => sheet.end_trial(ending)) }
 
-pub fn try_length(cause: Press, length: Size) {
-  change_trials(cause, (edit sheet) => {
+pub fn try_length(length: Size) {
+  change_trials((edit sheet) => {
     if @hidden_run is some(hidden) { hidden.try_length(edit sheet, length) }
   })
 }
 
-// One press opens or ends one trial at most. A key can ask for a change that the rules refuse, and
-// that mustn't disturb a hint or the ride.
-fn change_trials(cause: Press, change: fn(edit Worksheet)) {
-  if not counts(cause) { return }
+// A key can ask for a change that the rules refuse, and that mustn't disturb a hint or the ride.
+fn change_trials(change: fn(edit Worksheet)) {
   end_stroke()
   var next = copy @sheet
   change(edit next)
@@ -203,6 +198,6 @@ fn agrees_to_erase() -> Bool {
       is_destructive: true,
     )
 
-    if not agrees or not double_press.has_just_ended() { return agrees }
+    if not agrees or not presses.has_just_doubled() { return agrees }
   }
 }

@@ -1,8 +1,9 @@
 // A clear grid of buttons that lies over the room's picture, and takes the pointer and the keys.
 import browser
-import ../double_press
+import ../commands
 import ../game
 import ../hinting
+import ../presses
 import ../rules/geometry { Cell, Heading }
 import ../rules/plan { Mark }
 import ../rules/wording { advice, cell_aloud, ghosts_aloud }
@@ -25,7 +26,7 @@ pub view CellGrid() {
     role="grid"
     aria-label="The room"
     on.mount={
-      double_press.watch_releases()
+      presses.watch_releases()
       watch_fingers()
     }
     on.pointerdown={}
@@ -75,7 +76,7 @@ fn label(cell: Cell) -> Text {
 fn press(event: PointerEvent, cell: Cell) {
   if event.touch and @pointer is not none { return }
   if event.button != main_button and event.button != right_button { return }
-  if double_press.is_stray(event) { return }
+  if presses.is_stray(event) { return }
   @pointer = event
   game.press(cell, if event.button == right_button { other_brush(game.brush) } else { game.brush })
 }
@@ -121,9 +122,9 @@ fn hear_key(event: KeyEvent, cell: Cell) {
     "ArrowRight" => move_focus(cell, :east)
     "ArrowDown" => move_focus(cell, :south)
     "ArrowLeft" => move_focus(cell, :west)
-    "f" | "F" => if not event.repeat { game.tap(cell, :floor) }
-    "x" | "X" => if not event.repeat { game.tap(cell, :furniture) }
-    "Delete" | "Backspace" => game.tap(cell, :undecided)
+    "f" | "F" => commands.perform(:tap(cell, :floor), event)
+    "x" | "X" => commands.perform(:tap(cell, :furniture), event)
+    "Delete" | "Backspace" => commands.perform(:tap(cell, :undecided), event)
     else => return
   }
 

@@ -1,6 +1,7 @@
 // The lengths of the hidden run that the chosen ghost is waiting in, to try or to cross out.
 import icons { Icon }
 import ../game
+import ../presses
 import ../rules/lengths { HiddenRun }
 import ../rules/wording { lengths_aloud }
 
@@ -11,7 +12,7 @@ pub view Lengths() {
       if game.hidden_run is some(hidden) { {lengths_aloud(hidden, game.sheet.crossed_out)} }
     </p>
     if game.hidden_run is some(hidden) {
-      // Each run has buttons of its own, so that a double click can't try the next run too.
+      // Each run has buttons of its own, so the focus doesn't pass on to the next run's.
       <div class="choices" key={(hidden.log, hidden.run)}>
         for length in hidden.lengths { <Length hidden={hidden} length={length}/> }
       </div>
@@ -28,7 +29,7 @@ view Length(hidden: HiddenRun, length: Size) {
       class="plain try"
       aria-label={if @is_crossed_out { "{length}, crossed out" }}
       disabled={not hidden.can_try(game.sheet, length)}
-      on.click={game.try_length(:click(event), length)}
+      on.click={if presses.accept_trial_click(event) { game.try_length(length) }}
     >
       if not @is_crossed_out { <span>"Try "</span> }
       <b>{length}</b>

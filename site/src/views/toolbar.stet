@@ -3,6 +3,7 @@ import icons { Icon }
 import ../address
 import ../game
 import ../hinting
+import ../presses
 import ../ride
 import ../rules/plan { Mark }
 import ./sign { Sign }
@@ -47,7 +48,7 @@ pub view Toolbar() {
       // With `disabled`, it would lose the focus as it opened the last trial.
       <button
         aria-disabled={not game.sheet.can_open_trial()}
-        on.click={game.open_trial(:click(event))}
+        on.click={if presses.accept_trial_click(event) { game.open_trial() }}
       >
         <Icon name={icons.pencil}/>"Try"
       </button>

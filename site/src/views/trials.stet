@@ -1,5 +1,6 @@
 // The trials that are open, and the buttons that end the innermost.
 import ../game
+import ../presses
 import ../rules/wording { trial_name, trials_aloud }
 import ../rules/worksheet { Ending }
 import ./pencil { Pencil }
@@ -19,10 +20,13 @@ pub view Trials() {
           </li>
         }
       </ol>
-      // Each trial has buttons of its own, so that a double click can't end both.
+      // Each trial has buttons of its own, so the focus doesn't pass on to the outer one's.
       <div class="endings" key={@trials.size}>
         for ending in Ending.all if game.sheet.can_end_trial(ending) {
-          <button class="small" on.click={game.end_trial(:click(event), ending)}>
+          <button
+            class="small"
+            on.click={if presses.accept_trial_click(event) { game.end_trial(ending) }}
+          >
             {ending.label}
           </button>
         }
