@@ -20,7 +20,7 @@ import ./sound
 pub var room = address.first_room()
 pub live puzzle = @room.puzzle()
 pub live clues = @puzzle.clues
-pub var sheet = saved_sheet()
+pub var worksheet = saved_worksheet()
 pub var chosen_log: Size = 0
 pub var brush = Mark.floor
 pub var history = undo.History<Worksheet>.new()
@@ -33,20 +33,20 @@ pub var refusal: Cell? = none
 // A phone hasn't the space for both the logs and the inventory, so either can go next to the room.
 pub var is_inventory_raised = false
 
-pub live trails = @clues.logs.map(log => ghost.follow(@sheet.marks, log))
+pub live trails = @clues.logs.map(log => ghost.follow(@worksheet.marks, log))
 
 pub live ghost_cells =
   List.filled_by(@trails.size, log => ghost.resting_cell(@clues.logs[log], @trails[log]))
 
-pub live hidden_run = lengths.hidden_run(@sheet.marks, @clues.logs, @chosen_log)
-pub live survey = furniture.survey(@sheet.marks, @clues.inventory)
-pub live is_in_trial = not @sheet.trials.is_empty()
-pub live is_blank = @sheet == Worksheet(@clues.givens)
+pub live hidden_run = lengths.hidden_run(@worksheet.marks, @clues.logs, @chosen_log)
+pub live survey = furniture.survey(@worksheet.marks, @clues.inventory)
+pub live is_in_trial = not @worksheet.trials.is_empty()
+pub live is_blank = @worksheet == Worksheet(@clues.givens)
 
 // A stroke may pass through the answer on its way, so it's only judged once it has ended.
-pub live is_solved = @stroke is none and @clues.are_met_by(@sheet.marks)
+pub live is_solved = @stroke is none and @clues.are_met_by(@worksheet.marks)
 
-fn saved_sheet() -> Worksheet { progress.sheet_of(@room, @clues) }
+fn saved_worksheet() -> Worksheet { progress.worksheet_of(@room, @clues) }
 
 pub fn enter(next: RoomId) {
   if next == @room { return }
@@ -55,22 +55,22 @@ pub fn enter(next: RoomId) {
   @chosen_log = 0
   @brush = :floor
   @is_inventory_raised = false
-  load_marks()
+  load_worksheet()
   show_cat()
 }
 
 // On a sideways phone, she may have been scrolled out of sight.
 pub fn show_cat() { Window.scroll("desk", 0, 0) }
 
-// Another tab has saved something, which may be marks for this room.
-pub fn take_saved_marks() {
-  if saved_sheet() != @sheet { load_marks() }
+// Another tab has saved something, which may be this room's worksheet.
+pub fn take_saved_worksheet() {
+  if saved_worksheet() != @worksheet { load_worksheet() }
 }
 
-fn load_marks() {
+fn load_worksheet() {
   @stroke = none
   @refusal = none
-  @sheet = saved_sheet()
+  @worksheet = saved_worksheet()
   @history.clear()
   hinting.dismiss()
   ride.stop()
@@ -82,12 +82,12 @@ fn settle() {
   hinting.drop_if_stale()
   ride.stop()
   if @is_solved {
-    @sheet.finish()
+    @worksheet.finish()
     sound.fanfare()
     if not prefers_stillness() { ride.start() }
   }
 
-  progress.save(@room, @sheet, @is_solved)
+  progress.save(@room, @worksheet, @is_solved)
 }
 
 pub fn choose_log(log: Size) { @chosen_log = log }
@@ -99,16 +99,16 @@ pub fn press(cell: Cell, mark: Mark) {
   end_stroke()
   @refusal = none
   if @clues.logs.find_where(log => log.dock.cell == cell) is some(log) { choose_log(log) }
-  if not @is_solved { @stroke = Stroke.begin(edit @sheet, cell, mark) }
+  if not @is_solved { @stroke = Stroke.begin(edit @worksheet, cell, mark) }
 }
 
 pub fn drag_to(cell: Cell) {
-  if edit @stroke is some(stroke) { stroke.move_to(edit @sheet, cell) }
+  if edit @stroke is some(stroke) { stroke.move_to(edit @worksheet, cell) }
 }
 
 pub fn release() {
-  if @stroke is some(stroke) { stroke.finish(edit @sheet) }
-  if @stroke?.tapped() is some(cell) and @sheet.is_locked(cell) {
+  if @stroke is some(stroke) { stroke.finish(edit @worksheet) }
+  if @stroke?.tapped() is some(cell) and @worksheet.is_locked(cell) {
     @refusal = cell
     show_cat()
   }
@@ -124,7 +124,7 @@ pub fn tap(cell: Cell, mark: Mark) {
 // Keeps what the stroke has marked so far, as one step to undo.
 pub fn end_stroke() {
   ended = @stroke.take() else return
-  if ended.before == @sheet { return }
+  if ended.before == @worksheet { return }
   @history.record(ended.before)
   found_before = furniture.survey(ended.before.marks, @clues.inventory).found
   if @survey.found.size > found_before.size and not @is_solved { sound.uncover() }
@@ -133,58 +133,63 @@ pub fn end_stroke() {
 
 // Nothing has been recorded or saved until a stroke ends, so Undo and Redo stay as they were.
 pub fn cancel_stroke() {
-  if @stroke.take() is some(canceled) { @sheet = canceled.before }
+  if @stroke.take() is some(canceled) { @worksheet = canceled.before }
 }
 
 pub fn undo_step() {
   end_stroke()
   hinting.dismiss()
-  if not @is_solved and @history.undo(edit @sheet) { settle() }
+  if not @is_solved and @history.undo(edit @worksheet) { settle() }
 }
 
 pub fn redo_step() {
   end_stroke()
   hinting.dismiss()
-  if not @is_solved and @history.redo(edit @sheet) { settle() }
+  if not @is_solved and @history.redo(edit @worksheet) { settle() }
 }
 
-pub fn replace_marks(next: Worksheet) {
+pub fn replace_worksheet(next: Worksheet) {
   end_stroke()
-  @history.change(edit @sheet, (edit sheet) => sheet = next)
+  @history.change(edit @worksheet, (edit worksheet) => worksheet = next)
   hinting.dismiss()
   settle()
 }
 
-pub fn open_trial() { change_trials((edit sheet) => sheet.open_trial()) }
+pub fn open_trial() { change_trials((edit worksheet) => worksheet.open_trial()) }
 
-pub fn end_trial(ending: Ending) { change_trials((edit sheet) => sheet.end_trial(ending)) }
+pub fn end_trial(ending: Ending) {
+  change_trials((edit worksheet) => worksheet.end_trial(ending))
+}
 
 pub fn try_length(length: Size) {
-  change_trials((edit sheet) => {
-    if @hidden_run is some(hidden) { hidden.try_length(edit sheet, length) }
+  change_trials((edit worksheet) => {
+    if @hidden_run is some(hidden) { hidden.try_length(edit worksheet, length) }
   })
 }
 
 // A key can ask for a change that the rules refuse, and that mustn't disturb a hint or the ride.
 fn change_trials(change: fn(edit Worksheet)) {
   end_stroke()
-  var next = copy @sheet
+  var next = copy @worksheet
   change(edit next)
-  if next != @sheet and not @is_solved { replace_marks(next) }
+  if next != @worksheet and not @is_solved { replace_worksheet(next) }
 }
 
 // A note changes no mark, so there's nothing to settle, and a hint stays up.
 pub fn set_crossed_out(guess: Guess, is_crossed_out: Bool) {
   end_stroke()
-  @history.change(edit @sheet, (edit sheet) => sheet.set_crossed_out(guess, is_crossed_out))
-  progress.save(@room, @sheet, @is_solved)
+  @history.change(
+    edit @worksheet,
+    (edit worksheet) => worksheet.set_crossed_out(guess, is_crossed_out),
+  )
+  progress.save(@room, @worksheet, @is_solved)
 }
 
 // Undo doesn't outlast a reload, so a slip here could lose an unsolved room's marks for good.
 pub action start_over() {
   skip if running
 
-  if @is_solved or await agrees_to_erase() { replace_marks(Worksheet(@clues.givens)) }
+  if @is_solved or await agrees_to_erase() { replace_worksheet(Worksheet(@clues.givens)) }
 }
 
 // The yes can come up under the second half of a double click, and then the question is put again.

@@ -4,8 +4,8 @@ import ./rules/hints { Hint, hint_for }
 
 pub var shown: Hint? = none
 pub var times_asked = 0
-pub live rings = @shown?.rings(game.sheet.marks) else []
-pub live subject = @shown?.subject(game.sheet.marks) else []
+pub live rings = @shown?.rings(game.worksheet.marks) else []
+pub live subject = @shown?.subject(game.worksheet.marks) else []
 
 // With a hint up, this only has the cat say it again.
 pub fn ask() {
@@ -15,7 +15,7 @@ pub fn ask() {
   game.show_cat()
   @times_asked += 1
   if @shown is not none { return }
-  @shown = hint_for(game.puzzle, game.sheet, game.chosen_log)
+  @shown = hint_for(game.puzzle, game.worksheet, game.chosen_log)
   if @shown?.log() is some(log) {
     game.choose_log(log)
     game.raise_inventory(false)
@@ -24,16 +24,16 @@ pub fn ask() {
 
 pub fn accept() {
   hint = @shown.take() else return
-  var hinted = copy game.sheet
+  var hinted = copy game.worksheet
   hint.apply(edit hinted)
-  game.replace_marks(hinted)
+  game.replace_worksheet(hinted)
 }
 
 pub fn dismiss() { @shown = none }
 
 pub fn drop_if_stale() {
   hint = @shown else return
-  if not hint.is_being_followed(game.sheet.marks) or @rings.is_empty() or game.is_solved {
+  if not hint.is_being_followed(game.worksheet.marks) or @rings.is_empty() or game.is_solved {
     dismiss()
   }
 }

@@ -65,14 +65,14 @@ test "an objection is seen as it's raised, and one tap shows all nine pieces" {
 // Finds the marks that get a room's longest hint about a log, or its longest other hint.
 fn before_longest_hint(slug: Str, is_about_log: Bool) -> Text? {
   puzzle = room_at(slug).puzzle()
-  var sheet = Worksheet(puzzle.clues.givens), found = List<(Size, Text)>()
-  while not puzzle.clues.are_met_by(sheet.marks) {
-    hint = hint_for(puzzle, sheet, 0) else panic("it has no hint")
+  var worksheet = Worksheet(puzzle.clues.givens), found = List<(Size, Text)>()
+  while not puzzle.clues.are_met_by(worksheet.marks) {
+    hint = hint_for(puzzle, worksheet, 0) else panic("it has no hint")
     if (hint.log() is not none) == is_about_log {
-      found.push((hint.explanation().size, sheet.marks.drawing()))
+      found.push((hint.explanation().size, worksheet.marks.drawing()))
     }
 
-    hint.apply(edit sheet)
+    hint.apply(edit worksheet)
   }
 
   found.max()?.1

@@ -21,29 +21,29 @@ data Progress {
 Progress is Json
 
 live saved =
-  storage.slot("cats-cleaning-log", Progress {}, on.outside_change: game.take_saved_marks())
+  storage.slot("cats-cleaning-log", Progress {}, on.outside_change: game.take_saved_worksheet())
 
 fn marks_of(room: RoomId) -> Plan? { Plan.read(try @saved.value.marks.get(room.slug())) }
 pub fn is_solved(room: RoomId) -> Bool { @saved.value.solved.has(room.slug()) }
 pub fn last_marked() -> RoomId? { RoomId.read(try @saved.value.last_marked) }
 
 // Lays a room's saved marks over its givens. The ride needs a solved room to have all of its floor.
-pub fn sheet_of(room: RoomId, clues: Clues) -> Worksheet {
-  var sheet = Worksheet(clues.givens)
-  if marks_of(room) is some(marks) { sheet.copy_from(marks) }
+pub fn worksheet_of(room: RoomId, clues: Clues) -> Worksheet {
+  var worksheet = Worksheet(clues.givens)
+  if marks_of(room) is some(marks) { worksheet.copy_from(marks) }
   if @saved.value.workings.get(room.slug()) is some(workings) {
-    workings.replay(edit sheet, clues.logs)
+    workings.replay(edit worksheet, clues.logs)
   }
 
-  if clues.are_met_by(sheet.marks) { sheet.finish() }
-  sheet
+  if clues.are_met_by(worksheet.marks) { worksheet.finish() }
+  worksheet
 }
 
-pub fn save(room: RoomId, sheet: Worksheet, is_solved_now: Bool) {
+pub fn save(room: RoomId, worksheet: Worksheet, is_solved_now: Bool) {
   slug = room.slug()
-  workings = Workings.of(sheet)
+  workings = Workings.of(worksheet)
   @saved.change((edit progress) => {
-    progress.marks[slug] = sheet.marks_at(0).drawing()
+    progress.marks[slug] = worksheet.marks_at(0).drawing()
     if workings == (Workings {}) {
       _ = progress.workings.swap_remove(slug)
     } else {

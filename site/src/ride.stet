@@ -7,7 +7,7 @@ import ./sound
 // How far into the ride it is. This is none once the ride is over.
 var elapsed: F64? = none
 
-pub live tour = Tour(game.sheet.marks, game.clues.logs)
+pub live tour = Tour(game.worksheet.marks, game.clues.logs)
 pub live is_under_way = @elapsed is not none
 pub live time = @elapsed else @tour.duration()
 pub live lap = @tour.lap_at(@time)

@@ -43,8 +43,8 @@ pub fn objection(clues: Clues, marks: Plan) -> Text? {
   "That looks like all of the furniture, but log {log_letter(log)} doesn't fit it. Mark its floor to see why."
 }
 
-pub fn why_locked(sheet: Worksheet, cell: Cell) -> Text {
-  trials = sheet.trials_locking(cell)
+pub fn why_locked(worksheet: Worksheet, cell: Cell) -> Text {
+  trials = worksheet.trials_locking(cell)
   these = if trials == 1 { "this trial" } else { "these trials" }
   "You marked {place(cell)} before {these}, so it's locked. Keep or drop {trials_to_end(trials)} first."
 }

@@ -12,9 +12,9 @@ import ./worksheet { Trial, Worksheet }
 pub type Hint = mistake(Cell) | locked_mistake(Cell, trials: Size) | step(Deduction, basis: Plan)
 
 // Among steps that are equally easy, it prefers one from the log that the player is looking at.
-pub fn hint_for(puzzle: Puzzle, sheet: Worksheet, chosen_log: Size) -> Hint? {
+pub fn hint_for(puzzle: Puzzle, worksheet: Worksheet, chosen_log: Size) -> Hint? {
   spec room = puzzle.secret()
-  spec marks = sheet.marks
+  spec marks = worksheet.marks
   claim if result is some(:mistake(cell) | :locked_mistake(cell, _)) {
     not marks.is_undecided(cell) and marks.at(cell) != room.at(cell)
   }
@@ -31,13 +31,13 @@ pub fn hint_for(puzzle: Puzzle, sheet: Worksheet, chosen_log: Size) -> Hint? {
   }
 
   // She never offers to erase a mark that's locked.
-  claim if result is some(:mistake(cell)) { not sheet.is_locked(cell) }
+  claim if result is some(:mistake(cell)) { not worksheet.is_locked(cell) }
 
   // She only asks for trials to be ended if each one locks the mark, and no others do. Their pencil
   // is all correct, so keeping them hands on no wrong guess.
   claim if result is some(:locked_mistake(cell, trials)) {
-    1 <= trials <= sheet.trials.size and every at, trial in sheet.trials {
-      if at < sheet.trials.size - trials {
+    1 <= trials <= worksheet.trials.size and every at, trial in worksheet.trials {
+      if at < worksheet.trials.size - trials {
         trial.marks.is_undecided(cell)
       } else {
         not trial.marks.is_undecided(cell) and has_right_pencil(trial, marks, room)
@@ -46,14 +46,16 @@ pub fn hint_for(puzzle: Puzzle, sheet: Worksheet, chosen_log: Size) -> Hint? {
   }
 
   // So she names the same trials as when that mark is clicked.
-  claim if result is some(:locked_mistake(cell, trials)) { trials == sheet.trials_locking(cell) }
+  claim if result is some(:locked_mistake(cell, trials)) {
+    trials == worksheet.trials_locking(cell)
+  }
 
-  if innermost_mistake(puzzle, sheet) is some((cell, trials)) {
+  if innermost_mistake(puzzle, worksheet) is some((cell, trials)) {
     return if trials == 0 { :mistake(cell) } else { :locked_mistake(cell, trials) }
   }
 
-  steps = (try next_round(puzzle.clues, sheet.marks)).deductions
-  :step(steps.first_where(step => log_of(step.reason) == chosen_log) else steps[0], sheet.marks)
+  steps = (try next_round(puzzle.clues, worksheet.marks)).deductions
+  :step(steps.first_where(step => log_of(step.reason) == chosen_log) else steps[0], worksheet.marks)
 }
 
 spec fn is_wrong(marks: Plan, room: Plan, cell: Cell) -> Bool {
@@ -78,10 +80,10 @@ pub proof fn steps_go_by_marks_alone(puzzle: Puzzle, a: Worksheet, b: Worksheet,
 
 // Finds a wrong mark, and the number of trials that lock it. Looking from the innermost trial
 // outward means that the player is never told to end a trial whose own pencil is wrong.
-fn innermost_mistake(puzzle: Puzzle, sheet: Worksheet) -> (Cell, Size)? {
+fn innermost_mistake(puzzle: Puzzle, worksheet: Worksheet) -> (Cell, Size)? {
   spec room = puzzle.secret()
-  spec marks = sheet.marks
-  spec open = sheet.trials.size
+  spec marks = worksheet.marks
+  spec open = worksheet.trials.size
   claim (result is none) == every cell: Cell { not is_wrong(marks, room, cell) }
   claim if result is none and marks.width == room.width and marks.height() == room.height() {
     marks.agrees_with(room)
@@ -90,19 +92,21 @@ fn innermost_mistake(puzzle: Puzzle, sheet: Worksheet) -> (Cell, Size)? {
   claim if result is some((cell, trials)) {
     is_wrong(marks, room, cell)
       and trials <= open
-      and (every at in 0..open - trials { sheet.trials[at].marks.is_undecided(cell) })
-      and every at in open - trials..open { has_right_pencil(sheet.trials[at], marks, room) }
+      and (every at in 0..open - trials { worksheet.trials[at].marks.is_undecided(cell) })
+      and every at in open - trials..open { has_right_pencil(worksheet.trials[at], marks, room) }
   }
 
-  for trials in 0..sheet.trials.size {
-    invariant every at in open - trials..open { has_right_pencil(sheet.trials[at], marks, room) }
+  for trials in 0..worksheet.trials.size {
+    invariant every at in open - trials..open {
+      has_right_pencil(worksheet.trials[at], marks, room)
+    }
 
-    before = sheet.trials[sheet.trials.size - 1 - trials].marks
-    pencil = sheet.marks.showing_only(before.cells().filter(cell => before.is_undecided(cell)))
+    before = worksheet.trials[worksheet.trials.size - 1 - trials].marks
+    pencil = worksheet.marks.showing_only(before.cells().filter(cell => before.is_undecided(cell)))
     if puzzle.first_mistake(pencil) is some(cell) { return (cell, trials) }
   }
 
-  (try puzzle.first_mistake(sheet.marks), sheet.trials.size)
+  (try puzzle.first_mistake(worksheet.marks), worksheet.trials.size)
 }
 
 // A step stays up while the player marks its cells, one by one. Any other change may be a mistake,
@@ -182,7 +186,7 @@ pub fn Hint.rings(self, marks: Plan) -> List<Ring> {
   }
 }
 
-pub fn Hint.apply(self, edit sheet: Worksheet) {
+pub fn Hint.apply(self, edit worksheet: Worksheet) {
   // It erases the one cell that's wrong, or marks the step's cells as it says, and nothing else.
   claim every cell: Cell {
     told = match self {
@@ -194,45 +198,51 @@ pub fn Hint.apply(self, edit sheet: Worksheet) {
       :step(step, _) => step.marking.mark_for(cell)
     }
 
-    sheet.marks.at(cell)
-      == if told is not none and sheet.can_mark(cell) { told } else { (old sheet.marks).at(cell) }
+    worksheet.marks.at(cell)
+      == if told is not none and worksheet.can_mark(cell) {
+        told
+      } else {
+        (old worksheet.marks).at(cell)
+      }
   }
 
   // Each ringed cell gets the mark that its ring shows, and no undecided cell is marked unringed.
-  claim every ring in @rings(old sheet.marks) {
-    if sheet.can_mark(ring.cell) { sheet.marks.at(ring.cell) == ring.mark }
+  claim every ring in @rings(old worksheet.marks) {
+    if worksheet.can_mark(ring.cell) { worksheet.marks.at(ring.cell) == ring.mark }
   }
 
   claim every cell: Cell {
-    if (old sheet.marks).is_undecided(cell) and not sheet.marks.is_undecided(cell) {
-      any ring in @rings(old sheet.marks) { ring.cell == cell }
+    if (old worksheet.marks).is_undecided(cell) and not worksheet.marks.is_undecided(cell) {
+      any ring in @rings(old worksheet.marks) { ring.cell == cell }
     }
   }
 
   // No lock gets in a step's way, and its marks are in the innermost trial's pencil.
-  claim if self is :step(_, _) and not sheet.trials.is_empty() {
-    every ring in @rings(old sheet.marks) {
-      sheet.marks.at(ring.cell) == ring.mark and sheet.trial_of(ring.cell) == sheet.trials.size
+  claim if self is :step(_, _) and not worksheet.trials.is_empty() {
+    every ring in @rings(old worksheet.marks) {
+      worksheet.marks.at(ring.cell) == ring.mark
+        and worksheet.trial_of(ring.cell) == worksheet.trials.size
     }
   }
 
   // Each trial stays open and goes on trying its length, and no length is crossed out or restored.
-  claim sheet.trials == old sheet.trials and sheet.crossed_out == old sheet.crossed_out
+  claim worksheet.trials == old worksheet.trials
+    and worksheet.crossed_out == old worksheet.crossed_out
 
   // So a true step never adds a wrong mark.
   claim every room: Plan {
     if self is :step(step, _)
         and step.marking.is_true_in(room)
-        and (old sheet.marks).agrees_with(room) {
-      sheet.marks.agrees_with(room)
+        and (old worksheet.marks).agrees_with(room) {
+      worksheet.marks.agrees_with(room)
     }
   }
 
   match self {
-    :mistake(cell) | :locked_mistake(cell, _) => sheet.mark(cell, :undecided)
+    :mistake(cell) | :locked_mistake(cell, _) => worksheet.mark(cell, :undecided)
     :step(step, _) => {
-      for cell in step.marking.floor { sheet.mark(cell, :floor) }
-      for cell in step.marking.furniture { sheet.mark(cell, :furniture) }
+      for cell in step.marking.floor { worksheet.mark(cell, :floor) }
+      for cell in step.marking.furniture { worksheet.mark(cell, :furniture) }
     }
   }
 }

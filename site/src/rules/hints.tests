@@ -8,40 +8,40 @@ import ./puzzle { secret_room }
 // Starts from some sure marks and some in each trial, a few of them wrong, and then does just what
 // the hints say.
 fn follow_hints(puzzle: Puzzle, seed: u32, trials: Int) {
-  var sheet = Worksheet(puzzle.clues.givens), rng = random.new(seed)
+  var worksheet = Worksheet(puzzle.clues.givens), rng = random.new(seed)
   for depth in 0..=trials {
-    if depth > 0 { sheet.open_trial() }
+    if depth > 0 { worksheet.open_trial() }
     share = rng.float() * 0.6 / F64(trials + 1)
     for cell in secret_room(puzzle).cells() {
       if not rng.chance(share) { continue }
       is_shaded = secret_room(puzzle).is_furniture(cell) != rng.chance(0.1)
-      sheet.mark(cell, if is_shaded { :furniture } else { :floor })
+      worksheet.mark(cell, if is_shaded { :furniture } else { :floor })
     }
   }
 
-  while hint_for(puzzle, sheet, 0) is some(hint) {
-    expect not hint.rings(sheet.marks).is_empty() and not hint.explanation().is_empty()
-    expect_subject(hint, sheet.marks)
+  while hint_for(puzzle, worksheet, 0) is some(hint) {
+    expect not hint.rings(worksheet.marks).is_empty() and not hint.explanation().is_empty()
+    expect_subject(hint, worksheet.marks)
     if hint is :step(_, _) {
       var sure = Worksheet(puzzle.clues.givens)
-      sure.copy_from(sheet.marks)
+      sure.copy_from(worksheet.marks)
       expect hint_for(puzzle, sure, 0) == hint
     }
 
     if hint is :locked_mistake(cell, locking) {
       for _ in 0..locking {
-        expect sheet.is_locked(cell)
-        sheet.end_trial(if rng.chance(0.5) { :keep } else { :drop })
+        expect worksheet.is_locked(cell)
+        worksheet.end_trial(if rng.chance(0.5) { :keep } else { :drop })
       }
     }
 
-    before = copy sheet.marks
-    hint.apply(edit sheet)
-    expect sheet.marks != before
-    if hint is :step(_, _) { expect puzzle.first_mistake(sheet.marks) is none }
+    before = copy worksheet.marks
+    hint.apply(edit worksheet)
+    expect worksheet.marks != before
+    if hint is :step(_, _) { expect puzzle.first_mistake(worksheet.marks) is none }
   }
 
-  expect sheet.marks == secret_room(puzzle)
+  expect worksheet.marks == secret_room(puzzle)
 }
 
 // The cat points at a sheet just when she speaks of one. It's whole, and near the rings.
@@ -83,15 +83,15 @@ test "of several wrong marks, the cat rings the first that the fewest trials loc
   )
 
   puzzle = house.rooms[0].draft.puzzle()
-  var sheet = Worksheet(puzzle.clues.givens)
+  var worksheet = Worksheet(puzzle.clues.givens)
   for depth, row in layers.words().list() {
-    if depth > 0 { sheet.open_trial() }
-    sheet.copy_from(plan_of("{row} ????? ????? ?????"))
+    if depth > 0 { worksheet.open_trial() }
+    worksheet.copy_from(plan_of("{row} ????? ????? ?????"))
   }
 
   cell = Cell { x, y: 0 }
   expected: Hint = if locking == 0 { :mistake(cell) } else { :locked_mistake(cell, Size(locking)) }
-  expect hint_for(puzzle, sheet, 0) == expected
+  expect hint_for(puzzle, worksheet, 0) == expected
 }
 
 test "a hint about a tail lists the lengths that are left" {
@@ -101,7 +101,7 @@ test "a hint about a tail lists the lengths that are left" {
 
 test "a hint stays with the chosen log if it can" {
   puzzle = house.rooms[2].draft.puzzle()
-  var sheet = Worksheet(puzzle.clues.givens)
-  if each(false, true) { sheet.open_trial() }
-  expect [0, 1].map(log => hint_for(puzzle, sheet, Size(log))?.log()) == [some(0), some(1)]
+  var worksheet = Worksheet(puzzle.clues.givens)
+  if each(false, true) { worksheet.open_trial() }
+  expect [0, 1].map(log => hint_for(puzzle, worksheet, Size(log))?.log()) == [some(0), some(1)]
 }

@@ -64,41 +64,43 @@ pub fn hidden_run(marks: Plan, logs: [Logbook], log: Size) -> HiddenRun? {
   HiddenRun { log, run, from, lengths: possible_lengths(marks, from) }
 }
 
-pub fn HiddenRun.can_try(self, sheet: Worksheet, length: Size) -> Bool {
-  @lengths.has(length) and not sheet.crossed_out.has(@guess(length)) and sheet.can_open_trial()
+pub fn HiddenRun.can_try(self, worksheet: Worksheet, length: Size) -> Bool {
+  @lengths.has(length)
+    and not worksheet.crossed_out.has(@guess(length))
+    and worksheet.can_open_trial()
 }
 
 // Opens a trial of the length, if it can be tried, and pencils in the run and its bump.
-pub fn HiddenRun.try_length(self, edit sheet: Worksheet, length: Size) {
-  spec before = old sheet
+pub fn HiddenRun.try_length(self, edit worksheet: Worksheet, length: Size) {
+  spec before = old worksheet
   claim if @can_try(before, length) {
-    sheet.trials
+    worksheet.trials
         == before.trials
           + [Trial { marks: before.marks, crossed_out: before.crossed_out, guess: @guess(length) }]
-      and sheet.crossed_out == before.crossed_out
+      and worksheet.crossed_out == before.crossed_out
   } else {
-    identical(sheet, before)
+    identical(worksheet, before)
   }
 
   claim if @can_try(before, length) {
     every cell: Cell {
       is_open = before.marks.is_undecided(cell)
       if is_open and cell == @from.ahead(length + 1) {
-        sheet.marks.is_furniture(cell)
+        worksheet.marks.is_furniture(cell)
       } else if is_open and (any step in 1..=length { cell == @from.ahead(step) }) {
-        sheet.marks.is_floor(cell)
+        worksheet.marks.is_floor(cell)
       } else {
-        sheet.marks.at(cell) == before.marks.at(cell)
+        worksheet.marks.at(cell) == before.marks.at(cell)
       }
     }
   }
 
-  if not @can_try(sheet, length) { return }
-  sheet.open_trial(guess: @guess(length))
+  if not @can_try(worksheet, length) { return }
+  worksheet.open_trial(guess: @guess(length))
   crossed = List.filled_by(length, i => @from.ahead(i + 1))
   for at, cell in crossed {
     invariant every place: Cell {
-      sheet.marks.at(place)
+      worksheet.marks.at(place)
         == if crossed[..at].has(place) and before.marks.is_undecided(place) {
           some(:floor)
         } else {
@@ -106,8 +108,8 @@ pub fn HiddenRun.try_length(self, edit sheet: Worksheet, length: Size) {
         }
     }
 
-    sheet.mark(cell, :floor)
+    worksheet.mark(cell, :floor)
   }
 
-  sheet.mark(@from.ahead(length + 1), :furniture)
+  worksheet.mark(@from.ahead(length + 1), :furniture)
 }

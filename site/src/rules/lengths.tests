@@ -40,11 +40,11 @@ test "in every short row, the lengths are just those that some way of filling it
 }
 
 fn tried(drawing: Str, length: Size, is_crossed_out: Bool = false) -> (Text, Int) {
-  var sheet = Worksheet(plan_of(drawing))
+  var worksheet = Worksheet(plan_of(drawing))
   hidden = hidden_in(drawing, "~ 1") else panic("it has no lengths")
-  sheet.set_crossed_out(hidden.guess(length), is_crossed_out)
-  hidden.try_length(edit sheet, length)
-  (sheet.marks.drawing(), sheet.trials.size)
+  worksheet.set_crossed_out(hidden.guess(length), is_crossed_out)
+  hidden.try_length(edit worksheet, length)
+  (worksheet.marks.drawing(), worksheet.trials.size)
 }
 
 test "trying a length pencils in just that run, unless it's unlisted or crossed out" {

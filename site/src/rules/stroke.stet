@@ -6,18 +6,18 @@ import ./worksheet { Worksheet }
 // The brush `:undecided` is the eraser.
 pub type Stroke { brush: Mark, last: Cell, pub readonly before: Worksheet, has_moved: Bool = false }
 
-pub fn Stroke.begin(edit sheet: Worksheet, cell: Cell, brush: Mark) -> Stroke {
-  stroke = Stroke { brush, last: cell, before: sheet }
-  sheet.mark(cell, brush)
+pub fn Stroke.begin(edit worksheet: Worksheet, cell: Cell, brush: Mark) -> Stroke {
+  stroke = Stroke { brush, last: cell, before: worksheet }
+  worksheet.mark(cell, brush)
   stroke
 }
 
 // A drag only fills undecided cells, so that a sweep of floor can't wipe out furniture. It takes in
 // the cells on the way too, since a quick pointer skips some.
-pub fn Stroke.move_to(edit self, edit sheet: Worksheet, target: Cell) {
+pub fn Stroke.move_to(edit self, edit worksheet: Worksheet, target: Cell) {
   for cell in line_to(@last, target) {
     @has_moved = true
-    if @brush == :undecided or sheet.marks.is_undecided(cell) { sheet.mark(cell, @brush) }
+    if @brush == :undecided or worksheet.marks.is_undecided(cell) { worksheet.mark(cell, @brush) }
   }
 
   @last = target
@@ -25,8 +25,10 @@ pub fn Stroke.move_to(edit self, edit sheet: Worksheet, target: Cell) {
 
 // A tap on a cell that already had the brush's mark clears it. That has to wait until now, because
 // it's natural to start a drag on the floor where a ghost stands.
-pub fn Stroke.finish(self, edit sheet: Worksheet) {
-  if not @has_moved and @before.marks.at(@last) == some(@brush) { sheet.mark(@last, :undecided) }
+pub fn Stroke.finish(self, edit worksheet: Worksheet) {
+  if not @has_moved and @before.marks.at(@last) == some(@brush) {
+    worksheet.mark(@last, :undecided)
+  }
 }
 
 // The cell that was pressed, unless the stroke has become a drag.

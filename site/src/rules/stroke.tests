@@ -3,12 +3,12 @@ import ./plan { Plan }
 
 // Makes a stroke through these columns of a room that has one row, and draws the result.
 fn stroked(drawing: Str, brush: Mark, columns: [Int]) -> Text {
-  var sheet = Worksheet(Plan(drawing.size, 1, :undecided))
-  sheet.copy_from(plan_of(drawing))
-  var stroke = Stroke.begin(edit sheet, Cell { x: columns[0], y: 0 }, brush)
-  for x in columns[1..] { stroke.move_to(edit sheet, Cell { x, y: 0 }) }
-  stroke.finish(edit sheet)
-  sheet.marks.drawing()
+  var worksheet = Worksheet(Plan(drawing.size, 1, :undecided))
+  worksheet.copy_from(plan_of(drawing))
+  var stroke = Stroke.begin(edit worksheet, Cell { x: columns[0], y: 0 }, brush)
+  for x in columns[1..] { stroke.move_to(edit worksheet, Cell { x, y: 0 }) }
+  stroke.finish(edit worksheet)
+  worksheet.marks.drawing()
 }
 
 test "a tap marks a cell, or clears it if it has that mark" {

@@ -32,14 +32,14 @@ pub fn log_aloud(index: Size, log: Logbook, legs: [Leg]) -> Text {
   "Log {log_letter(index)}, from {place(log.dock.cell)}: {runs.join(", ")}"
 }
 
-pub fn cell_aloud(clues: Clues, sheet: Worksheet, cell: Cell) -> Text {
+pub fn cell_aloud(clues: Clues, worksheet: Worksheet, cell: Cell) -> Text {
   if clues.logs.find_where(log => log.dock.cell == cell) is some(log) {
     return "{place(cell)}: dock {log_letter(log)}"
   }
 
-  mark = sheet.marks.at(cell) else return "{place(cell)}: wall"
-  lock = if sheet.is_locked(cell) { ", locked" } else { "" }
-  if sheet.trial_of(cell) is some(trial) {
+  mark = worksheet.marks.at(cell) else return "{place(cell)}: wall"
+  lock = if worksheet.is_locked(cell) { ", locked" } else { "" }
+  if worksheet.trial_of(cell) is some(trial) {
     return "{place(cell)}: pencil {mark.name}, trial {trial}{lock}"
   }
 

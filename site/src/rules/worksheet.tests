@@ -2,19 +2,19 @@ import ./helpers { log_of, plan_of, pose }
 import ./workings { Workings }
 
 test "given cells and the walls can't be marked" {
-  var sheet = Worksheet(plan_of(".?#"))
-  for x in -1..=3 { sheet.mark(Cell { x, y: 0 }, :furniture) }
-  expect sheet.marks.drawing() == ".##"
-  for x in -1..=3 { sheet.mark(Cell { x, y: 0 }, :undecided) }
-  expect sheet.marks.drawing() == ".?#"
+  var worksheet = Worksheet(plan_of(".?#"))
+  for x in -1..=3 { worksheet.mark(Cell { x, y: 0 }, :furniture) }
+  expect worksheet.marks.drawing() == ".##"
+  for x in -1..=3 { worksheet.mark(Cell { x, y: 0 }, :undecided) }
+  expect worksheet.marks.drawing() == ".?#"
 }
 
 test "marks are copied round the givens, and only from a plan of the same size" {
-  var sheet = Worksheet(plan_of(".??"))
-  sheet.copy_from(plan_of("####"))
-  expect sheet.marks.drawing() == ".??"
-  sheet.copy_from(plan_of("##."))
-  expect sheet.marks.drawing() == ".#."
+  var worksheet = Worksheet(plan_of(".??"))
+  worksheet.copy_from(plan_of("####"))
+  expect worksheet.marks.drawing() == ".??"
+  worksheet.copy_from(plan_of("##."))
+  expect worksheet.marks.drawing() == ".#."
 }
 
 // Three cells and three lengths are few enough for the steps to keep meeting.
@@ -56,10 +56,10 @@ fn take_step(edit pile: List<Tracing>, step: Step) {
   }
 }
 
-fn reloaded(sheet: Worksheet) -> Worksheet {
-  var loaded = Worksheet(sheet.givens)
-  loaded.copy_from(plan_of(sheet.marks_at(0).drawing()))
-  workings = json.decode<Workings>(json.encode(Workings.of(sheet)))
+fn reloaded(worksheet: Worksheet) -> Worksheet {
+  var loaded = Worksheet(worksheet.givens)
+  loaded.copy_from(plan_of(worksheet.marks_at(0).drawing()))
+  workings = json.decode<Workings>(json.encode(Workings.of(worksheet)))
   workings.replay(edit loaded, [log_of(pose(0, 0, :east), "~")])
   loaded
 }
@@ -67,42 +67,42 @@ fn reloaded(sheet: Worksheet) -> Worksheet {
 test "trials and notes behave as a pile of tracing paper would, and can be saved at any step" (
   steps: List<Step>,
 ) {
-  var sheet = Worksheet(plan_of("???#")), pile: List<Tracing> = [Tracing {}]
+  var worksheet = Worksheet(plan_of("???#")), pile: List<Tracing> = [Tracing {}]
   for step in steps {
     take_step(edit pile, step)
     match step {
-      :mark(x, mark) => sheet.mark(Cell { x, y: 0 }, mark)
-      :note(length, is_crossed_out) => sheet.set_crossed_out(guess_of(length), is_crossed_out)
-      :open(trying) => sheet.open_trial(guess: trying.map(guess_of))
-      :end(ending) => sheet.end_trial(ending)
+      :mark(x, mark) => worksheet.mark(Cell { x, y: 0 }, mark)
+      :note(length, is_crossed_out) => worksheet.set_crossed_out(guess_of(length), is_crossed_out)
+      :open(trying) => worksheet.open_trial(guess: trying.map(guess_of))
+      :end(ending) => worksheet.end_trial(ending)
     }
 
-    expect sheet.trials.map(trial => trial.guess)
+    expect worksheet.trials.map(trial => trial.guess)
       == pile[1..].map(paper => paper.trying.map(guess_of))
     for i in 0..3 {
       cell = Cell { x: i, y: 0 }
       owner = pile.find_where(paper => paper.marks[i] != :undecided)
-      expect sheet.marks.at(cell) == pile[owner else 0].marks[i]
-      expect sheet.trial_of(cell) == if owner == 0 { none } else { owner }
-      expect sheet.is_locked(cell) == (owner is some(paper) and paper < pile.size - 1)
-      expect sheet.trials_locking(cell) == pile.size - 1 - (owner else pile.size - 1)
-      expect sheet.crossed_out.has(guess_of(i))
+      expect worksheet.marks.at(cell) == pile[owner else 0].marks[i]
+      expect worksheet.trial_of(cell) == if owner == 0 { none } else { owner }
+      expect worksheet.is_locked(cell) == (owner is some(paper) and paper < pile.size - 1)
+      expect worksheet.trials_locking(cell) == pile.size - 1 - (owner else pile.size - 1)
+      expect worksheet.crossed_out.has(guess_of(i))
         == (pile.filter_map(paper => paper.notes[i]).last() == true)
     }
 
     given = Cell { x: 3, y: 0 }
-    expect sheet.trial_of(given) is none and not sheet.is_locked(given)
-    expect reloaded(sheet) == sheet
+    expect worksheet.trial_of(given) is none and not worksheet.is_locked(given)
+    expect reloaded(worksheet) == worksheet
   }
 }
 
 test "finishing keeps both trials, and fills in the floor" {
-  var sheet = Worksheet(plan_of("???"))
+  var worksheet = Worksheet(plan_of("???"))
   for x in 0..2 {
-    sheet.open_trial()
-    sheet.mark(Cell { x, y: 0 }, :furniture)
+    worksheet.open_trial()
+    worksheet.mark(Cell { x, y: 0 }, :furniture)
   }
 
-  sheet.finish()
-  expect sheet.marks.drawing() == "##." and sheet.trials.is_empty()
+  worksheet.finish()
+  expect worksheet.marks.drawing() == "##." and worksheet.trials.is_empty()
 }

@@ -11,7 +11,7 @@ import ./pieces { Pieces }
 import ./placing { cell_size }
 
 pub view Board() {
-  live marks = game.sheet.marks
+  live marks = game.worksheet.marks
   live (columns, rows) = (@marks.width, @marks.height())
   live view_box = "0 0 {@columns * cell_size} {@rows * cell_size}"
 
@@ -25,7 +25,7 @@ pub view Board() {
       <Floor marks={@marks}/>
       <DustSheets marks={@marks} survey={game.survey}/>
       <Pieces pieces={game.survey.found} room={@marks}/>
-      <PencilMarks sheet={game.sheet}/>
+      <PencilMarks worksheet={game.worksheet}/>
       if not game.is_solved { <Pins givens={game.clues.givens}/> }
       <Docks logs={game.clues.logs}/>
     </svg>

@@ -18,7 +18,7 @@ var cursor = Cell { x: 0, y: 0 }
 var pointer: PointerEvent? = none
 
 pub view CellGrid() {
-  live marks = game.sheet.marks
+  live marks = game.worksheet.marks
   live tab_stop = if @marks.has(@cursor) { @cursor } else { Cell { x: 0, y: 0 } }
 
   <div
@@ -59,7 +59,7 @@ pub view CellGrid() {
 
 // Says all that the picture shows on a cell.
 fn label(cell: Cell) -> Text {
-  var parts: List<Text> = [cell_aloud(game.clues, game.sheet, cell)]
+  var parts: List<Text> = [cell_aloud(game.clues, game.worksheet, cell)]
   if game.survey.misfits.has(cell) { parts.push("crossed out") }
   if not game.is_solved and ghosts_aloud(game.ghost_cells, cell) is some(ghosts) {
     parts.push(ghosts)
@@ -106,8 +106,8 @@ fn watch_fingers() {
 // Past the edge of the room, this is a cell of the wall.
 fn cell_under(event: PointerEvent) -> Cell {
   Cell {
-    x: index_along(event.x / event.width, game.sheet.marks.width),
-    y: index_along(event.y / event.height, game.sheet.marks.height()),
+    x: index_along(event.x / event.width, game.worksheet.marks.width),
+    y: index_along(event.y / event.height, game.worksheet.marks.height()),
   }
 }
 
@@ -133,5 +133,5 @@ fn hear_key(event: KeyEvent, cell: Cell) {
 
 fn move_focus(from: Cell, heading: Heading) {
   to = from.moved(heading, 1)
-  if game.sheet.marks.has(to) { Window.focus("cell-{to.x}-{to.y}") }
+  if game.worksheet.marks.has(to) { Window.focus("cell-{to.x}-{to.y}") }
 }

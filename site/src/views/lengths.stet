@@ -9,7 +9,7 @@ import ../rules/wording { lengths_aloud }
 pub view Lengths() {
   <section class="lengths" aria-label="Lengths under the tail" tabindex="-1">
     <p class="sr-only" role="status">
-      if game.hidden_run is some(hidden) { {lengths_aloud(hidden, game.sheet.crossed_out)} }
+      if game.hidden_run is some(hidden) { {lengths_aloud(hidden, game.worksheet.crossed_out)} }
     </p>
     if game.hidden_run is some(hidden) {
       // Each run has buttons of its own, so the focus doesn't pass on to the next run's.
@@ -21,14 +21,14 @@ pub view Lengths() {
 }
 
 view Length(hidden: HiddenRun, length: Size) {
-  live is_crossed_out = game.sheet.crossed_out.has(hidden.guess(length))
+  live is_crossed_out = game.worksheet.crossed_out.has(hidden.guess(length))
   live note_label = "{if @is_crossed_out { "Restore" } else { "Cross out" }} {length}"
 
   <div class="length log-{hidden.log}" class.crossed-out={@is_crossed_out}>
     <button
       class="plain try"
       aria-label={if @is_crossed_out { "{length}, crossed out" }}
-      disabled={not hidden.can_try(game.sheet, length)}
+      disabled={not hidden.can_try(game.worksheet, length)}
       on.click={if presses.accept_trial_click(event) { game.try_length(length) }}
     >
       if not @is_crossed_out { <span>"Try "</span> }

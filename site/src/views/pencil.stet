@@ -5,9 +5,9 @@ import ./placing { centered_on }
 const hatching = "M-42-14L-14-42M-42 14L14-42M-39 39L39-39M-14 42L42-14M14 42L42 14"
 const dots = "M-26-26h0M0-26h0M26-26h0M-26 0h0M26 0h0M-26 26h0M0 26h0M26 26h0"
 
-pub view PencilMarks(sheet: Worksheet) {
-  for cell in sheet.marks.cells() key (cell.x, cell.y) {
-    trial = sheet.trial_of(cell) else continue
+pub view PencilMarks(worksheet: Worksheet) {
+  for cell in worksheet.marks.cells() key (cell.x, cell.y) {
+    trial = worksheet.trial_of(cell) else continue
     <g transform={centered_on(cell)}><Pencil trial={trial}/></g>
   }
 }

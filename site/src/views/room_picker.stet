@@ -70,8 +70,8 @@ view RoomLink(room: RoomId, on.click, children: view()) {
 // It shows only what the player has marked.
 view Thumbnail(room: RoomId) {
   clues = room.puzzle().clues
-  sheet = progress.sheet_of(room, clues)
-  marks = sheet.marks
+  worksheet = progress.worksheet_of(room, clues)
+  marks = worksheet.marks
   seen = survey(marks, clues.inventory)
 
   <svg
@@ -91,6 +91,6 @@ view Thumbnail(room: RoomId) {
     }
     <DustSheets marks={marks} survey={seen}/>
     <Pieces pieces={seen.found} room={marks}/>
-    <PencilMarks sheet={sheet}/>
+    <PencilMarks worksheet={worksheet}/>
   </svg>
 }

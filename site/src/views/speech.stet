@@ -15,9 +15,9 @@ fn remark() -> (Mood, Text) {
     return (:asleep, "Spotless, and every number checks out. Wake me for the next room.")
   }
 
-  if game.refusal is some(cell) { return (:curious, why_locked(game.sheet, cell)) }
+  if game.refusal is some(cell) { return (:curious, why_locked(game.worksheet, cell)) }
   if hinting.shown is some(hint) { return (:curious, hint.explanation()) }
-  if objection(game.clues, game.sheet.marks) is some(words) { return (:cross, words) }
+  if objection(game.clues, game.worksheet.marks) is some(words) { return (:cross, words) }
   (:content, game.room.greeting())
 }
 

@@ -47,7 +47,7 @@ pub view Toolbar() {
     <div class="aids">
       // With `disabled`, it would lose the focus as it opened the last trial.
       <button
-        aria-disabled={not game.sheet.can_open_trial()}
+        aria-disabled={not game.worksheet.can_open_trial()}
         on.click={if presses.accept_trial_click(event) { game.open_trial() }}
       >
         <Icon name={icons.pencil}/>"Try"

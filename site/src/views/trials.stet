@@ -7,7 +7,7 @@ import ./pencil { Pencil }
 
 // It's there even when it's empty, to take the focus from an ending that has gone.
 pub view Trials() {
-  live trials = game.sheet.trials
+  live trials = game.worksheet.trials
 
   <section class="trials" class.open={not @trials.is_empty()} aria-label="Trials" tabindex="-1">
     <p class="sr-only" role="status">{trials_aloud(@trials)}</p>
@@ -22,7 +22,7 @@ pub view Trials() {
       </ol>
       // Each trial has buttons of its own, so the focus doesn't pass on to the outer one's.
       <div class="endings" key={@trials.size}>
-        for ending in Ending.all if game.sheet.can_end_trial(ending) {
+        for ending in Ending.all if game.worksheet.can_end_trial(ending) {
           <button
             class="small"
             on.click={if presses.accept_trial_click(event) { game.end_trial(ending) }}
