@@ -1,6 +1,7 @@
 // The address names the room, as in ?room=attic, so that Back works and a room can be shared.
 import router
 import widgets/toasts
+import ./desk
 import ./game
 import ./progress
 import ./rules/catalog { RoomId, house_rooms, surprise_count }
@@ -18,7 +19,11 @@ task follow_address {
   restart on @asked_slug
 
   if asked_room() is some(room) {
-    game.enter(room)
+    if room != game.room {
+      game.enter(room)
+      desk.reset()
+    }
+
     return
   }
 

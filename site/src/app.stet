@@ -3,6 +3,7 @@ import widgets/dialog
 import widgets/toasts
 import widgets/tooltips
 import ./commands
+import ./desk
 import ./game
 import ./hinting
 import ./rules/puzzle { Puzzle }
@@ -53,8 +54,8 @@ view Page() {
           </hgroup>
           <button
             class="small raise"
-            aria-pressed={game.is_inventory_raised}
-            on.click={game.raise_inventory(not game.is_inventory_raised)}
+            aria-pressed={desk.is_inventory_raised}
+            on.click={desk.raise_inventory(not desk.is_inventory_raised)}
           >
             "Inventory"
           </button>
@@ -63,7 +64,7 @@ view Page() {
         if game.is_solved { <SolvedBar/> } else { <Toolbar/> }
         <Trials/>
       </section>
-      <div id="desk" class="desk" class.raised={game.is_inventory_raised}>
+      <div id="desk" class="desk" class.raised={desk.is_inventory_raised}>
         <div class="notes" class.trying={game.is_in_trial} style.--logs="{game.clues.logs.size}">
           <Speech/>
           <Logs/>

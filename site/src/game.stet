@@ -1,10 +1,9 @@
 // The state of the room that's being played.
 import extra/undo
-import widgets/dialog
 import ./address
+import ./desk
 import ./frames { prefers_stillness }
 import ./hinting
-import ./presses
 import ./progress
 import ./ride
 import ./rules/catalog { RoomId }
@@ -30,9 +29,6 @@ var stroke: Stroke? = none
 // change to the marks or trials.
 pub var refusal: Cell? = none
 
-// A phone hasn't the space for both the logs and the inventory, so either can go next to the room.
-pub var is_inventory_raised = false
-
 pub live trails = @clues.logs.map(log => ghost.follow(@worksheet.marks, log))
 
 pub live ghost_cells =
@@ -49,18 +45,12 @@ pub live is_solved = @stroke is none and @clues.are_met_by(@worksheet.marks)
 fn saved_worksheet() -> Worksheet { progress.worksheet_of(@room, @clues) }
 
 pub fn enter(next: RoomId) {
-  if next == @room { return }
   end_stroke()
   @room = next
   @chosen_log = 0
   @brush = :floor
-  @is_inventory_raised = false
   load_worksheet()
-  show_cat()
 }
-
-// On a sideways phone, she may have been scrolled out of sight.
-pub fn show_cat() { Window.scroll("desk", 0, 0) }
 
 // Another tab has saved something, which may be this room's worksheet.
 pub fn take_saved_worksheet() {
@@ -92,7 +82,6 @@ fn settle() {
 
 pub fn choose_log(log: Size) { @chosen_log = log }
 pub fn choose_brush(mark: Mark) { @brush = mark }
-pub fn raise_inventory(is_raised: Bool) { @is_inventory_raised = is_raised }
 pub fn forget_refusal() { @refusal = none }
 
 pub fn press(cell: Cell, mark: Mark) {
@@ -110,7 +99,7 @@ pub fn release() {
   if @stroke is some(stroke) { stroke.finish(edit @worksheet) }
   if @stroke?.tapped() is some(cell) and @worksheet.is_locked(cell) {
     @refusal = cell
-    show_cat()
+    desk.show_cat()
   }
 
   end_stroke()
@@ -155,6 +144,8 @@ pub fn replace_worksheet(next: Worksheet) {
   settle()
 }
 
+pub fn erase_worksheet() { replace_worksheet(Worksheet(@clues.givens)) }
+
 pub fn open_trial() { change_trials((edit worksheet) => worksheet.open_trial()) }
 
 pub fn end_trial(ending: Ending) {
@@ -183,26 +174,4 @@ pub fn set_crossed_out(guess: Guess, is_crossed_out: Bool) {
     (edit worksheet) => worksheet.set_crossed_out(guess, is_crossed_out),
   )
   progress.save(@room, @worksheet, @is_solved)
-}
-
-// Undo doesn't outlast a reload, so a slip here could lose an unsolved room's marks for good.
-pub action start_over() {
-  skip if running
-
-  if @is_solved or await agrees_to_erase() { replace_worksheet(Worksheet(@clues.givens)) }
-}
-
-// The yes can come up under the second half of a double click, and then the question is put again.
-fn agrees_to_erase() -> Bool {
-  loop {
-    agrees = await dialog.confirm(
-      "Start this room over?",
-      detail: "That erases all of your marks, trials and notes in it.",
-      accept: "Erase my marks",
-      decline: "Keep my marks",
-      is_destructive: true,
-    )
-
-    if not agrees or not presses.has_just_doubled() { return agrees }
-  }
 }

@@ -1,4 +1,5 @@
 // The hint that's on show, if the player has asked for one.
+import ./desk
 import ./game
 import ./rules/hints { Hint, hint_for }
 
@@ -12,13 +13,13 @@ pub fn ask() {
   game.end_stroke()
   if game.is_solved { return }
   game.forget_refusal()
-  game.show_cat()
+  desk.show_cat()
   @times_asked += 1
   if @shown is not none { return }
   @shown = hint_for(game.puzzle, game.worksheet, game.chosen_log)
   if @shown?.log() is some(log) {
     game.choose_log(log)
-    game.raise_inventory(false)
+    desk.raise_inventory(false)
   }
 }
 

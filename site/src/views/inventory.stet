@@ -1,5 +1,6 @@
 // The furniture that's in the room, with a tick on each piece that has been found.
 import icons { Icon }
+import ../desk
 import ../game
 import ../rules/furniture { Kind, count_of }
 import ./placing { cell_size }
@@ -9,7 +10,7 @@ pub view Inventory() {
   live (inventory, found) = (game.clues.inventory, game.survey.found)
 
   <section
-    class.crowded={game.is_in_trial and game.is_inventory_raised}
+    class.crowded={game.is_in_trial and desk.is_inventory_raised}
     aria-labelledby="inventory-title"
   >
     <h3 id="inventory-title">

@@ -1,4 +1,5 @@
 // What the cat has to say.
+import ../desk
 import ../game
 import ../hinting
 import ../ride
@@ -25,7 +26,7 @@ pub view Speech() {
   live (mood, words) = remark()
   live is_crowded = game.is_in_trial
     and game.clues.logs.size > 2
-    and (game.hidden_run is not none or game.is_inventory_raised)
+    and (game.hidden_run is not none or desk.is_inventory_raised)
 
   <div
     class="speech mood-{@mood.name}"

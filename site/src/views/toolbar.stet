@@ -6,6 +6,7 @@ import ../hinting
 import ../presses
 import ../ride
 import ../rules/plan { Mark }
+import ../start_over
 import ./sign { Sign }
 
 pub view Toolbar() {
@@ -39,7 +40,7 @@ pub view Toolbar() {
         aria-label="Start over"
         data-tip="Start over"
         disabled={game.is_blank}
-        on.click={game.start_over()}
+        on.click={start_over.request()}
       >
         <Icon name={icons.trash_2}/>
       </button>
@@ -72,7 +73,7 @@ pub view SolvedBar() {
         <Icon name={if ride.is_under_way { icons.skip_forward } else { icons.play }}/>
         if ride.is_under_way { "Skip ride" } else { "Ride again" }
       </button>
-      <button class="ghost" on.click={game.start_over()}>
+      <button class="ghost" on.click={start_over.request()}>
         <Icon name={icons.rotate_ccw}/>"Start over"
       </button>
     </div>
