@@ -1,9 +1,8 @@
-// The state of the room that's being played.
+// The room that's being played, its worksheet, and the steps that change that.
 import extra/undo
 import ./address
-import ./desk
 import ./frames { prefers_stillness }
-import ./hinting
+import ./hinting { Occasion }
 import ./progress
 import ./ride
 import ./rules/catalog { RoomId }
@@ -24,10 +23,6 @@ pub var chosen_log: Size = 0
 pub var brush = Mark.floor
 pub var history = undo.History<Worksheet>.new()
 var stroke: Stroke? = none
-
-// The cat explains why this locked cell won't change, until the next press in the room, hint, or
-// change to the marks or trials.
-pub var refusal: Cell? = none
 
 pub live trails = @clues.logs.map(log => ghost.follow(@worksheet.marks, log))
 
@@ -57,91 +52,88 @@ pub fn take_saved_worksheet() {
   if saved_worksheet() != @worksheet { load_worksheet() }
 }
 
+// What's loaded isn't a step: it can't be undone, isn't saved again, and starts no ride.
 fn load_worksheet() {
   @stroke = none
-  @refusal = none
   @worksheet = saved_worksheet()
   @history.clear()
-  hinting.dismiss()
+  hinting.react_to(:worksheet_replaced)
   ride.stop()
 }
 
-// Every change to the marks ends here.
-fn settle() {
-  @refusal = none
-  hinting.drop_if_stale()
-  ride.stop()
-  if @is_solved {
-    @worksheet.finish()
-    sound.fanfare()
-    if not prefers_stillness() { ride.start() }
-  }
-
+// Each step that the player takes, undoes or redoes ends here.
+fn settle(occasion: Occasion) {
+  hinting.react_to(occasion)
+  if occasion != :note_made { check_for_answer() }
   progress.save(@room, @worksheet, @is_solved)
+}
+
+fn check_for_answer() {
+  ride.stop()
+  if not @is_solved { return }
+  @worksheet.finish()
+  sound.fanfare()
+  if not prefers_stillness() { ride.start() }
 }
 
 pub fn choose_log(log: Size) { @chosen_log = log }
 pub fn choose_brush(mark: Mark) { @brush = mark }
-pub fn forget_refusal() { @refusal = none }
 
-pub fn press(cell: Cell, mark: Mark) {
+// A stroke marks the worksheet as it goes, but only becomes a step once it has ended.
+pub fn begin_stroke(cell: Cell, mark: Mark) {
   end_stroke()
-  @refusal = none
+  hinting.react_to(:stroke_begun)
   if @clues.logs.find_where(log => log.dock.cell == cell) is some(log) { choose_log(log) }
   if not @is_solved { @stroke = Stroke.begin(edit @worksheet, cell, mark) }
 }
 
-pub fn drag_to(cell: Cell) {
+pub fn extend_stroke(cell: Cell) {
   if edit @stroke is some(stroke) { stroke.move_to(edit @worksheet, cell) }
 }
 
-pub fn release() {
+// The player has let go, so a stroke that hasn't moved is a tap.
+pub fn release_stroke() {
   if @stroke is some(stroke) { stroke.finish(edit @worksheet) }
-  if @stroke?.tapped() is some(cell) and @worksheet.is_locked(cell) {
-    @refusal = cell
-    desk.show_cat()
-  }
-
+  if @stroke?.tapped() is some(cell) and @worksheet.is_locked(cell) { hinting.refuse(cell) }
   end_stroke()
 }
 
 pub fn tap(cell: Cell, mark: Mark) {
-  press(cell, mark)
-  release()
+  begin_stroke(cell, mark)
+  release_stroke()
 }
 
-// Keeps what the stroke has marked so far, as one step to undo.
+// Keeps what the stroke has marked so far, as one step. Every other step calls this first.
 pub fn end_stroke() {
   ended = @stroke.take() else return
   if ended.before == @worksheet { return }
   @history.record(ended.before)
   found_before = furniture.survey(ended.before.marks, @clues.inventory).found
   if @survey.found.size > found_before.size and not @is_solved { sound.uncover() }
-  settle()
+  settle(:stroke_made)
 }
 
-// Nothing has been recorded or saved until a stroke ends, so Undo and Redo stay as they were.
+// Nothing has been recorded or saved yet, so it's as if the stroke had marked nothing.
 pub fn cancel_stroke() {
   if @stroke.take() is some(canceled) { @worksheet = canceled.before }
 }
 
-pub fn undo_step() {
-  end_stroke()
-  hinting.dismiss()
-  if not @is_solved and @history.undo(edit @worksheet) { settle() }
-}
+pub fn undo_step() { retrace(() => @history.undo(edit @worksheet)) }
+pub fn redo_step() { retrace(() => @history.redo(edit @worksheet)) }
 
-pub fn redo_step() {
+fn retrace(take_step: fn() -> Bool) {
   end_stroke()
-  hinting.dismiss()
-  if not @is_solved and @history.redo(edit @worksheet) { settle() }
+  if not @is_solved and take_step() {
+    settle(:worksheet_replaced)
+  } else {
+    hinting.react_to(:no_step_to_take)
+  }
 }
 
 pub fn replace_worksheet(next: Worksheet) {
   end_stroke()
   @history.change(edit @worksheet, (edit worksheet) => worksheet = next)
-  hinting.dismiss()
-  settle()
+  settle(:worksheet_replaced)
 }
 
 pub fn erase_worksheet() { replace_worksheet(Worksheet(@clues.givens)) }
@@ -166,12 +158,11 @@ fn change_trials(change: fn(edit Worksheet)) {
   if next != @worksheet and not @is_solved { replace_worksheet(next) }
 }
 
-// A note changes no mark, so there's nothing to settle, and a hint stays up.
 pub fn set_crossed_out(guess: Guess, is_crossed_out: Bool) {
   end_stroke()
   @history.change(
     edit @worksheet,
     (edit worksheet) => worksheet.set_crossed_out(guess, is_crossed_out),
   )
-  progress.save(@room, @worksheet, @is_solved)
+  settle(:note_made)
 }

@@ -30,8 +30,8 @@ pub view CellGrid() {
       watch_fingers()
     }
     on.pointerdown={}
-    on.pointermove={if @pointer?.id == event.id { game.drag_to(cell_under(event)) }}
-    on.pointerup={if lifts_pointer(event) { game.release() }}
+    on.pointermove={if @pointer?.id == event.id { game.extend_stroke(cell_under(event)) }}
+    on.pointerup={if lifts_pointer(event) { game.release_stroke() }}
     on.pointercancel={if lifts_pointer(event) { game.end_stroke() }}
     on.contextmenu.prevent={}
   >
@@ -78,7 +78,8 @@ fn press(event: PointerEvent, cell: Cell) {
   if event.button != main_button and event.button != right_button { return }
   if presses.is_stray(event) { return }
   @pointer = event
-  game.press(cell, if event.button == right_button { other_brush(game.brush) } else { game.brush })
+  mark = if event.button == right_button { other_brush(game.brush) } else { game.brush }
+  game.begin_stroke(cell, mark)
 }
 
 fn other_brush(brush: Mark) -> Mark {

@@ -16,7 +16,7 @@ fn remark() -> (Mood, Text) {
     return (:asleep, "Spotless, and every number checks out. Wake me for the next room.")
   }
 
-  if game.refusal is some(cell) { return (:curious, why_locked(game.worksheet, cell)) }
+  if hinting.refusal is some(cell) { return (:curious, why_locked(game.worksheet, cell)) }
   if hinting.shown is some(hint) { return (:curious, hint.explanation()) }
   if objection(game.clues, game.worksheet.marks) is some(words) { return (:cross, words) }
   (:content, game.room.greeting())
@@ -38,14 +38,14 @@ pub view Speech() {
       // A screen reader only announces what's new, so each press of Hint gets new paragraphs.
       <div role="status"><p key={hinting.times_asked}>{@words}</p></div>
       // While she speaks of a locked mark, "Erase it" would seem to mean that one.
-      if game.refusal is none and hinting.shown is some(hint) {
+      if hinting.refusal is none and hinting.shown is some(hint) {
         <div class="answers">
           if hint is not :locked_mistake(_, _) {
             <button class="primary small" on.click={hinting.accept()}>
               if hint is :mistake(_) { "Erase it" } else { "Mark it for me" }
             </button>
           }
-          <button class="ghost small" on.click={hinting.dismiss()}>"Got it"</button>
+          <button class="ghost small" on.click={hinting.react_to(:got_it)}>"Got it"</button>
         </div>
       }
     </div>
