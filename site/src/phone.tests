@@ -3,6 +3,7 @@ import test_tabs { BoundingBox, BrowserTab, css, wait }
 import ./playing {
   cell, encloses, open_trials, phone, sample_slugs, save_marks, shown_lengths, take_hints,
 }
+import ./rules/commentary { explanation }
 import ./rules/helpers { answer_to, clues_of, room_at }
 import ./rules/hints { hint_for }
 import ./rules/worksheet { Worksheet }
@@ -69,7 +70,7 @@ fn before_longest_hint(slug: Str, is_about_log: Bool) -> Text? {
   while not puzzle.clues.are_met_by(worksheet.marks) {
     hint = hint_for(puzzle, worksheet, 0) else panic("it has no hint")
     if (hint.log() is not none) == is_about_log {
-      found.push((hint.explanation().size, worksheet.marks.drawing()))
+      found.push((explanation(hint).size, worksheet.marks.drawing()))
     }
 
     hint.apply(edit worksheet)

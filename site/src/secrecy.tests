@@ -6,7 +6,7 @@ import ./playing {
   attribute_of, choose_log, letters, middle_of, sample_slugs, save_marks, shown_lengths,
   shown_marks,
 }
-import ./rules/commentary { ghost_status, objection }
+import ./rules/commentary { objection }
 import ./rules/furniture { survey }
 import ./rules/geometry { Cell }
 import ./rules/ghost { follow }
@@ -14,7 +14,7 @@ import ./rules/helpers { answer_to, clues_of, plan_of, room_at }
 import ./rules/logbook { Logbook }
 import ./rules/plan { Mark, Plan }
 import ./rules/puzzle { Clues }
-import ./rules/wording { place }
+import ./rules/wording { ghost_status, place }
 
 with test_tabs
 

@@ -1,30 +1,17 @@
-// Remarks on how the player is getting on. They go by the clues and the marks, and nothing else.
+// All that the cat says, apart from each room's greeting. Unless she's handed a hint, she goes by
+// the clues and the marks, and nothing else.
+import ./deduction { Reason }
 import ./furniture { survey }
 import ./geometry { Cell }
-import ./ghost { Leg, completes, follow }
-import ./logbook { Logbook }
+import ./ghost { completes, follow }
+import ./hints { Hint }
 import ./plan { Plan }
 import ./puzzle { Clues }
-import ./wording { direction, log_letter, place, trials_to_end }
+import ./wording { log_letter, place }
 import ./worksheet { Worksheet }
 
-pub fn ghost_status(index: Size, log: Logbook, legs: [Leg]) -> Text {
-  name = "Ghost {log_letter(index)}"
-  leg = legs.last() else return "{name} has nothing to follow."
-  gone = leg.run.length
-  heading = "{name} is heading {direction(leg.run.from.heading)}"
-  match (leg.outcome, log.entries[legs.size - 1]) {
-    (:bumped, _) => "{name} has reached the end of its log."
-    (:waiting, :hidden) => "{heading}, and the tail hides how far."
-    (:waiting, :readable(distance)) if gone == distance => "{heading}, and needs something to bump."
-    (:waiting, :readable(distance)) => "{heading}, with {cells(distance - gone)} to go."
-    (:bumped_early, :readable(distance)) =>
-      "{name} bumped after {cells(gone)}, but its log says {distance}."
-    else => "{name} should bump after {cells(gone)}, but there's floor ahead."
-  }
-}
-
-fn cells(count: Int) -> Text { count.with_noun("cell", "cells") }
+pub const during_the_ride = "That's the room! Hold on to your whiskers."
+pub const after_the_ride = "Spotless, and every number checks out. Wake me for the next room."
 
 // Says what's plainly wrong with the marks, if anything is.
 pub fn objection(clues: Clues, marks: Plan) -> Text? {
@@ -43,8 +30,44 @@ pub fn objection(clues: Clues, marks: Plan) -> Text? {
   "That looks like all of the furniture, but log {log_letter(log)} doesn't fit it. Mark its floor to see why."
 }
 
+// Her answer to a click on a locked mark.
 pub fn why_locked(worksheet: Worksheet, cell: Cell) -> Text {
   trials = worksheet.trials_locking(cell)
   these = if trials == 1 { "this trial" } else { "these trials" }
   "You marked {place(cell)} before {these}, so it's locked. Keep or drop {trials_to_end(trials)} first."
+}
+
+pub fn explanation(hint: Hint) -> Text {
+  match hint {
+    :mistake(cell) => "I'd look again at {place(cell)}. That's not how I remember it."
+    :locked_mistake(cell, trials) => "I'd look again at {place(cell)}. It's locked, so keep or drop {trials_to_end(trials)}, and then erase it."
+    :step(step, _) => explain(step.reason)
+  }
+}
+
+fn trials_to_end(count: Size) -> Str {
+  if count == 1 { "this trial" } else { "both trials" }
+}
+
+fn explain(reason: Reason) -> Text {
+  match reason {
+    :readable_run(log, run, 0) => "{entry_name(log, run)} is 0, so there's a bump straight ahead."
+    :readable_run(log, run, distance) =>
+      "{entry_name(log, run)} is {distance}: that much floor, and then a bump."
+    :hidden_run(log, run, [length]) => "{entry_name(log, run)} has to be {length}. No other length fits your marks and the runs after it."
+    :hidden_run(log, run, lengths) => "{entry_name(log, run)} could be {choices(lengths)}. Whichever it is, what I've ringed comes out the same."
+    :must_grow(shaded) =>
+      "Every piece that could fit the dust sheet at {place(shaded)} covers what I've ringed too."
+    :must_not_touch(shaded) => "Pieces never touch, and what I've ringed would touch the one at {place(shaded)} however it lies."
+    :nothing_fits => "None of the pieces that are still missing could cover what I've ringed."
+    :last_place(kind) => "Where could a {kind.label.lower_ascii()} still go? In each of those places, what I've ringed comes out the same."
+  }
+}
+
+fn entry_name(log: Size, run: Size) -> Text { "Run {run + 1} of log {log_letter(log)}" }
+
+// There are always at least two.
+fn choices(lengths: [Size]) -> Text {
+  words = lengths.map(length => "{length}")
+  "{words[..words.size - 1].join(", ")} or {words[words.size - 1]}"
 }

@@ -11,3 +11,8 @@ test "the cat never objects to marks that are right" (seed: u32) {
     expect objection(puzzle.clues, marks) is none
   }
 }
+
+test "a hint about a tail lists the lengths that are left" {
+  expect explain(:hidden_run(1, 2, [0, 2, 5])).starts_with("Run 3 of log B could be 0, 2 or 5.")
+  expect explain(:hidden_run(0, 0, [4])).starts_with("Run 1 of log A has to be 4.")
+}

@@ -1,10 +1,10 @@
-// A hint is the easiest next step from the player's own marks, unless one of those is wrong.
+// A hint is the easiest next step from the player's own marks, unless one of those is wrong. The
+// cat's words for it are in commentary.stet.
 import ./deduction { Deduction, Reason }
 import ./geometry { Cell, Heading }
 import ./plan { Mark, Plan }
 import ./puzzle { Puzzle }
 import ./solver { next_round }
-import ./wording { advice, log_letter, place, trials_to_end }
 import ./worksheet { Trial, Worksheet }
 
 // A locked mistake can't be erased until that many trials have ended. A step keeps the marks that
@@ -245,45 +245,4 @@ pub fn Hint.apply(self, edit worksheet: Worksheet) {
       for cell in step.marking.furniture { worksheet.mark(cell, :furniture) }
     }
   }
-}
-
-pub fn Hint.explanation(self) -> Text {
-  match self {
-    :mistake(cell) => "I'd look again at {place(cell)}. That's not how I remember it."
-    :locked_mistake(cell, trials) => "I'd look again at {place(cell)}. It's locked, so keep or drop {trials_to_end(trials)}, and then erase it."
-    :step(step, _) => explain(step.reason)
-  }
-}
-
-// Says what the rings show, a mark at a time.
-pub fn rings_aloud(rings: [Ring]) -> Text {
-  Mark.all
-    .filter_map(mark => {
-      places = rings.filter(ring => ring.mark == mark).map(ring => place(ring.cell))
-      if places.is_empty() { none } else { some("Ringed to {advice(mark)}: {places.join("; ")}.") }
-    })
-    .join(" ")
-}
-
-fn explain(reason: Reason) -> Text {
-  match reason {
-    :readable_run(log, run, 0) => "{entry_name(log, run)} is 0, so there's a bump straight ahead."
-    :readable_run(log, run, distance) =>
-      "{entry_name(log, run)} is {distance}: that much floor, and then a bump."
-    :hidden_run(log, run, [length]) => "{entry_name(log, run)} has to be {length}. No other length fits your marks and the runs after it."
-    :hidden_run(log, run, lengths) => "{entry_name(log, run)} could be {choices(lengths)}. Whichever it is, what I've ringed comes out the same."
-    :must_grow(shaded) =>
-      "Every piece that could fit the dust sheet at {place(shaded)} covers what I've ringed too."
-    :must_not_touch(shaded) => "Pieces never touch, and what I've ringed would touch the one at {place(shaded)} however it lies."
-    :nothing_fits => "None of the pieces that are still missing could cover what I've ringed."
-    :last_place(kind) => "Where could a {kind.label.lower_ascii()} still go? In each of those places, what I've ringed comes out the same."
-  }
-}
-
-fn entry_name(log: Size, run: Size) -> Text { "Run {run + 1} of log {log_letter(log)}" }
-
-// There are always at least two.
-fn choices(lengths: [Size]) -> Text {
-  words = lengths.map(length => "{length}")
-  "{words[..words.size - 1].join(", ")} or {words[words.size - 1]}"
 }

@@ -1,4 +1,5 @@
 import random
+import ./commentary { explanation }
 import ./generator { generate }
 import ./helpers { plan_of }
 import ./house
@@ -20,7 +21,7 @@ fn follow_hints(puzzle: Puzzle, seed: u32, trials: Int) {
   }
 
   while hint_for(puzzle, worksheet, 0) is some(hint) {
-    expect not hint.rings(worksheet.marks).is_empty() and not hint.explanation().is_empty()
+    expect not hint.rings(worksheet.marks).is_empty() and not explanation(hint).is_empty()
     expect_subject(hint, worksheet.marks)
     if hint is :step(_, _) {
       var sure = Worksheet(puzzle.clues.givens)
@@ -46,7 +47,7 @@ fn follow_hints(puzzle: Puzzle, seed: u32, trials: Int) {
 
 // The cat points at a sheet just when she speaks of one. It's whole, and near the rings.
 fn expect_subject(hint: Hint, marks: Plan) {
-  (cells, words) = (hint.subject(marks), hint.explanation())
+  (cells, words) = (hint.subject(marks), explanation(hint))
   expect cells.is_empty() == not (words.contains("dust sheet") or words.contains("never touch"))
   first = cells.first() else return
   expect words.contains(" at row {first.y + 1}, column {first.x + 1} ")
@@ -92,11 +93,6 @@ test "of several wrong marks, the cat rings the first that the fewest trials loc
   cell = Cell { x, y: 0 }
   expected: Hint = if locking == 0 { :mistake(cell) } else { :locked_mistake(cell, Size(locking)) }
   expect hint_for(puzzle, worksheet, 0) == expected
-}
-
-test "a hint about a tail lists the lengths that are left" {
-  expect explain(:hidden_run(1, 2, [0, 2, 5])).starts_with("Run 3 of log B could be 0, 2 or 5.")
-  expect explain(:hidden_run(0, 0, [4])).starts_with("Run 1 of log A has to be 4.")
 }
 
 test "a hint stays with the chosen log if it can" {

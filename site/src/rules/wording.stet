@@ -1,6 +1,8 @@
-// The words for things, so that the screen and a screen reader use the same ones.
+// The words for things, so that the screen and a screen reader use the same ones. The cat's own
+// sentences are in commentary.stet.
 import ./geometry { Cell, Heading }
 import ./ghost { Leg }
+import ./hints { Ring }
 import ./lengths { HiddenRun }
 import ./logbook { Logbook }
 import ./plan { Mark }
@@ -57,6 +59,24 @@ pub fn ghosts_aloud(ghost_cells: [Cell], cell: Cell) -> Text? {
   if letters.is_empty() { "ghost {last}" } else { "ghosts {letters.join(", ")} and {last}" }
 }
 
+pub fn ghost_status(index: Size, log: Logbook, legs: [Leg]) -> Text {
+  name = "Ghost {log_letter(index)}"
+  leg = legs.last() else return "{name} has nothing to follow."
+  gone = leg.run.length
+  heading = "{name} is heading {direction(leg.run.from.heading)}"
+  match (leg.outcome, log.entries[legs.size - 1]) {
+    (:bumped, _) => "{name} has reached the end of its log."
+    (:waiting, :hidden) => "{heading}, and the tail hides how far."
+    (:waiting, :readable(distance)) if gone == distance => "{heading}, and needs something to bump."
+    (:waiting, :readable(distance)) => "{heading}, with {cells(distance - gone)} to go."
+    (:bumped_early, :readable(distance)) =>
+      "{name} bumped after {cells(gone)}, but its log says {distance}."
+    else => "{name} should bump after {cells(gone)}, but there's floor ahead."
+  }
+}
+
+fn cells(count: Int) -> Text { count.with_noun("cell", "cells") }
+
 // What a hint's ring asks for.
 pub table advice(mark: Mark) -> Str {
   :floor     => "mark as floor"
@@ -64,13 +84,19 @@ pub table advice(mark: Mark) -> Str {
   :undecided => "erase the mistake"
 }
 
+// Says what the rings show, a mark at a time.
+pub fn rings_aloud(rings: [Ring]) -> Text {
+  Mark.all
+    .filter_map(mark => {
+      places = rings.filter(ring => ring.mark == mark).map(ring => place(ring.cell))
+      if places.is_empty() { none } else { some("Ringed to {advice(mark)}: {places.join("; ")}.") }
+    })
+    .join(" ")
+}
+
 pub fn trial_name(number: Size, trial: Trial) -> Text {
   guess = trial.guess else return "Trial {number}"
   "Trial {number}: {log_letter(guess.log)}'s run {guess.run + 1} is {guess.length}"
-}
-
-pub fn trials_to_end(count: Size) -> Str {
-  if count == 1 { "this trial" } else { "both trials" }
 }
 
 pub fn trials_aloud(trials: [Trial]) -> Text {

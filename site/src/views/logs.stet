@@ -3,11 +3,10 @@ import icons { Icon }
 import ../game
 import ../hinting
 import ../ride
-import ../rules/commentary { ghost_status }
 import ../rules/geometry { Heading }
 import ../rules/ghost { Leg }
 import ../rules/logbook { Entry, Logbook }
-import ../rules/wording { log_aloud, log_letter, place }
+import ../rules/wording { ghost_status, log_aloud, log_letter, place }
 import ./cat { Tail }
 import ./lengths { Lengths }
 

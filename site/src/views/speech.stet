@@ -3,21 +3,15 @@ import ../desk
 import ../game
 import ../hinting
 import ../ride
-import ../rules/commentary { objection, why_locked }
-import ../rules/hints { rings_aloud }
+import ../rules/commentary { after_the_ride, during_the_ride, explanation, objection, why_locked }
+import ../rules/wording { rings_aloud }
 import ./cat { Mood, Portrait }
 
 fn remark() -> (Mood, Text) {
-  if ride.is_under_way {
-    return (:curious, "That's the room! Hold on to your whiskers.")
-  }
-
-  if game.is_solved {
-    return (:asleep, "Spotless, and every number checks out. Wake me for the next room.")
-  }
-
+  if ride.is_under_way { return (:curious, during_the_ride) }
+  if game.is_solved { return (:asleep, after_the_ride) }
   if hinting.refusal is some(cell) { return (:curious, why_locked(game.worksheet, cell)) }
-  if hinting.shown is some(hint) { return (:curious, hint.explanation()) }
+  if hinting.shown is some(hint) { return (:curious, explanation(hint)) }
   if objection(game.clues, game.worksheet.marks) is some(words) { return (:cross, words) }
   (:content, game.room.greeting())
 }
