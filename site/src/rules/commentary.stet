@@ -39,9 +39,18 @@ pub fn why_locked(worksheet: Worksheet, cell: Cell) -> Text {
 
 pub fn explanation(hint: Hint) -> Text {
   match hint {
-    :mistake(cell) => "I'd look again at {place(cell)}. That's not how I remember it."
-    :locked_mistake(cell, trials) => "I'd look again at {place(cell)}. It's locked, so keep or drop {trials_to_end(trials)}, and then erase it."
+    :mistake(cell, 0) => "I'd look again at {place(cell)}. That's not how I remember it."
+    :mistake(cell, trials) => "I'd look again at {place(cell)}. It's locked, so keep or drop {trials_to_end(trials)}, and then erase it."
     :step(step, _) => explain(step.reason)
+  }
+}
+
+// The label of the button that accepts a hint. A mistake that's locked has none.
+pub fn offer(hint: Hint) -> Str? {
+  match hint {
+    :mistake(_, 0) => "Erase it"
+    :mistake(_, _) => none
+    :step(_, _) => "Mark it for me"
   }
 }
 

@@ -7,15 +7,15 @@ import ./puzzle { Puzzle }
 import ./solver { next_round }
 import ./worksheet { Trial, Worksheet }
 
-// A locked mistake can't be erased until that many trials have ended. A step keeps the marks that
-// it was worked out from.
-pub type Hint = mistake(Cell) | locked_mistake(Cell, trials: Size) | step(Deduction, basis: Plan)
+// A mistake can't be erased until the trials that lock it have ended, if there are any. A step
+// keeps the marks that it was worked out from.
+pub type Hint = mistake(Cell, trials_locking: Size) | step(Deduction, basis: Plan)
 
 // Among steps that are equally easy, it prefers one from the log that the player is looking at.
 pub fn hint_for(puzzle: Puzzle, worksheet: Worksheet, chosen_log: Size) -> Hint? {
   spec room = puzzle.secret()
   spec marks = worksheet.marks
-  claim if result is some(:mistake(cell) | :locked_mistake(cell, _)) {
+  claim if result is some(:mistake(cell, _)) {
     not marks.is_undecided(cell) and marks.at(cell) != room.at(cell)
   }
 
@@ -26,17 +26,15 @@ pub fn hint_for(puzzle: Puzzle, worksheet: Worksheet, chosen_log: Size) -> Hint?
   }
 
   // Whatever trials are open, a wrong mark never goes unmentioned.
-  claim if any cell: Cell { is_wrong(marks, room, cell) } {
-    result is some(:mistake(_) | :locked_mistake(_, _))
-  }
+  claim if any cell: Cell { is_wrong(marks, room, cell) } { result is some(:mistake(_, _)) }
 
   // She never offers to erase a mark that's locked.
-  claim if result is some(:mistake(cell)) { not worksheet.is_locked(cell) }
+  claim if result is some(:mistake(cell, 0)) { not worksheet.is_locked(cell) }
 
   // She only asks for trials to be ended if each one locks the mark, and no others do. Their pencil
   // is all correct, so keeping them hands on no wrong guess.
-  claim if result is some(:locked_mistake(cell, trials)) {
-    1 <= trials <= worksheet.trials.size and every at, trial in worksheet.trials {
+  claim if result is some(:mistake(cell, trials)) {
+    trials <= worksheet.trials.size and every at, trial in worksheet.trials {
       if at < worksheet.trials.size - trials {
         trial.marks.is_undecided(cell)
       } else {
@@ -46,13 +44,9 @@ pub fn hint_for(puzzle: Puzzle, worksheet: Worksheet, chosen_log: Size) -> Hint?
   }
 
   // So she names the same trials as when that mark is clicked.
-  claim if result is some(:locked_mistake(cell, trials)) {
-    trials == worksheet.trials_locking(cell)
-  }
+  claim if result is some(:mistake(cell, trials)) { trials == worksheet.trials_locking(cell) }
 
-  if innermost_mistake(puzzle, worksheet) is some((cell, trials)) {
-    return if trials == 0 { :mistake(cell) } else { :locked_mistake(cell, trials) }
-  }
+  if innermost_mistake(puzzle, worksheet) is some((cell, trials)) { return :mistake(cell, trials) }
 
   steps = (try next_round(puzzle.clues, worksheet.marks)).deductions
   :step(steps.first_where(step => log_of(step.reason) == chosen_log) else steps[0], worksheet.marks)
@@ -176,7 +170,7 @@ pub data Ring { key cell: Cell, mark: Mark }
 // Lists the cells that the player still has to deal with.
 pub fn Hint.rings(self, marks: Plan) -> List<Ring> {
   match self {
-    :mistake(cell) | :locked_mistake(cell, _) => [Ring { cell, mark: :undecided }]
+    :mistake(cell, _) => [Ring { cell, mark: :undecided }]
     :step(step, _) => step.marking.cells()
       .filter(cell => marks.is_undecided(cell))
       .map(cell => Ring {
@@ -190,11 +184,7 @@ pub fn Hint.apply(self, edit worksheet: Worksheet) {
   // It erases the one cell that's wrong, or marks the step's cells as it says, and nothing else.
   claim every cell: Cell {
     told = match self {
-      :mistake(wrong) | :locked_mistake(wrong, _) => if cell == wrong {
-        some(Mark.undecided)
-      } else {
-        none
-      }
+      :mistake(wrong, _) => if cell == wrong { some(Mark.undecided) } else { none }
       :step(step, _) => step.marking.mark_for(cell)
     }
 
@@ -239,7 +229,7 @@ pub fn Hint.apply(self, edit worksheet: Worksheet) {
   }
 
   match self {
-    :mistake(cell) | :locked_mistake(cell, _) => worksheet.mark(cell, :undecided)
+    :mistake(cell, _) => worksheet.mark(cell, :undecided)
     :step(step, _) => {
       for cell in step.marking.floor { worksheet.mark(cell, :floor) }
       for cell in step.marking.furniture { worksheet.mark(cell, :furniture) }

@@ -29,7 +29,7 @@ fn follow_hints(puzzle: Puzzle, seed: u32, trials: Int) {
       expect hint_for(puzzle, sure, 0) == hint
     }
 
-    if hint is :locked_mistake(cell, locking) {
+    if hint is :mistake(cell, locking) {
       for _ in 0..locking {
         expect worksheet.is_locked(cell)
         worksheet.end_trial(if rng.chance(0.5) { :keep } else { :drop })
@@ -90,9 +90,7 @@ test "of several wrong marks, the cat rings the first that the fewest trials loc
     worksheet.copy_from(plan_of("{row} ????? ????? ?????"))
   }
 
-  cell = Cell { x, y: 0 }
-  expected: Hint = if locking == 0 { :mistake(cell) } else { :locked_mistake(cell, Size(locking)) }
-  expect hint_for(puzzle, worksheet, 0) == expected
+  expect hint_for(puzzle, worksheet, 0) == Hint.mistake(Cell { x, y: 0 }, Size(locking))
 }
 
 test "a hint stays with the chosen log if it can" {

@@ -3,7 +3,9 @@ import ../desk
 import ../game
 import ../hinting
 import ../ride
-import ../rules/commentary { after_the_ride, during_the_ride, explanation, objection, why_locked }
+import ../rules/commentary {
+  after_the_ride, during_the_ride, explanation, objection, offer, why_locked,
+}
 import ../rules/wording { rings_aloud }
 import ./cat { Mood, Portrait }
 
@@ -34,10 +36,8 @@ pub view Speech() {
       // While she speaks of a locked mark, "Erase it" would seem to mean that one.
       if hinting.refusal is none and hinting.shown is some(hint) {
         <div class="answers">
-          if hint is not :locked_mistake(_, _) {
-            <button class="primary small" on.click={hinting.accept()}>
-              if hint is :mistake(_) { "Erase it" } else { "Mark it for me" }
-            </button>
+          if offer(hint) is some(label) {
+            <button class="primary small" on.click={hinting.accept()}>{label}</button>
           }
           <button class="ghost small" on.click={hinting.react_to(:got_it)}>"Got it"</button>
         </div>
