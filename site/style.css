@@ -1,4 +1,5 @@
 @import "stet/look";
+@import "./layout.css";
 
 @palette { color: #f4a24c }
 
@@ -41,11 +42,6 @@ body {
 .log-2 { --ink: #0f7f5a }
 .log-3 { --ink: #7446d8 }
 .log-4 { --ink: #80450a }
-
-/* In the middle of a phone, the question's yes would lie just over Start over. */
-@media (max-width: 56rem) {
-  dialog.confirm { margin-block: auto 1rem }
-}
 
 /* High contrast leaves a pressed button its own colors, and so its ring would be too faint. */
 @media (forced-colors: active) {

@@ -64,18 +64,31 @@ view Page() {
         if game.is_solved { <SolvedBar/> } else { <Toolbar/> }
         <Trials/>
       </section>
-      <div id="desk" class="desk" class.raised={desk.is_inventory_raised}>
-        <div class="notes" class.trying={game.is_in_trial} style.--logs="{game.clues.logs.size}">
-          <Speech/>
-          <Logs/>
-        </div>
-        <Inventory/>
-      </div>
+      <Desk/>
     </main>
     if @is_picking_room { <RoomPicker on.close={@is_picking_room = false}/> }
     if @is_reading_help { <Help on.close={@is_reading_help = false}/> }
     <dialog.ConfirmDialog/>
     <toasts.ToastList/>
     <tooltips.Tooltips/>
+  </div>
+}
+
+// Its classes say what wants space, and site/layout.css decides what yields to that.
+view Desk() {
+  <div
+    id="desk"
+    class="desk"
+    class.hint-up={hinting.shown is not none}
+    class.lengths-up={game.hidden_run is not none}
+    class.in-trial={game.is_in_trial}
+    class.inventory-raised={desk.is_inventory_raised}
+    class.many-logs={game.clues.logs.size > 2}
+  >
+    <div class="notes" style.--logs="{game.clues.logs.size}">
+      <Speech/>
+      <Logs/>
+    </div>
+    <Inventory/>
   </div>
 }

@@ -1,7 +1,6 @@
-/* The room is as large as the window allows, with space left for the title, the tools and the trials. */
+/* site/layout.css sets --cell, which is how large a cell may be. */
 .walls {
   --thickness: 0.8rem;
-  --cell: clamp(2.2rem, (100dvh - 16rem) / var(--rows), 7.5rem);
   position: relative;
   width: min(100%, var(--cell) * var(--columns) + 2 * var(--thickness));
   padding: var(--thickness);
@@ -34,19 +33,4 @@ svg { display: block; width: 100%; overflow: visible }
 /* The room is a picture, whose colors are its meaning. */
 @media (forced-colors: active) {
   .walls { box-shadow: none; forced-color-adjust: none }
-}
-
-@media (max-width: 56rem), (max-width: 62rem) and (max-height: 30rem) {
-  .walls { --thickness: 0.45rem; --cell: 4.5rem; border-radius: 0.6rem }
-}
-
-/* On a sideways phone, it leaves enough of the width for the tools. */
-@media (min-width: 35rem) and (max-width: 62rem) and (max-height: 30rem) {
-  .walls {
-    --cell: min((100dvh - 1.5rem) / var(--rows), (100vw - 24.5rem) / var(--columns), 4.5rem);
-    grid-area: room;
-    align-self: center;
-    width: calc(var(--cell) * var(--columns) + 2 * var(--thickness));
-    margin-right: 0.5rem;
-  }
 }

@@ -22,12 +22,3 @@ li { position: relative; display: grid; justify-items: center; gap: 0.1rem; marg
   color: var(--pen);
   font-size: 0.8rem;
 }
-
-@media (max-width: 56rem), (max-width: 62rem) and (max-height: 30rem) {
-  section { padding: 0.4rem 0.7rem; border-radius: 0.8rem }
-  h3 { margin-bottom: 0.2rem }
-  ul { --unit: 1.15rem; gap: 0.2rem 0.6rem }
-
-  /* The trials push it down, and a hint still has to fit below it. */
-  .crowded { padding-block: calc(0.4rem - var(--inventory-squeeze) / 2) }
-}

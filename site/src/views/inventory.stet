@@ -1,6 +1,5 @@
 // The furniture that's in the room, with a tick on each piece that has been found.
 import icons { Icon }
-import ../desk
 import ../game
 import ../rules/furniture { Kind, count_of }
 import ./placing { cell_size }
@@ -9,10 +8,7 @@ import ./pieces { Picture }
 pub view Inventory() {
   live (inventory, found) = (game.clues.inventory, game.survey.found)
 
-  <section
-    class.crowded={game.is_in_trial and desk.is_inventory_raised}
-    aria-labelledby="inventory-title"
-  >
+  <section class="inventory" aria-labelledby="inventory-title">
     <h3 id="inventory-title">
       "Furniture " <small>"{@found.size} of {@inventory.size} found"</small>
     </h3>

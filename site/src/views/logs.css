@@ -53,33 +53,6 @@
 .ghost-status { min-height: 1.4em; margin: 0.1rem 0 0; color: var(--muted-foreground); font-size: 0.85rem }
 .ghost-status.clashing { color: #ff9daa }
 
-@media (max-width: 56rem), (max-width: 62rem) and (max-height: 30rem) {
-  /* The strips get thinner where they have to, so that they and the lengths all stay on the screen. */
-  .logs { position: relative; display: flex; flex: 1; flex-direction: column; gap: 0.2rem; min-height: 0 }
-  .strip { flex: 0 1 2.9rem; height: auto; min-height: 1.5rem; container-type: size }
-  .strip[aria-pressed="true"] { box-shadow: 0 0 0 1px var(--background), 0 0 0 3px color-mix(in srgb, var(--ink) 60%, white) }
-  .letter { font-size: 1rem; line-height: 1 }
-  .entry { grid-template-rows: 0.85rem 1fr }
-  .arrow { margin-top: 0.15rem }
-  .distance { font-size: 1.2rem }
-  .ghost-status { flex: none; min-height: 2.4em; margin: 0; font-size: 0.78rem; line-height: 1.2 }
-  .ghost-status.brief { min-height: 0 }
-
-  /* A hint's buttons take this line's space, and so do the lengths in a trial, but a screen reader still hears it. */
-  .ghost-status.yielding { position: absolute; top: 0; clip-path: inset(50%) }
-}
-
-@media (min-width: 35rem) and (max-width: 62rem) and (max-height: 30rem) {
-  .strip { flex: none; height: 1.9rem }
-}
-
-/* The thinnest strips have each arrow beside its number. */
-@container (max-height: 2.05rem) {
-  .letter { grid-auto-flow: column; align-items: center }
-  .entry { grid-template: minmax(0, 1fr) / 0.8rem minmax(0, 1fr) }
-  .arrow { align-self: start; margin: 0.15rem 0 0 0.2rem }
-}
-
 /* High contrast drops tints and shadows, so a line runs under the runs that are done, and a bar under the one in hand. */
 @media (forced-colors: active) {
   .entry::after { content: ""; position: absolute; inset: auto 0 0; color: ButtonText }

@@ -1,7 +1,6 @@
 // The logs, as strips of the vacuum's paper tape.
 import icons { Icon }
 import ../game
-import ../hinting
 import ../ride
 import ../rules/geometry { Heading }
 import ../rules/ghost { Leg }
@@ -35,8 +34,6 @@ view Status() {
   <p
     class="ghost-status"
     class.clashing={legs.any(leg => leg.is_conflict())}
-    class.brief={game.hidden_run is not none}
-    class.yielding={hinting.shown is not none or (game.is_in_trial and game.hidden_run is not none)}
     aria-live="polite"
     aria-atomic="true"
   >

@@ -1,5 +1,4 @@
 // What the cat has to say.
-import ../desk
 import ../game
 import ../hinting
 import ../ride
@@ -20,15 +19,8 @@ fn remark() -> (Mood, Text) {
 
 pub view Speech() {
   live (mood, words) = remark()
-  live is_crowded = game.is_in_trial
-    and game.clues.logs.size > 2
-    and (game.hidden_run is not none or desk.is_inventory_raised)
 
-  <div
-    class="speech mood-{@mood.name}"
-    class.hinting={hinting.shown is not none}
-    class.crowded={@is_crowded}
-  >
+  <div class="speech mood-{@mood.name}" class.hinting={hinting.shown is not none}>
     <Portrait mood={@mood}/>
     <div class="bubble" tabindex="-1">
       // A screen reader only announces what's new, so each press of Hint gets new paragraphs.
