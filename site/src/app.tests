@@ -1,5 +1,5 @@
 import test_tabs { css, open_tab }
-import ./playing { save_marks }
+import ./playing { cell, save_marks, shown_marks }
 
 with test_tabs
 
@@ -9,6 +9,28 @@ test "the first room shows its log and its dock" {
   expect tab.texts(css(".distance")) == ["2", "3", "3", "2", "3"]
   expect tab.is_visible("Log A, from row 4, column 4: left 2, up 3, right 3, down 2, left 3")
   expect tab.attribute(css(".dock"), "transform") == "translate(350 350)"
+}
+
+test "the README's example solves the hallway" {
+  set_time_limit(120s)
+  tab = open_tab("/?room=hallway")
+
+  // Each step is a drag, and perhaps a right click. The README counts from 1, and rows first.
+  steps: List<(Text, Text, Text?)> = [
+    (cell(3, 3), cell(1, 3), some(cell(0, 3))),
+    (cell(1, 3), cell(1, 0), none),
+    (cell(1, 0), cell(4, 0), none),
+    (cell(4, 0), cell(4, 2), some(cell(4, 3))),
+    (cell(4, 2), cell(1, 2), some(cell(0, 2))),
+  ]
+
+  for (from, to, bump) in steps {
+    expect not tab.is_visible("Skip ride")
+    tab.drag(from, to)
+    if bump is some(furniture) { tab.right_click(furniture) }
+  }
+
+  expect shown_marks(tab) == "..... ..... #.... #...#" and tab.is_visible("Skip ride")
 }
 
 test "a cat on the keyboard can't break the page" {

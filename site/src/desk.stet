@@ -1,5 +1,4 @@
-// The desk holds the cat, the logs and the inventory. On a phone they can't all be in sight at
-// once.
+// The desk holds the cat, the logs and the inventory, which a phone can't show all at once.
 
 // On an upright phone, either the logs or the inventory can go next to the room.
 pub var is_inventory_raised = false
